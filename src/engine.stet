@@ -1,0 +1,58 @@
+// Keeps the register on disk. Commands run one at a time, and each is saved before it's answered.
+import bytes { Bytes }
+import error
+import server/config
+import server/state_machine
+import ./cheque { Cheque, Order }
+import ./refusal { Refusal }
+import ./register { FirstNumber, Register }
+
+pub type Command = issue(Order)
+
+pub Command is Bytes
+
+pub data WholeRegister {}
+
+pub data Listing { first_number: FirstNumber, cheques: List<Frozen<Cheque>> }
+
+pub shared port Engine =
+  state_machine.Machine<Register, Command, WholeRegister, Cheque, Refusal, Listing>
+
+fn apply(edit register: Register, command: Command) -> Cheque fails Refusal {
+  match command {
+    :issue(order) => register.issue(order)
+  }
+}
+
+fn list(register: Register, _query: WholeRegister) -> Listing {
+  Listing { first_number: register.first_number, cheques: register.cheques }
+}
+
+// Loads the register in `folder`, or starts one there, and keeps it for as long as `serve` runs.
+pub fn run(folder: Path, first_number: FirstNumber, serve: concurrent fn() fails error.Error) {
+  state_machine.run(
+    Engine,
+    folder,
+    () => Register(first_number),
+    execute: apply,
+    look_up: list,
+    serve: () => {
+      check_first_number(first_number)
+      serve()
+    },
+  )
+}
+
+// Whoever gives another first number expects cheques that this register won't issue.
+fn check_first_number(given: FirstNumber) {
+  saved = listing().first_number
+  if saved != given {
+    fail config.invalid("--first-number", "this register began at {saved}")
+  }
+}
+
+// Returns the cheque as the command left it, once that's on disk.
+pub fn execute(command: Command) -> Cheque { state_machine.execute(Engine, command) }
+
+// Returns the whole register as it was at one moment.
+pub fn listing() -> Listing { state_machine.look_up(Engine, WholeRegister {}) }

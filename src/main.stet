@@ -1,0 +1,40 @@
+// cheque-run --listen HOST:PORT --data FOLDER --first-number N
+//
+// Issues cheque numbers to clerks' terminals, and keeps the register. README.md has the protocol.
+import cli
+import net
+import system
+import server/config
+import server/listener
+import server/state_machine
+import ./engine { Engine }
+import ./register { FirstNumber }
+import ./talk
+
+data Options is cli.Cli {
+  listen: net.Address,        // where terminals connect
+  data: cli.File,             // the folder that holds the register
+  first_number: FirstNumber,  // the number of the register's first cheque
+}
+
+fn serve(address: net.Address) {
+  has_listened = listener.serve(
+    address.host,
+    address.port,
+    talk.options,
+    port => Console.line("listening on {address.line_with_port(port)}"),
+    connection => talk.handle_connection(edit connection),
+    talk.send_goodbye,
+  )
+  if not has_listened { fail config.exit_error(1, "can't listen for terminals") }
+}
+
+// The exit code is 2 for a bad setting, 3 if the data is in use, 4 if it's damaged, and 1 for any
+// other failure.
+fn main() {
+  system.private_file_modes()  // so that this machine's other users can't read the register
+  options = cli.read<Options>("cheque-run")
+  with Engine = state_machine.new() {
+    engine.run(options.data.path(), options.first_number, () => serve(options.listen))
+  }
+}

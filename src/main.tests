@@ -1,0 +1,61 @@
+// These tests run the real main on a simulated network, disk and clock.
+import server/scenarios { checkpoint, kill, power_loss, send_sigterm, start, write_bytes }
+
+with scenarios
+
+fn flags(first_number: Str) -> List<Text> {
+  ["--listen", "127.0.0.1:8090", "--data", "data", "--first-number", first_number]
+}
+
+fn with_server(scene: fn()) {
+  settings = flags("1001")
+  scenarios.run(main, settings: settings.map(setting => setting[..]), scene)
+}
+
+// Sends a request on the named connection, which stays open. Returns the reply, which is empty if
+// there wasn't one.
+fn send(connection: Str, request: Str) -> Text {
+  write_bytes(connection, "{request}\n", 10s).bytes().utf8_lossy().trim_end()
+}
+
+test "terminals share one sequence, and a refused request uses no number" {
+  with_server(() => {
+    expect send("ann", "ISSUE 12.50 Acme Ltd") == "OK 1001"
+    expect send("bob", "ISSUE 1000000000.00 Acme Ltd") == "ERR amount_too_large"
+    expect send("bob", "ISSUE 12.5 Acme Ltd") == "ERR bad_amount"
+    expect send("bob", "ISSUE 12.50") == "ERR bad_payee"
+    expect send("bob", "ISSUE 999999999.99 Acme Ltd") == "OK 1002"
+  })
+}
+
+test "the sequence carries on, however the server stopped" {
+  with_server(() => {
+    expect send("ann", "ISSUE 1.00 Acme") == "OK 1001"
+    match each("kill", "power loss", "shutdown") {
+      "kill" => kill()
+      "power loss" => power_loss()
+      else => send_sigterm()
+    }
+
+    start([])
+    expect send("bob", "ISSUE 1.00 Acme") == "OK 1002"
+  })
+}
+
+test "a register won't start with another first number" {
+  with_server(() => {
+    if each(false, true) { kill() } else { send_sigterm() }
+    since = checkpoint()
+    start(flags("1"))
+    expect since.exit_codes() == [2] and since.was_logged("this register began at 1001")
+  })
+}
+
+test "a line that isn't a request closes the connection, and the lines after it aren't run" {
+  with_server(() => {
+    line = each("HELLO", "ISSUE 1.00 {"a".repeat(2_000)}")
+    reply = write_bytes("ann", "{line}\nISSUE 1.00 Acme\n", 1s)
+    expect reply.bytes() == "ERR bad_request\n" and reply.is_closed()
+    expect send("bob", "ISSUE 1.00 Acme") == "OK 1001"
+  })
+}

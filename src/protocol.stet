@@ -1,0 +1,39 @@
+// Parses a line into a request. README.md lists the commands.
+import ./cheque { Amount, Dollars, Order, Payee }
+import ./refusal { Refusal }
+
+pub type Request = issue(Order)
+
+pub fn parse(line: [u8]) -> Request {
+  (verb, rest) = first_word(line.utf8() else fail Refusal.bad_request)
+  match verb {
+    "ISSUE" => :issue(parse_order(rest))
+    else => fail Refusal.bad_request
+  }
+}
+
+// Returns the text before the first space, and the text after it.
+fn first_word(text: Str) -> (Str, Str) {
+  (word, rest) = text.cut(' ')
+  (word, rest else "")
+}
+
+fn parse_order(text: Str) -> Order {
+  (amount, payee) = first_word(text)
+  Order { amount: parse_amount(amount), payee: Payee.of(payee.trim()) else fail Refusal.bad_payee }
+}
+
+// The point and both places are required, so that a count of cents can't pass for dollars.
+fn parse_amount(text: Str) -> Amount {
+  (dollars, after_point) = text.cut('.')
+  cents = after_point else fail Refusal.bad_amount
+  if not (is_digits(dollars) and is_digits(cents) and cents.size == 2) { fail Refusal.bad_amount }
+
+  // It's well formed, so only its size can stop it from being read.
+  figure = Dollars.read(text) else fail Refusal.amount_too_large
+  Amount.of(figure) else fail Refusal.amount_too_large
+}
+
+fn is_digits(text: Str) -> Bool {
+  not text.is_empty() and text.bytes.all(byte => byte.is_digit())
+}

@@ -1,0 +1,29 @@
+test "an amount is read exactly" (amount: Amount) {
+  expect parse_amount("{amount.units / 100}.{(amount.units % 100).zero_pad(2)}") == amount
+}
+
+expect parse_amount("0.00") == 0
+expect parse_amount("0000000000000000000000007.50") == 7.50
+expect parse_amount("999999999.99") == 999_999_999.99
+
+test "an amount above the maximum is refused, however large it is" {
+  text = each("1000000000.00", "92233720368547758.08", "{"9".repeat(60)}.00")
+  expect parse_amount(text) fails :amount_too_large
+}
+
+test "an amount needs digits, a point and two places" {
+  text = each("", "5", "5.", ".50", "5.5", "5.505", "-5.00", "+5.00", "1,000.00", "1e3.00", "5.0.")
+  expect parse_amount(text) fails :bad_amount
+}
+
+expect parse_order("1.00  Café Müller & Co ").payee == "Café Müller & Co"
+expect parse_order("1.00 {"a".repeat(200)}").payee.size == 200
+
+test "a payee has to be printable" {
+  payee = each("", "  ", "a\rb", "a\u{1b}[2J", "a\u{202e}b", "a".repeat(201))
+  expect parse_order("1.00 {payee}") fails :bad_payee
+}
+
+test "any line is parsed or refused, without a panic" (line: List<u8>) {
+  _ = parse(line) catch _ { return }
+}

@@ -1,0 +1,51 @@
+// The cheque register: every number that has been issued, in order.
+import bytes { Bytes }
+import server/state_machine
+import ./cheque { Cheque, Order }
+
+// The number on the first sheet of the stock.
+pub type FirstNumber = Int where 0 <= it <= 999_999_999_999
+
+// Each cheque is Frozen, so that a copy of the whole list is cheap.
+pub type Register {
+  pub readonly first_number: FirstNumber,
+  pub readonly cheques: List<Frozen<Cheque>> = [],
+}
+  // The numbers run on from the first, with no gap and no repeat.
+  claim every index, cheque in @cheques { cheque.number == @first_number + index }
+
+pub fn Register.new(first_number: FirstNumber) -> Register { Register { first_number } }
+
+fn Register.next_number(self) -> Int { @first_number + @cheques.size }
+
+pub fn Register.issue(edit self, order: Order) -> Cheque {
+  claim result.number == old (@first_number + @cheques.size) and result.order == order
+
+  cheque = Cheque(@next_number(), order)
+  @cheques.push(Frozen.of(cheque))
+  cheque
+}
+
+// A snapshot has the first number, and then each cheque in order.
+pub type SavedRow = first_number(FirstNumber) | cheque(Cheque)
+
+pub SavedRow is Bytes
+
+pub Register is state_machine.InRows {
+  Row = SavedRow
+
+  fn each_row(self, save: fn(take SavedRow)) {
+    save(:first_number(@first_number))
+    for cheque in @cheques { save(:cheque(cheque.value)) }
+  }
+
+  fn restore(edit self, row: SavedRow) {
+    match row {
+      :first_number(number) => self = Register(number)
+      :cheque(cheque) => {
+        if cheque.number != @next_number() { panic("a snapshot's cheques are in sequence") }
+        @cheques.push(Frozen.of(cheque))
+      }
+    }
+  }
+}
