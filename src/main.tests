@@ -20,17 +20,18 @@ fn send(connection: Str, request: Str) -> Text {
 
 test "terminals share one sequence, and a refused request uses no number" {
   with_server(() => {
-    expect send("ann", "ISSUE 12.50 Acme Ltd") == "OK 1001"
+    expect send("ann", "ISSUE 12.50 Acme Ltd") == "OK 1001 Twelve dollars and fifty cents"
     expect send("bob", "ISSUE 1000000000.00 Acme Ltd") == "ERR amount_too_large"
     expect send("bob", "ISSUE 12.5 Acme Ltd") == "ERR bad_amount"
     expect send("bob", "ISSUE 12.50") == "ERR bad_payee"
-    expect send("bob", "ISSUE 999999999.99 Acme Ltd") == "OK 1002"
+    expect send("bob", "ISSUE 999999999.99 Acme Ltd")
+      .starts_with("OK 1002 Nine hundred ninety-nine")
   })
 }
 
 test "the sequence carries on, however the server stopped" {
   with_server(() => {
-    expect send("ann", "ISSUE 1.00 Acme") == "OK 1001"
+    expect send("ann", "ISSUE 1.00 Acme") == "OK 1001 One dollar and zero cents"
     match each("kill", "power loss", "shutdown") {
       "kill" => kill()
       "power loss" => power_loss()
@@ -38,7 +39,7 @@ test "the sequence carries on, however the server stopped" {
     }
 
     start([])
-    expect send("bob", "ISSUE 1.00 Acme") == "OK 1002"
+    expect send("bob", "ISSUE 1.00 Acme") == "OK 1002 One dollar and zero cents"
   })
 }
 
@@ -56,6 +57,6 @@ test "a line that isn't a request closes the connection, and the lines after it 
     line = each("HELLO", "ISSUE 1.00 {"a".repeat(2_000)}")
     reply = write_bytes("ann", "{line}\nISSUE 1.00 Acme\n", 1s)
     expect reply.bytes() == "ERR bad_request\n" and reply.is_closed()
-    expect send("bob", "ISSUE 1.00 Acme") == "OK 1001"
+    expect send("bob", "ISSUE 1.00 Acme") == "OK 1001 One dollar and zero cents"
   })
 }

@@ -5,6 +5,7 @@ import server/listener
 import ./engine
 import ./protocol
 import ./refusal { Refusal }
+import ./words { in_words }
 
 const max_line_size = 1_024
 
@@ -35,7 +36,10 @@ pub fn handle_connection(edit connection: listener.Connection) {
 
 fn respond(edit connection: listener.Connection, line: [u8]) {
   match protocol.parse(line) {
-    :issue(order) => connection.send("OK {engine.execute(:issue(order)).number}\n")
+    :issue(order) => {
+      cheque = engine.execute(:issue(order))
+      connection.send("OK {cheque.number} {in_words(cheque.order.amount)}\n")
+    }
   }
 
   // The next request may have arrived already, and this reply shouldn't wait while that's saved.
