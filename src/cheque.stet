@@ -13,8 +13,13 @@ fn is_printable(text: Str) -> Bool { not text.char_list().any(c => c.is_unsafe_t
 // What a terminal asks a cheque for.
 pub data Order { payee: Payee, amount: Amount }
 
-pub type Cheque { pub readonly number: Int, pub readonly order: Order }
+// Which terminal took a step, and when.
+pub data Stamp { by: Text, at: Moment }
+
+pub type Cheque { pub readonly number: Int, pub readonly order: Order, pub readonly issued: Stamp }
 
 pub Cheque is Bytes
 
-pub fn Cheque.new(number: Int, order: Order) -> Cheque { Cheque { number, order } }
+pub fn Cheque.new(number: Int, order: Order, issued: Stamp) -> Cheque {
+  Cheque { number, order, issued }
+}

@@ -3,11 +3,14 @@ import bytes { Bytes }
 import error
 import server/config
 import server/state_machine
-import ./cheque { Cheque, Order }
+import ./cheque { Cheque, Order, Stamp }
 import ./refusal { Refusal }
 import ./register { FirstNumber, Register }
+import ./sign_in { Caller }
 
-pub type Command = issue(Order)
+pub type Action = issue(Order)
+
+pub data Command { action: Action, stamp: Stamp }
 
 pub Command is Bytes
 
@@ -19,8 +22,8 @@ pub shared port Engine =
   state_machine.Machine<Register, Command, WholeRegister, Cheque, Refusal, Listing>
 
 fn apply(edit register: Register, command: Command) -> Cheque fails Refusal {
-  match command {
-    :issue(order) => register.issue(order)
+  match command.action {
+    :issue(order) => register.issue(order, command.stamp)
   }
 }
 
@@ -51,8 +54,11 @@ fn check_first_number(given: FirstNumber) {
   }
 }
 
-// Returns the cheque as the command left it, once that's on disk.
-pub fn execute(command: Command) -> Cheque { state_machine.execute(Engine, command) }
+// Returns the cheque as the action left it, once that's on disk.
+pub fn execute(caller: Caller, action: Action) -> Cheque {
+  stamp = Stamp { by: caller.terminal_name(), at: Clock.now() }
+  state_machine.execute(Engine, Command { action, stamp })
+}
 
 // Returns the whole register as it was at one moment.
 pub fn listing() -> Listing { state_machine.look_up(Engine, WholeRegister {}) }

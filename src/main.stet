@@ -9,6 +9,7 @@ import server/listener
 import server/state_machine
 import ./engine { Engine }
 import ./register { FirstNumber }
+import ./sign_in { Tokens }
 import ./talk
 
 data Options is cli.Cli {
@@ -17,13 +18,13 @@ data Options is cli.Cli {
   first_number: FirstNumber,  // the number of the register's first cheque
 }
 
-fn serve(address: net.Address) {
+fn serve(address: net.Address, tokens: Tokens) {
   has_listened = listener.serve(
     address.host,
     address.port,
     talk.options,
     port => Console.line("listening on {address.line_with_port(port)}"),
-    connection => talk.handle_connection(edit connection),
+    connection => talk.handle_connection(edit connection, tokens),
     talk.send_goodbye,
   )
   if not has_listened { fail config.exit_error(1, "can't listen for terminals") }
@@ -34,7 +35,8 @@ fn serve(address: net.Address) {
 fn main() {
   system.private_file_modes()  // so that this machine's other users can't read the register
   options = cli.read<Options>("cheque-run")
+  tokens = sign_in.tokens_from_env()
   with Engine = state_machine.new() {
-    engine.run(options.data.path(), options.first_number, () => serve(options.listen))
+    engine.run(options.data.path(), options.first_number, () => serve(options.listen, tokens))
   }
 }

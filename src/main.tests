@@ -1,15 +1,39 @@
 // These tests run the real main on a simulated network, disk and clock.
-import server/scenarios { checkpoint, kill, power_loss, send_sigterm, start, write_bytes }
+import server/scenarios { checkpoint, close, kill, power_loss, send_sigterm, start, write_bytes }
 
 with scenarios
+
+const terminals: [Str] = ["ann", "bob", "cyd"]
 
 fn flags(first_number: Str) -> List<Text> {
   ["--listen", "127.0.0.1:8090", "--data", "data", "--first-number", first_number]
 }
 
+fn token(name: Str) -> Text { "{name}-0123456789abcdef" }
+
+fn token_list(names: [Str]) -> Text { names.map(name => "{name}:{token(name)}").join(",") }
+
+// Starts the server with three terminals and an auditor, each signed in on a connection of its
+// name.
 fn with_server(scene: fn()) {
-  settings = flags("1001")
-  scenarios.run(main, settings: settings.map(setting => setting[..]), scene)
+  var settings = flags("1001")
+  settings.push("TERMINAL_TOKENS={token_list(terminals)}")
+  settings.push("AUDITOR_TOKENS={token_list(["auditor"])}")
+  scenarios.run(main, settings: settings.map(setting => setting[..]), () => {
+    connect_all()
+    scene()
+  })
+}
+
+fn connect_all() {
+  for name in terminals { expect send(name, "TERMINAL {token(name)}") == "OK" }
+  expect send("auditor", "AUDITOR {token("auditor")}") == "OK"
+}
+
+fn reconnect_all() {
+  for name in terminals { close(name) }
+  close("auditor")
+  connect_all()
 }
 
 // Sends a request on the named connection, which stays open. Returns the reply, which is empty if
@@ -39,6 +63,7 @@ test "the sequence carries on, however the server stopped" {
     }
 
     start([])
+    reconnect_all()
     expect send("bob", "ISSUE 1.00 Acme") == "OK 1002 One dollar and zero cents"
   })
 }
@@ -58,5 +83,36 @@ test "a line that isn't a request closes the connection, and the lines after it 
     reply = write_bytes("ann", "{line}\nISSUE 1.00 Acme\n", 1s)
     expect reply.bytes() == "ERR bad_request\n" and reply.is_closed()
     expect send("bob", "ISSUE 1.00 Acme") == "OK 1001 One dollar and zero cents"
+  })
+}
+
+test "nothing is done for a caller without a token for its role" {
+  with_server(() => {
+    (line, reason) = each(
+      ("ISSUE 1.00 Acme", "bad_request"),
+      ("TERMINAL", "bad_token"),
+      ("TERMINAL {token("eve")}", "bad_token"),
+      ("TERMINAL {token("auditor")}", "bad_token"),
+      ("AUDITOR {token("ann")}", "bad_token"),
+    )
+    reply = write_bytes("eve", "{line}\nISSUE 1.00 Acme\n", 1s)
+    expect reply.bytes() == "ERR {reason}\n" and reply.is_closed()
+    expect send("ann", "ISSUE 1.00 Acme").starts_with("OK 1001 ")
+  })
+}
+
+test "an auditor can't change the register" {
+  with_server(() => {
+    expect send("auditor", "ISSUE 1.00 Acme") == "ERR forbidden"
+    expect send("ann", "ISSUE 1.00 Acme").starts_with("OK 1001 ")
+  })
+}
+
+test "the server won't start if an auditor has a terminal's token" {
+  with_server(() => {
+    send_sigterm()
+    since = checkpoint()
+    start(["AUDITOR_TOKENS=auditor:{token("ann")}"])
+    expect since.exit_codes() == [2]
   })
 }

@@ -1,8 +1,19 @@
 // Parses a line into a request. README.md lists the commands.
 import ./cheque { Amount, Dollars, Order, Payee }
 import ./refusal { Refusal }
+import ./sign_in { Role }
 
 pub type Request = issue(Order)
+
+// Parses a connection's first line, and returns the role that it asks for and its token.
+pub fn parse_sign_in(line: [u8]) -> (Role, Text) {
+  (verb, token) = first_word(line.utf8() else fail Refusal.bad_request)
+  match verb {
+    "TERMINAL" => (:terminal, token)
+    "AUDITOR" => (:auditor, token)
+    else => fail Refusal.bad_request
+  }
+}
 
 pub fn parse(line: [u8]) -> Request {
   (verb, rest) = first_word(line.utf8() else fail Refusal.bad_request)

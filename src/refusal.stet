@@ -1,2 +1,13 @@
 // Why a request was turned down. A refused request changes nothing.
-pub type Refusal = bad_request | bad_amount | amount_too_large | bad_payee
+//
+// A line that isn't a request ends the connection, since the client may be speaking another
+// protocol, and its later lines mustn't run as commands.
+pub table Refusal  | ends_connection: Bool {
+  bad_request      | true
+  bad_token        | true
+  try_later        | true
+  forbidden        | false
+  bad_amount       | false
+  amount_too_large | false
+  bad_payee        | false
+}

@@ -1,7 +1,7 @@
 // The cheque register: every number that has been issued, in order.
 import bytes { Bytes }
 import server/state_machine
-import ./cheque { Cheque, Order }
+import ./cheque { Cheque, Order, Stamp }
 
 // The number on the first sheet of the stock.
 pub type FirstNumber = Int where 0 <= it <= 999_999_999_999
@@ -18,10 +18,10 @@ pub fn Register.new(first_number: FirstNumber) -> Register { Register { first_nu
 
 fn Register.next_number(self) -> Int { @first_number + @cheques.size }
 
-pub fn Register.issue(edit self, order: Order) -> Cheque {
+pub fn Register.issue(edit self, order: Order, stamp: Stamp) -> Cheque {
   claim result.number == old (@first_number + @cheques.size) and result.order == order
 
-  cheque = Cheque(@next_number(), order)
+  cheque = Cheque(@next_number(), order, stamp)
   @cheques.push(Frozen.of(cheque))
   cheque
 }

@@ -1,10 +1,11 @@
-// Handles one connection: it reads each line, carries it out, and sends the reply.
+// Handles one connection: it signs the caller in, and then answers each request in turn.
 import error
 import net
 import server/listener
 import ./engine
 import ./protocol
 import ./refusal { Refusal }
+import ./sign_in { Caller, Tokens }
 import ./words { in_words }
 
 const max_line_size = 1_024
@@ -15,15 +16,19 @@ pub const options: listener.Options = listener.Options {
   shutdown_timeout: 4s,
 }
 
-pub fn handle_connection(edit connection: listener.Connection) {
+pub fn handle_connection(edit connection: listener.Connection, tokens: Tokens) {
+  caller = read_sign_in(edit connection, tokens) catch Refusal(reason) {
+    return connection.send("ERR {reason.name}\n")
+  }
+
+  connection.send("OK\n")
   loop {
-    connection.mark_idle()  // A shutdown doesn't wait for a connection that is between requests.
-    line = connection.read_line(max_line_size)
-    respond(edit connection, line) catch e {
+    respond(edit connection, caller) catch e {
       match e {
-        // The client may be speaking another protocol, so its later lines mustn't run as commands.
-        Refusal(:bad_request) => return connection.send("ERR bad_request\n")
-        Refusal(reason) => connection.send("ERR {reason.name}\n")
+        Refusal(reason) => {
+          connection.send("ERR {reason.name}\n")
+          if reason.ends_connection { return }
+        }
         error.Error(failure) => {
           Log.line("the register is unavailable: {failure}")
           return connection.send("ERR unavailable\n")
@@ -34,16 +39,26 @@ pub fn handle_connection(edit connection: listener.Connection) {
   }
 }
 
-fn respond(edit connection: listener.Connection, line: [u8]) {
-  match protocol.parse(line) {
+fn next_line(edit connection: listener.Connection) -> List<u8> {
+  // The next request may have arrived already, and the last reply shouldn't wait while it's saved.
+  connection.flush()
+  connection.mark_idle()  // A shutdown doesn't wait for a connection that is between requests.
+  connection.read_line(max_line_size)
+}
+
+fn read_sign_in(edit connection: listener.Connection, tokens: Tokens) -> Caller {
+  (role, token) = protocol.parse_sign_in(next_line(edit connection))
+  tokens.verify(connection.socket, role, token)
+}
+
+// Reads one request, and replies to it.
+fn respond(edit connection: listener.Connection, caller: Caller) {
+  match protocol.parse(next_line(edit connection)) {
     :issue(order) => {
-      cheque = engine.execute(:issue(order))
+      cheque = engine.execute(caller, :issue(order))
       connection.send("OK {cheque.number} {in_words(cheque.order.amount)}\n")
     }
   }
-
-  // The next request may have arrived already, and this reply shouldn't wait while that's saved.
-  connection.flush()
 }
 
 // The listener calls this whenever a connection ends, unless handle_connection returned normally.

@@ -1,0 +1,41 @@
+// Who is on a connection. A terminal or an auditor shows its token once, on its first line.
+import net
+import server/auth_throttle
+import server/config
+import ./refusal { Refusal }
+
+pub type Role = terminal | auditor
+
+// Only this module can make one, so a Caller has shown a token.
+pub type Caller { name: Text, role: Role }
+
+pub type Tokens { terminals: config.Tokens, auditors: config.Tokens }
+
+pub fn tokens_from_env() -> Tokens {
+  terminals = config.tokens_from_env("TERMINAL_TOKENS")
+  auditors = config.tokens_from_env("AUDITOR_TOKENS")
+  if auditors.overlaps(terminals) {
+    fail config.invalid("AUDITOR_TOKENS", "an auditor can't share a token with a terminal")
+  }
+
+  Tokens { terminals, auditors }
+}
+
+pub fn Tokens.verify(self, socket: net.Conn, role: Role, token: Str) -> Caller {
+  outcome = match role {
+    :terminal => auth_throttle.verify_token_text(socket, token, @terminals)
+    :auditor => auth_throttle.verify_token_text(socket, token, @auditors)
+  }
+
+  match outcome {
+    :valid(name) => Caller { name, role }
+    :invalid => fail Refusal.bad_token
+    :try_later => fail Refusal.try_later
+  }
+}
+
+// Returns the name that a change goes under in the register. Only a terminal may make one.
+pub fn Caller.terminal_name(self) -> Text {
+  if @role is not :terminal { fail Refusal.forbidden }
+  @name
+}
