@@ -1,5 +1,6 @@
-// What's on a cheque.
+// One cheque: what's on it, and what can become of it.
 import bytes { Bytes }
+import ./refusal { Refusal }
 
 pub type Dollars = Decimal(2)
 
@@ -16,10 +17,67 @@ pub data Order { payee: Payee, amount: Amount }
 // Which terminal took a step, and when.
 pub data Stamp { by: Text, at: Moment }
 
-pub type Cheque { pub readonly number: Int, pub readonly order: Order, pub readonly issued: Stamp }
+pub type VoidReason = spoiled | cancelled
+
+pub data Void { reason: VoidReason, stamp: Stamp }
+
+pub type Fate = pending | printed | voided
+
+// What a terminal says has become of a cheque.
+pub type Report = printed | voided(VoidReason)
+
+// A cheque that was printed and then cancelled has both `printed` and `voided`.
+pub type Cheque {
+  pub readonly number: Int,
+  pub readonly order: Order,
+  pub readonly issued: Stamp,
+  pub readonly printed: Stamp? = none,
+  pub readonly voided: Void? = none,
+}
 
 pub Cheque is Bytes
 
 pub fn Cheque.new(number: Int, order: Order, issued: Stamp) -> Cheque {
   Cheque { number, order, issued }
+}
+
+pub fn Cheque.fate(self) -> Fate {
+  if @voided is not none { :voided } else if @printed is not none { :printed } else { :pending }
+}
+
+// Returns the cheque with the report on its record. A report that's repeated changes nothing, so a
+// terminal that lost the reply can send it again.
+pub fn Cheque.after(self, report: Report, stamp: Stamp) -> Cheque {
+  claim succeeds == accepts(self, report)
+  claim if succeeds { shows(result, report) and keeps_trail(self, result) }
+
+  match (report, @fate()) {
+    (:printed, :pending) => Cheque { ..self, printed: stamp }
+    (:printed, :printed) | (:voided(_), :voided) => self
+    (:printed, :voided) => fail Refusal.already_voided
+    (:voided(:spoiled), :printed) => fail Refusal.already_printed
+    (:voided(reason), :pending | :printed) => Cheque { ..self, voided: Void { reason, stamp } }
+  }
+}
+
+// A void can't be printed, and a cheque that printed well can be cancelled but not spoiled.
+pub spec fn accepts(cheque: Cheque, report: Report) -> Bool {
+  match report {
+    :printed => cheque.voided is none
+    :voided(:spoiled) => cheque.printed is none or cheque.voided is not none
+    :voided(:cancelled) => true
+  }
+}
+
+pub spec fn shows(cheque: Cheque, report: Report) -> Bool {
+  cheque.fate() == if report is :printed { Fate.printed } else { Fate.voided }
+}
+
+// Nothing on a cheque's record is rewritten, and a void is final.
+pub spec fn keeps_trail(was: Cheque, now: Cheque) -> Bool {
+  now.number == was.number
+    and now.order == was.order
+    and now.issued == was.issued
+    and (was.printed is none or now.printed == was.printed)
+    and (was.voided is none or now == was)
 }

@@ -3,12 +3,12 @@ import bytes { Bytes }
 import error
 import server/config
 import server/state_machine
-import ./cheque { Cheque, Order, Stamp }
+import ./cheque { Cheque, Order, Report, Stamp }
 import ./refusal { Refusal }
 import ./register { FirstNumber, Register }
 import ./sign_in { Caller }
 
-pub type Action = issue(Order)
+pub type Action = issue(Order) | settle(number: Int, report: Report)
 
 pub data Command { action: Action, stamp: Stamp }
 
@@ -24,6 +24,7 @@ pub shared port Engine =
 fn apply(edit register: Register, command: Command) -> Cheque fails Refusal {
   match command.action {
     :issue(order) => register.issue(order, command.stamp)
+    :settle(number, report) => register.settle(number, report, command.stamp)
   }
 }
 

@@ -53,9 +53,10 @@ test "terminals share one sequence, and a refused request uses no number" {
   })
 }
 
-test "the sequence carries on, however the server stopped" {
+test "the sequence carries on and a void stays void, however the server stopped" {
   with_server(() => {
     expect send("ann", "ISSUE 1.00 Acme") == "OK 1001 One dollar and zero cents"
+    expect send("ann", "SPOILED 1001") == "OK 1001 voided"
     match each("kill", "power loss", "shutdown") {
       "kill" => kill()
       "power loss" => power_loss()
@@ -64,6 +65,7 @@ test "the sequence carries on, however the server stopped" {
 
     start([])
     reconnect_all()
+    expect send("bob", "PRINTED 1001") == "ERR already_voided"
     expect send("bob", "ISSUE 1.00 Acme") == "OK 1002 One dollar and zero cents"
   })
 }
@@ -105,6 +107,9 @@ test "an auditor can't change the register" {
   with_server(() => {
     expect send("auditor", "ISSUE 1.00 Acme") == "ERR forbidden"
     expect send("ann", "ISSUE 1.00 Acme").starts_with("OK 1001 ")
+    for verb in ["PRINTED", "SPOILED", "CANCEL"] {
+      expect send("auditor", "{verb} 1001") == "ERR forbidden"
+    }
   })
 }
 
@@ -114,5 +119,29 @@ test "the server won't start if an auditor has a terminal's token" {
     since = checkpoint()
     start(["AUDITOR_TOKENS=auditor:{token("ann")}"])
     expect since.exit_codes() == [2]
+  })
+}
+
+test "each report gets the answer that the cheque's fate allows" {
+  with_server(() => {
+    (earlier, replies) = each(
+      ("", ["OK 1001 printed", "OK 1001 voided", "OK 1001 voided"]),
+      ("PRINTED", ["OK 1001 printed", "ERR already_printed", "OK 1001 voided"]),
+      ("SPOILED", ["ERR already_voided", "OK 1001 voided", "OK 1001 voided"]),
+      ("CANCEL", ["ERR already_voided", "OK 1001 voided", "OK 1001 voided"]),
+    )
+    (verb, reply) = each(("PRINTED", replies[0]), ("SPOILED", replies[1]), ("CANCEL", replies[2]))
+    expect send("ann", "ISSUE 1.00 Acme").starts_with("OK 1001 ")
+    if earlier != "" { expect send("ann", "{earlier} 1001").starts_with("OK 1001 ") }
+    expect send("bob", "{verb} 1001") == reply
+  })
+}
+
+test "a number that hasn't been issued can't be settled" {
+  with_server(() => {
+    expect send("ann", "ISSUE 1.00 Acme").starts_with("OK 1001 ")
+    for number in ["1000", "1002", "0", "-1001", "", "1001 x", "9223372036854775807"] {
+      expect send("ann", "CANCEL {number}") == "ERR unknown_number"
+    }
   })
 }

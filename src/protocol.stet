@@ -1,9 +1,9 @@
 // Parses a line into a request. README.md lists the commands.
-import ./cheque { Amount, Dollars, Order, Payee }
+import ./cheque { Amount, Dollars, Order, Payee, Report }
 import ./refusal { Refusal }
 import ./sign_in { Role }
 
-pub type Request = issue(Order)
+pub type Request = issue(Order) | settle(number: Int, report: Report)
 
 // Parses a connection's first line, and returns the role that it asks for and its token.
 pub fn parse_sign_in(line: [u8]) -> (Role, Text) {
@@ -19,6 +19,9 @@ pub fn parse(line: [u8]) -> Request {
   (verb, rest) = first_word(line.utf8() else fail Refusal.bad_request)
   match verb {
     "ISSUE" => :issue(parse_order(rest))
+    "PRINTED" => :settle(parse_number(rest), :printed)
+    "SPOILED" => :settle(parse_number(rest), :voided(:spoiled))
+    "CANCEL" => :settle(parse_number(rest), :voided(:cancelled))
     else => fail Refusal.bad_request
   }
 }
@@ -28,6 +31,8 @@ fn first_word(text: Str) -> (Str, Str) {
   (word, rest) = text.cut(' ')
   (word, rest else "")
 }
+
+fn parse_number(text: Str) -> Int { text.parse_digits(10) else fail Refusal.unknown_number }
 
 fn parse_order(text: Str) -> Order {
   (amount, payee) = first_word(text)

@@ -10,4 +10,7 @@ pub table Refusal  | ends_connection: Bool {
   bad_amount       | false
   amount_too_large | false
   bad_payee        | false
+  unknown_number   | false
+  already_printed  | false
+  already_voided   | false
 }

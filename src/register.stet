@@ -1,7 +1,8 @@
 // The cheque register: every number that has been issued, in order.
 import bytes { Bytes }
 import server/state_machine
-import ./cheque { Cheque, Order, Stamp }
+import ./cheque { Cheque, Order, Report, Stamp, accepts, keeps_trail, shows }
+import ./refusal { Refusal }
 
 // The number on the first sheet of the stock.
 pub type FirstNumber = Int where 0 <= it <= 999_999_999_999
@@ -14,6 +15,13 @@ pub type Register {
   // The numbers run on from the first, with no gap and no repeat.
   claim every index, cheque in @cheques { cheque.number == @first_number + index }
 
+  // No command drops a cheque, rewrites its record or brings a void back.
+  claim every method except [restore] {
+    @first_number == old @first_number
+      and @cheques.size >= old @cheques.size
+      and every index, was in old @cheques { keeps_trail(was.value, @cheques[index].value) }
+  }
+
 pub fn Register.new(first_number: FirstNumber) -> Register { Register { first_number } }
 
 fn Register.next_number(self) -> Int { @first_number + @cheques.size }
@@ -23,6 +31,28 @@ pub fn Register.issue(edit self, order: Order, stamp: Stamp) -> Cheque {
 
   cheque = Cheque(@next_number(), order, stamp)
   @cheques.push(Frozen.of(cheque))
+  cheque
+}
+
+// Records what became of a cheque, and returns it.
+pub fn Register.settle(edit self, number: Int, report: Report, stamp: Stamp) -> Cheque {
+  spec place = number - (old @first_number)
+  claim succeeds == ((old @cheques).get(place) is some(was) and accepts(was.value, report))
+  claim if succeeds { result.number == number and shows(result, report) }
+
+  // Only that cheque changes, and none does if the report is refused.
+  claim if succeeds {
+    @cheques.size == old @cheques.size
+      and @cheques[place].value == result
+      and every index, was in old @cheques { index == place or @cheques[index] == was }
+  }
+
+  claim if fails { identical(self, old self) }
+
+  if not (@first_number <= number < @next_number()) { fail Refusal.unknown_number }
+  index = number - @first_number
+  cheque = @cheques[index].after(report, stamp)
+  @cheques[index] = Frozen.of(cheque)
   cheque
 }
 

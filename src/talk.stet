@@ -58,6 +58,10 @@ fn respond(edit connection: listener.Connection, caller: Caller) {
       cheque = engine.execute(caller, :issue(order))
       connection.send("OK {cheque.number} {in_words(cheque.order.amount)}\n")
     }
+    :settle(number, report) => {
+      cheque = engine.execute(caller, :settle(number, report))
+      connection.send("OK {cheque.number} {cheque.fate().name}\n")
+    }
   }
 }
 
