@@ -11,8 +11,11 @@ pub type Payee = Text where it.size <= 200 and not it.is_blank() and is_printabl
 
 fn is_printable(text: Str) -> Bool { not text.char_list().any(c => c.is_unsafe_to_print()) }
 
+// A terminal's own name for one request, by which a retry is told from a second cheque.
+pub type Reference = Text where 1 <= it.size <= 64 and it.bytes.all(byte => byte is '!'..='~')
+
 // What a terminal asks a cheque for.
-pub data Order { payee: Payee, amount: Amount }
+pub data Order { reference: Reference, payee: Payee, amount: Amount }
 
 // Which terminal took a step, and when.
 pub data Stamp { by: Text, at: Moment }

@@ -44,18 +44,18 @@ fn send(connection: Str, request: Str) -> Text {
 
 test "terminals share one sequence, and a refused request uses no number" {
   with_server(() => {
-    expect send("ann", "ISSUE 12.50 Acme Ltd") == "OK 1001 Twelve dollars and fifty cents"
-    expect send("bob", "ISSUE 1000000000.00 Acme Ltd") == "ERR amount_too_large"
-    expect send("bob", "ISSUE 12.5 Acme Ltd") == "ERR bad_amount"
-    expect send("bob", "ISSUE 12.50") == "ERR bad_payee"
-    expect send("bob", "ISSUE 999999999.99 Acme Ltd")
+    expect send("ann", "ISSUE r1 12.50 Acme Ltd") == "OK 1001 Twelve dollars and fifty cents"
+    expect send("bob", "ISSUE r1 1000000000.00 Acme Ltd") == "ERR amount_too_large"
+    expect send("bob", "ISSUE r1 12.5 Acme Ltd") == "ERR bad_amount"
+    expect send("bob", "ISSUE r1 12.50") == "ERR bad_payee"
+    expect send("bob", "ISSUE r1 999999999.99 Acme Ltd")
       .starts_with("OK 1002 Nine hundred ninety-nine")
   })
 }
 
 test "the sequence carries on and a void stays void, however the server stopped" {
   with_server(() => {
-    expect send("ann", "ISSUE 1.00 Acme") == "OK 1001 One dollar and zero cents"
+    expect send("ann", "ISSUE r1 1.00 Acme") == "OK 1001 One dollar and zero cents"
     expect send("ann", "SPOILED 1001") == "OK 1001 voided"
     match each("kill", "power loss", "shutdown") {
       "kill" => kill()
@@ -66,7 +66,7 @@ test "the sequence carries on and a void stays void, however the server stopped"
     start([])
     reconnect_all()
     expect send("bob", "PRINTED 1001") == "ERR already_voided"
-    expect send("bob", "ISSUE 1.00 Acme") == "OK 1002 One dollar and zero cents"
+    expect send("bob", "ISSUE r1 1.00 Acme") == "OK 1002 One dollar and zero cents"
   })
 }
 
@@ -81,32 +81,32 @@ test "a register won't start with another first number" {
 
 test "a line that isn't a request closes the connection, and the lines after it aren't run" {
   with_server(() => {
-    line = each("HELLO", "ISSUE 1.00 {"a".repeat(2_000)}")
-    reply = write_bytes("ann", "{line}\nISSUE 1.00 Acme\n", 1s)
+    line = each("HELLO", "ISSUE r1 1.00 {"a".repeat(2_000)}")
+    reply = write_bytes("ann", "{line}\nISSUE r1 1.00 Acme\n", 1s)
     expect reply.bytes() == "ERR bad_request\n" and reply.is_closed()
-    expect send("bob", "ISSUE 1.00 Acme") == "OK 1001 One dollar and zero cents"
+    expect send("bob", "ISSUE r1 1.00 Acme") == "OK 1001 One dollar and zero cents"
   })
 }
 
 test "nothing is done for a caller without a token for its role" {
   with_server(() => {
     (line, reason) = each(
-      ("ISSUE 1.00 Acme", "bad_request"),
+      ("ISSUE r1 1.00 Acme", "bad_request"),
       ("TERMINAL", "bad_token"),
       ("TERMINAL {token("eve")}", "bad_token"),
       ("TERMINAL {token("auditor")}", "bad_token"),
       ("AUDITOR {token("ann")}", "bad_token"),
     )
-    reply = write_bytes("eve", "{line}\nISSUE 1.00 Acme\n", 1s)
+    reply = write_bytes("eve", "{line}\nISSUE r1 1.00 Acme\n", 1s)
     expect reply.bytes() == "ERR {reason}\n" and reply.is_closed()
-    expect send("ann", "ISSUE 1.00 Acme").starts_with("OK 1001 ")
+    expect send("ann", "ISSUE r1 1.00 Acme").starts_with("OK 1001 ")
   })
 }
 
 test "an auditor can't change the register" {
   with_server(() => {
-    expect send("auditor", "ISSUE 1.00 Acme") == "ERR forbidden"
-    expect send("ann", "ISSUE 1.00 Acme").starts_with("OK 1001 ")
+    expect send("auditor", "ISSUE r1 1.00 Acme") == "ERR forbidden"
+    expect send("ann", "ISSUE r1 1.00 Acme").starts_with("OK 1001 ")
     for verb in ["PRINTED", "SPOILED", "CANCEL"] {
       expect send("auditor", "{verb} 1001") == "ERR forbidden"
     }
@@ -131,7 +131,7 @@ test "each report gets the answer that the cheque's fate allows" {
       ("CANCEL", ["ERR already_voided", "OK 1001 voided", "OK 1001 voided"]),
     )
     (verb, reply) = each(("PRINTED", replies[0]), ("SPOILED", replies[1]), ("CANCEL", replies[2]))
-    expect send("ann", "ISSUE 1.00 Acme").starts_with("OK 1001 ")
+    expect send("ann", "ISSUE r1 1.00 Acme").starts_with("OK 1001 ")
     if earlier != "" { expect send("ann", "{earlier} 1001").starts_with("OK 1001 ") }
     expect send("bob", "{verb} 1001") == reply
   })
@@ -139,9 +139,33 @@ test "each report gets the answer that the cheque's fate allows" {
 
 test "a number that hasn't been issued can't be settled" {
   with_server(() => {
-    expect send("ann", "ISSUE 1.00 Acme").starts_with("OK 1001 ")
+    expect send("ann", "ISSUE r1 1.00 Acme").starts_with("OK 1001 ")
     for number in ["1000", "1002", "0", "-1001", "", "1001 x", "9223372036854775807"] {
       expect send("ann", "CANCEL {number}") == "ERR unknown_number"
     }
+  })
+}
+
+test "a retry gets the same number, even after a restart, and uses no other" {
+  with_server(() => {
+    reply = send("ann", "ISSUE r1 1.00 Acme")
+    if each(false, true) { power_loss() } else { send_sigterm() }
+    start([])
+    reconnect_all()
+    expect send("ann", "ISSUE r1 1.00 Acme") == reply
+    expect send("ann", "ISSUE r1 2.00 Acme") == "ERR reference_reused"
+    expect send("ann", "ISSUE r1 1.00 Apex") == "ERR reference_reused"
+    expect send("bob", "ISSUE r1 1.00 Acme").starts_with("OK 1002 ")
+    expect send("ann", "ISSUE r2 1.00 Acme").starts_with("OK 1003 ")
+  })
+}
+
+test "a late retry doesn't hand out a number that's printed or void" {
+  with_server(() => {
+    (verb, fate) = each(("PRINTED", "printed"), ("SPOILED", "voided"), ("CANCEL", "voided"))
+    expect send("ann", "ISSUE r1 1.00 Acme").starts_with("OK 1001 ")
+    expect send("bob", "{verb} 1001") == "OK 1001 {fate}"
+    expect send("ann", "ISSUE r1 1.00 Acme") == "ERR already_{fate}"
+    expect send("ann", "ISSUE r2 1.00 Acme").starts_with("OK 1002 ")
   })
 }

@@ -1,5 +1,5 @@
 // Parses a line into a request. README.md lists the commands.
-import ./cheque { Amount, Dollars, Order, Payee, Report }
+import ./cheque { Amount, Dollars, Order, Payee, Reference, Report }
 import ./refusal { Refusal }
 import ./sign_in { Role }
 
@@ -35,8 +35,13 @@ fn first_word(text: Str) -> (Str, Str) {
 fn parse_number(text: Str) -> Int { text.parse_digits(10) else fail Refusal.unknown_number }
 
 fn parse_order(text: Str) -> Order {
-  (amount, payee) = first_word(text)
-  Order { amount: parse_amount(amount), payee: Payee.of(payee.trim()) else fail Refusal.bad_payee }
+  (reference, rest) = first_word(text)
+  (amount, payee) = first_word(rest)
+  Order {
+    reference: Reference.of(reference) else fail Refusal.bad_reference,
+    amount: parse_amount(amount),
+    payee: Payee.of(payee.trim()) else fail Refusal.bad_payee,
+  }
 }
 
 // The point and both places are required, so that a count of cents can't pass for dollars.

@@ -16,12 +16,17 @@ test "an amount needs digits, a point and two places" {
   expect parse_amount(text) fails :bad_amount
 }
 
-expect parse_order("1.00  Café Müller & Co ").payee == "Café Müller & Co"
-expect parse_order("1.00 {"a".repeat(200)}").payee.size == 200
+expect parse_order("r1 1.00  Café Müller & Co ").payee == "Café Müller & Co"
+expect parse_order("r1 1.00 {"a".repeat(200)}").payee.size == 200
 
 test "a payee has to be printable" {
   payee = each("", "  ", "a\rb", "a\u{1b}[2J", "a\u{202e}b", "a".repeat(201))
-  expect parse_order("1.00 {payee}") fails :bad_payee
+  expect parse_order("r1 1.00 {payee}") fails :bad_payee
+}
+
+test "a reference is a word of up to 64 printable ASCII characters" {
+  expect parse_order("{"r".repeat(64)} 1.00 Acme").reference.size == 64
+  expect parse_order("{each("", "é", "a\tb", "r".repeat(65))} 1.00 Acme") fails :bad_reference
 }
 
 test "any line is parsed or refused, without a panic" (line: List<u8>) {

@@ -7,9 +7,11 @@ pub table Refusal  | ends_connection: Bool {
   bad_token        | true
   try_later        | true
   forbidden        | false
+  bad_reference    | false
   bad_amount       | false
   amount_too_large | false
   bad_payee        | false
+  reference_reused | false
   unknown_number   | false
   already_printed  | false
   already_voided   | false

@@ -1,19 +1,33 @@
 // The cheque register: every number that has been issued, in order.
 import bytes { Bytes }
 import server/state_machine
-import ./cheque { Cheque, Order, Report, Stamp, accepts, keeps_trail, shows }
+import ./cheque { Cheque, Order, Reference, Report, Stamp, accepts, keeps_trail, shows }
 import ./refusal { Refusal }
 
 // The number on the first sheet of the stock.
 pub type FirstNumber = Int where 0 <= it <= 999_999_999_999
 
+// Each terminal chooses its references without knowing the others'.
+data RequestKey { terminal: Text, reference: Reference }
+
+fn key_of(cheque: Cheque) -> RequestKey {
+  RequestKey { terminal: cheque.issued.by, reference: cheque.order.reference }
+}
+
 // Each cheque is Frozen, so that a copy of the whole list is cheap.
 pub type Register {
   pub readonly first_number: FirstNumber,
   pub readonly cheques: List<Frozen<Cheque>> = [],
+  index_of: Map<RequestKey, Size> = Map(),
 }
   // The numbers run on from the first, with no gap and no repeat.
   claim every index, cheque in @cheques { cheque.number == @first_number + index }
+
+  // No request has two cheques.
+  claim every index, cheque in @cheques { @index_of.get(key_of(cheque.value)) == index }
+  claim every key, index in @index_of {
+    index < @cheques.size and key_of(@cheques[index].value) == key
+  }
 
   // No command drops a cheque, rewrites its record or brings a void back.
   claim every method except [restore] {
@@ -26,12 +40,58 @@ pub fn Register.new(first_number: FirstNumber) -> Register { Register { first_nu
 
 fn Register.next_number(self) -> Int { @first_number + @cheques.size }
 
+// Issues the next number. If the terminal has sent this order before, it must have lost the reply,
+// so it gets the same cheque again, for as long as that's pending.
 pub fn Register.issue(edit self, order: Order, stamp: Stamp) -> Cheque {
-  claim result.number == old (@first_number + @cheques.size) and result.order == order
+  spec is_new = every was in old @cheques {
+    was.issued.by != stamp.by or was.order.reference != order.reference
+  }
+
+  // A new request always gets the next number, and no other request uses one.
+  claim if is_new {
+    succeeds
+      and result.number == old (@first_number + @cheques.size)
+      and @cheques == old @cheques + [Frozen.of(result)]
+  } else {
+    identical(self, old self)
+  }
+
+  claim if succeeds {
+    result.order == order and result.issued.by == stamp.by and result.fate() is :pending
+  }
+
+  // Nobody is handed a number that's void, printed or another terminal's.
+  claim if succeeds {
+    every was in old @cheques {
+      if was.number == result.number {
+        was.voided is none and was.printed is none and was.issued.by == stamp.by
+      }
+    }
+  }
+
+  if @index_of.get(RequestKey { terminal: stamp.by, reference: order.reference }) is some(index) {
+    return answer_retry(@cheques[index].value, order)
+  }
 
   cheque = Cheque(@next_number(), order, stamp)
-  @cheques.push(Frozen.of(cheque))
+  @append(cheque)
   cheque
+}
+
+fn answer_retry(earlier: Cheque, order: Order) -> Cheque {
+  if earlier.order != order { fail Refusal.reference_reused }
+  match earlier.fate() {
+    :pending => earlier
+    :printed => fail Refusal.already_printed
+    :voided => fail Refusal.already_voided
+  }
+}
+
+fn Register.append(edit self, cheque: Cheque) {
+  proved require cheque.number == @next_number() and not @index_of.has(key_of(cheque))
+
+  @index_of[key_of(cheque)] = @cheques.size
+  @cheques.push(Frozen.of(cheque))
 }
 
 // Records what became of a cheque, and returns it.
@@ -74,7 +134,8 @@ pub Register is state_machine.InRows {
       :first_number(number) => self = Register(number)
       :cheque(cheque) => {
         if cheque.number != @next_number() { panic("a snapshot's cheques are in sequence") }
-        @cheques.push(Frozen.of(cheque))
+        if @index_of.has(key_of(cheque)) { panic("a snapshot has one cheque for each request") }
+        @append(cheque)
       }
     }
   }
