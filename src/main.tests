@@ -1,4 +1,5 @@
 // These tests run the real main on a simulated network, disk and clock.
+import csv
 import server/scenarios { checkpoint, close, kill, power_loss, send_sigterm, start, write_bytes }
 
 with scenarios
@@ -40,6 +41,14 @@ fn reconnect_all() {
 // there wasn't one.
 fn send(connection: Str, request: Str) -> Text {
   write_bytes(connection, "{request}\n", 10s).bytes().utf8_lossy().trim_end()
+}
+
+// Downloads the register, and returns each row's number, fate, terminal and reference.
+fn audit() -> List<Text> {
+  (status, rest) = send("auditor", "AUDIT").cut('\n')
+  rows = csv.rows(rest else panic("there's a header"), ',')
+  expect status == "OK {rows.size - 1}"
+  rows[1..].map(row => "{row[0]} {row[1]} {row[5]} {row[4]}")
 }
 
 test "terminals share one sequence, and a refused request uses no number" {
@@ -167,5 +176,25 @@ test "a late retry doesn't hand out a number that's printed or void" {
     expect send("bob", "{verb} 1001") == "OK 1001 {fate}"
     expect send("ann", "ISSUE r1 1.00 Acme") == "ERR already_{fate}"
     expect send("ann", "ISSUE r2 1.00 Acme").starts_with("OK 1002 ")
+  })
+}
+
+test "the auditor gets every number with its fate, and the same after a restart" {
+  with_server(() => {
+    expect audit().is_empty()
+    for index in 0..4 { _ = send("ann", "ISSUE r{index} 1.00 Acme") }
+    for report in ["PRINTED 1001", "SPOILED 1002", "PRINTED 1004", "CANCEL 1004"] {
+      _ = send("bob", report)
+    }
+
+    expect audit()
+      == ["1001 printed ann r0", "1002 voided ann r1", "1003 pending ann r2", "1004 voided ann r3"]
+    download = send("auditor", "AUDIT")
+    expect download.contains(",ann,2027-03-01T09:00:")
+
+    if each(false, true) { power_loss() } else { send_sigterm() }
+    start([])
+    reconnect_all()
+    expect send(each("auditor", "cyd"), "AUDIT") == download
   })
 }

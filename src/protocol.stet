@@ -3,7 +3,7 @@ import ./cheque { Amount, Dollars, Order, Payee, Reference, Report }
 import ./refusal { Refusal }
 import ./sign_in { Role }
 
-pub type Request = issue(Order) | settle(number: Int, report: Report)
+pub type Request = issue(Order) | settle(number: Int, report: Report) | audit
 
 // Parses a connection's first line, and returns the role that it asks for and its token.
 pub fn parse_sign_in(line: [u8]) -> (Role, Text) {
@@ -22,6 +22,7 @@ pub fn parse(line: [u8]) -> Request {
     "PRINTED" => :settle(parse_number(rest), :printed)
     "SPOILED" => :settle(parse_number(rest), :voided(:spoiled))
     "CANCEL" => :settle(parse_number(rest), :voided(:cancelled))
+    "AUDIT" if rest.is_empty() => :audit
     else => fail Refusal.bad_request
   }
 }

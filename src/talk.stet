@@ -2,6 +2,7 @@
 import error
 import net
 import server/listener
+import ./audit
 import ./engine
 import ./protocol
 import ./refusal { Refusal }
@@ -61,6 +62,11 @@ fn respond(edit connection: listener.Connection, caller: Caller) {
     :settle(number, report) => {
       cheque = engine.execute(caller, :settle(number, report))
       connection.send("OK {cheque.number} {cheque.fate().name}\n")
+    }
+    :audit => {
+      listing = engine.listing()
+      connection.send("OK {listing.cheques.size}\n")
+      audit.write(listing.cheques, piece => connection.send(piece))
     }
   }
 }
