@@ -1,5 +1,8 @@
 // These tests run the real main on a simulated network, disk and clock.
+import concurrency_check
 import csv
+import sim
+import tasks
 import server/scenarios { checkpoint, close, kill, power_loss, send_sigterm, start, write_bytes }
 
 with scenarios
@@ -46,7 +49,7 @@ fn send(connection: Str, request: Str) -> Text {
 // Downloads the register, and returns each row's number, fate, terminal and reference.
 fn audit() -> List<Text> {
   (status, rest) = send("auditor", "AUDIT").cut('\n')
-  rows = csv.rows(rest else panic("there's a header"), ',')
+  rows = csv.rows(rest else panic("there's a header"), ',') catch e { panic("it's CSV: {e}") }
   expect status == "OK {rows.size - 1}"
   rows[1..].map(row => "{row[0]} {row[1]} {row[5]} {row[4]}")
 }
@@ -196,5 +199,92 @@ test "the auditor gets every number with its fate, and the same after a restart"
     start([])
     reconnect_all()
     expect send(each("auditor", "cyd"), "AUDIT") == download
+  })
+}
+
+// ## Terminals at the same moment
+
+test "terminals that ask at once get one number each, with no gap" {
+  with_server(() => {
+    replies =
+      simulate(only: [], () => tasks.map(terminals, name => send(name, "ISSUE r1 1.00 Acme")))
+    expect replies.sorted() == [1001, 1002, 1003].map(n => "OK {n} One dollar and zero cents")
+  })
+}
+
+test "a retry that races its original gets the same number" {
+  with_server(() => {
+    expect send("ann-again", "TERMINAL {token("ann")}") == "OK"
+    replies = simulate(
+      only: [],
+      () => tasks.map(["ann", "ann-again"], name => send(name, "ISSUE r1 1.00 Acme")),
+    )
+    expect replies.all(reply => reply.starts_with("OK 1001 "))
+    expect audit() == ["1001 pending ann r1"]
+  })
+}
+
+type Step =
+  | issue(terminal: Text, reference: Text)
+  | report(terminal: Text, verb: Text, number: Int)
+  | download
+
+// The model is the paper register that one clerk would keep, with a line for each number.
+data Line { terminal: Text, reference: Text, fate: Text }
+
+fn model_reply(edit lines: List<Line>, step: Step) -> Text {
+  match step {
+    :issue(terminal, reference) => {
+      earlier = lines.find_where(line => line.terminal == terminal and line.reference == reference)
+      index = earlier else lines.size
+      if earlier is none { lines.push(Line { terminal, reference, fate: "pending" }) }
+      if lines[index].fate != "pending" { return "ERR already_{lines[index].fate}" }
+      "OK {1001 + index} One dollar and zero cents"
+    }
+    :report(_, verb, number) => {
+      edit line = lines.get(number - 1001) else return "ERR unknown_number"
+      if verb == "PRINTED" and line.fate == "voided" { return "ERR already_voided" }
+      if verb == "SPOILED" and line.fate == "printed" { return "ERR already_printed" }
+      line.fate = if verb == "PRINTED" { "printed" } else { "voided" }
+      "OK {number} {line.fate}"
+    }
+    :download => {
+      rows = List.filled_by(
+        lines.size,
+        i => "{1001 + i} {lines[i].fate} {lines[i].terminal} {lines[i].reference}",
+      )
+      rows.join("\n")
+    }
+  }
+}
+
+fn real_reply(step: Step) -> Text {
+  match step {
+    :issue(terminal, reference) => send(terminal, "ISSUE {reference} 1.00 Acme")
+    :report(terminal, verb, number) => send(terminal, "{verb} {number}")
+    :download => audit().join("\n")
+  }
+}
+
+// There are few references and numbers, so that the callers' steps often meet.
+fn random_step(caller: Str) -> Step {
+  if caller == "auditor" { return :download }
+  if Sim.below(2) == 0 { return :issue(caller, "r{Sim.below(3)}") }
+  :report(caller, ["PRINTED", "SPOILED", "CANCEL"][Sim.below(3)], 1001 + Sim.below(3))
+}
+
+test "what concurrent callers are told is explained by some order of their requests" {
+  with_server(() => {
+    pace = concurrency_check.Timing { gaps: [0s, 0s, 1ms, 150ms] }
+    histories = simulate(only: [], () => tasks.map(["ann", "bob", "cyd", "auditor"], caller => {
+      List.filled_by(5, _ => concurrency_check.call(random_step(caller), pace, real_reply))
+    }))
+
+    violation = concurrency_check.find_violation(
+      List<Line>(),
+      concurrency_check.merge(histories),
+      (lines, call) => call.result == model_reply(edit lines, call.request),
+    )
+    expect violation is none
   })
 }
