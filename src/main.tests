@@ -3,7 +3,9 @@ import concurrency_check
 import csv
 import sim
 import tasks
-import server/scenarios { checkpoint, close, kill, power_loss, send_sigterm, start, write_bytes }
+import server/scenarios {
+  checkpoint, close, kill, power_loss, send_sigterm, set_disk_fault, start, wait, write_bytes,
+}
 
 with scenarios
 
@@ -286,5 +288,87 @@ test "what concurrent callers are told is explained by some order of their reque
       (lines, call) => call.result == model_reply(edit lines, call.request),
     )
     expect violation is none
+  })
+}
+
+// ## Failures
+
+// This runs many times, each with a different fault inside `simulate`: a crash, a power loss, a
+// full disk or a failed sync, at each write and sync in turn.
+test "whatever fails, what terminals were told holds, and their retries leave no gap" {
+  with_server(() => {
+    expect send("cyd", "ISSUE r1 1.00 Acme").starts_with("OK 1001 ")
+    requests = [
+      ("ann", "ISSUE r1 1.00 Acme"),
+      ("bob", "ISSUE r1 1.00 Acme"),
+      ("cyd", "SPOILED 1001"),
+    ]
+    replies = simulate(() => tasks.map(requests, ((name, request)) => send(name, request)))
+
+    power_loss()
+    start([])
+    reconnect_all()
+    kept = audit()
+    for index, reply in replies {
+      if reply is "" | "ERR unavailable" { continue }
+      name = requests[index].0
+      ["OK", number, ..] = reply.words().list() else panic("it was refused: {reply}")
+      expect kept.has(
+        if name == "cyd" { "1001 voided cyd r1" } else { "{number} pending {name} r1" }
+      )
+    }
+
+    for (name, request) in requests { expect send(name, request).starts_with("OK ") }
+    expect audit().join(", ") is "1001 voided cyd r1, 1002 pending ann r1, 1003 pending bob r1"
+      | "1001 voided cyd r1, 1002 pending bob r1, 1003 pending ann r1"
+  })
+}
+
+test "whatever fails during a shutdown's snapshot, the register is kept" {
+  with_server(() => {
+    for request in ["ISSUE r1 1.00 Acme", "ISSUE r2 1.00 Acme", "CANCEL 1001"] {
+      expect send("ann", request).starts_with("OK ")
+    }
+
+    simulate(() => start([]))
+    reconnect_all()
+    expect send("ann", "ISSUE r3 1.00 Acme").starts_with("OK 1003 ")
+    expect audit() == ["1001 voided ann r1", "1002 pending ann r2", "1003 pending ann r3"]
+  })
+}
+
+test "a full disk hands out no number, and the auditor can still download" {
+  with_server(() => {
+    expect send("ann", "ISSUE r1 1.00 Acme").starts_with("OK 1001 ")
+    set_disk_fault(:full)
+    expect send("ann", "ISSUE r2 1.00 Acme") == "ERR unavailable"
+    expect audit() == ["1001 pending ann r1"]
+
+    set_disk_fault(:ok)
+    wait(10s)
+    expect send("bob", "ISSUE r1 1.00 Acme").starts_with("OK 1002 ")
+  })
+}
+
+test "a shutdown answers a request that has begun" {
+  with_server(() => {
+    set_disk_fault(:slow(1s))
+    (reply, _) = tasks.all(
+      () => send("ann", "ISSUE r1 1.00 Acme"),
+      () => {
+        wait(100ms)
+        send_sigterm()
+      },
+    )
+    expect reply.starts_with("OK 1001 ")
+  })
+}
+
+test "a request that's cut off isn't run" {
+  with_server(() => {
+    _ = write_bytes("ann", "ISSUE r1 1.00 Acm", 1s)
+    close("ann")
+    wait(1s)
+    expect audit().is_empty()
   })
 }
