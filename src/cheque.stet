@@ -1,5 +1,6 @@
 // One cheque: what's on it, and what can become of it.
 import bytes { Bytes }
+import unicode
 import ./refusal { Refusal }
 
 pub type Dollars = Decimal(2)
@@ -7,9 +8,14 @@ pub type Dollars = Decimal(2)
 // An amount that can be printed.
 pub type Amount = Dollars where 0 <= it <= 999_999_999.99
 
-pub type Payee = Text where it.size <= 200 and not it.is_blank() and is_printable(it)
+pub type Payee = Text where it.size <= 200 and is_printable_name(it)
 
-fn is_printable(text: Str) -> Bool { not text.char_list().any(c => c.is_unsafe_to_print()) }
+// A name of nothing but Unicode's spaces would leave the payee's line open for anyone to fill in.
+fn is_printable_name(text: Str) -> Bool {
+  chars = text.char_list()
+  chars.any(c => unicode.is_letter(c) or c.is_digit())
+    and not chars.any(c => c.is_unsafe_to_print())
+}
 
 // A terminal's own name for one request, by which a retry is told from a second cheque.
 pub type Reference = Text where 1 <= it.size <= 64 and it.bytes.all(byte => byte is '!'..='~')

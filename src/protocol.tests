@@ -17,10 +17,11 @@ test "an amount needs digits, a point and two places" {
 }
 
 expect parse_order("r1 1.00  Café Müller & Co ").payee == "Café Müller & Co"
+expect parse_order("r1 1.00 東京").payee == "東京"
 expect parse_order("r1 1.00 {"a".repeat(200)}").payee.size == 200
 
 test "a payee has to be printable" {
-  payee = each("", "  ", "a\rb", "a\u{1b}[2J", "a\u{202e}b", "a".repeat(201))
+  payee = each("", "  ", "\u{a0}", "\u{200b}", "a\rb", "a\u{1b}[2J", "a\u{202e}b", "a".repeat(201))
   expect parse_order("r1 1.00 {payee}") fails :bad_payee
 }
 
