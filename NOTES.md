@@ -13,3 +13,14 @@
 4. Whatever a terminal has been told is still true after a crash or a power failure.
 5. The words state the amount exactly. Zero cents is written out, and exact thousands carry no stray words.
 6. An amount above the maximum is refused, and a refused request uses no number.
+
+## Other rules
+- The words are in the North American style: a capital first, hyphens as in "forty-two", and "and" only before the cents. One is singular, as in "One dollar and one cent".
+- A payee needs a letter or a digit, and can't have control characters or marks that change the direction of text. Spaces around it are dropped.
+- A reference belongs to its terminal's name for good, so two terminals may use the same one. A replacement for a void needs a new reference.
+- A pending cheque stays pending until a terminal reports on it, even if its connection closes.
+- A repeated report keeps the first one's terminal, time and reason. So cancelling a spoiled cheque answers `OK`, and it stays spoiled.
+- A download is the whole register at one moment, with times in UTC. Terminals may ask for it too, which is how they find what's pending.
+- In a download, a payee or a reference that a spreadsheet would run as a formula gets a `'` in front.
+- A line has at most 1,024 bytes, and 30 seconds to arrive. A connection that's silent for an hour is closed.
+- The first number is from 0 to 999,999,999,999.

@@ -1,2 +1,55 @@
 # Cheque Run Printer
-A TCP server that issues cheque numbers in strict sequence, and keeps the register on disk.
+A TCP server for clerks who print cheques on pre-numbered stock. It issues the numbers in strict sequence, writes each amount in words, and keeps every number's fate on disk for the auditor.
+
+## Running it
+    stet build
+    export TERMINAL_TOKENS=desk1:change-me-0123456789 AUDITOR_TOKENS=ida:change-me-9876543210
+    tmp/main --listen 127.0.0.1:9000 --data data --first-number 1001
+
+- Each variable has `name:token` pairs, with commas between them. Give each terminal a name of its own, and a random token of at least 16 bytes. Nothing is encrypted, so use a network that you trust, or a tunnel.
+- `--first-number` is the number on the stock's first sheet, and has to be the same at every start.
+- After the first start, set `DATA_THERE=1`. The server then refuses a missing or empty folder, where otherwise it would begin the numbers again.
+- Stop it with SIGTERM before an upgrade.
+
+## The protocol
+A request is one line of UTF-8, and the reply is `OK …` or `ERR reason`. Here `>` marks what the terminal sends.
+
+    > TERMINAL change-me-0123456789
+    OK
+    > ISSUE inv-17 3000.00 Acme Paper Ltd
+    OK 1001 Three thousand dollars and zero cents
+    > SPOILED 1001
+    OK 1001 voided
+    > ISSUE inv-17b 3000.00 Acme Paper Ltd
+    OK 1002 Three thousand dollars and zero cents
+    > PRINTED 1002
+    OK 1002 printed
+
+| Request | What it does | Its refusals |
+|-|-|-|
+| `TERMINAL token`, `AUDITOR token` | Signs in, as the first line | `bad_token`, `try_later` |
+| `ISSUE reference amount payee` | Gives the next number, and the amount in words | `bad_reference`, `bad_amount`, `amount_too_large`, `bad_payee`, `reference_reused`, `already_printed`, `already_voided` |
+| `PRINTED number` | Confirms a pending cheque | `unknown_number`, `already_voided` |
+| `SPOILED number` | Voids a pending cheque | `unknown_number`, `already_printed` |
+| `CANCEL number` | Voids a pending or printed cheque | `unknown_number` |
+| `AUDIT` | Sends `OK count`, a CSV header, and that many rows: every number with its fate, and who did what when | |
+
+- An amount is from `0.00` to `999999999.99`, always with both places. A payee has up to 200 bytes.
+- A reference is up to 64 ASCII characters with no space, and the terminal makes up a new one for each cheque. If a reply is lost, send the same line again. It gets the same number while that's pending, and never a second one. The three reports are safe to repeat too.
+- An auditor can only `AUDIT`, and gets `ERR forbidden` for the rest.
+- Any other line gets `ERR bad_request`. `ERR unavailable` means that the request may or may not have been saved, so send it again later. The connection closes after either, and after a failed sign-in.
+
+## What's proved
+These are about the register in src/register.stet, and the choice of words in src/words.stet.
+- The numbers run on from the first, with no gap and no repeat. A new order always gets the next one, and a repeated reference uses none.
+- An order is never answered with a number that's void, printed or another terminal's.
+- No command drops a cheque or rewrites its record, and a void stays void.
+- A report is accepted exactly when the number was issued and its fate allows it. It changes that cheque alone, and a refused one changes nothing.
+- For every amount from zero to the maximum, the words that are chosen read back as exactly that amount, with none out of place. Zero cents is written out, and the number of an exact thousand ends at its "thousand" or "million". Spelling them, joining them and adding "dollars" and "cents" is only tested.
+
+## What's only tested
+- Reading a request, which includes refusing an amount above the maximum, and writing the replies and the download.
+- Signing in, and that an auditor can't change anything.
+- That terminals which act at once get replies that fit some order of their requests.
+- That what a terminal was told survives a crash, a power failure or a bad disk. The sequence is also checked whenever a snapshot is loaded.
+- Size: the register is kept in memory. With 100 terminals, 500,000 of the largest cheques took 540 MB, about a second to load and five to download.
