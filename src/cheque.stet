@@ -51,6 +51,10 @@ pub fn Cheque.new(number: Int, order: Order, issued: Stamp) -> Cheque {
 }
 
 pub fn Cheque.fate(self) -> Fate {
+  // A void never passes for a good cheque, and only one with no report is pending.
+  claim (result is :voided) == (@voided is not none)
+  claim (result is :pending) == (@printed is none and @voided is none)
+
   if @voided is not none { :voided } else if @printed is not none { :printed } else { :pending }
 }
 
