@@ -16,7 +16,7 @@
 
 ## Other rules
 - The words are in the North American style: a capital first, hyphens as in "forty-two", and "and" only before the cents. One is singular, as in "One dollar and one cent".
-- A payee needs a letter or a digit, and can't have control characters or marks that change the direction of text. Spaces around it are dropped.
+- A payee needs a visible letter or a digit, and can't have control characters or marks that change the direction of text. Spaces around it are dropped. A cheque that's already in the register with an invisible payee stays there.
 - A reference belongs to its terminal's name for good, so two terminals may use the same one. A replacement for a void needs a new reference.
 - A pending cheque stays pending until a terminal reports on it, even if its connection closes.
 - A repeated report keeps the first one's terminal, time and reason. So cancelling a spoiled cheque answers `OK`, and it stays spoiled.

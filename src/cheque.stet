@@ -8,9 +8,10 @@ pub type Dollars = Decimal(2)
 // An amount that can be printed.
 pub type Amount = Dollars where 0 <= it <= 999_999_999.99
 
+// Registers on disk hold these, and wouldn't load if this were narrowed. So a stricter rule for new
+// cheques belongs in protocol.stet.
 pub type Payee = Text where it.size <= 200 and is_printable_name(it)
 
-// A name of nothing but Unicode's spaces would leave the payee's line open for anyone to fill in.
 fn is_printable_name(text: Str) -> Bool {
   chars = text.char_list()
   chars.any(c => unicode.is_letter(c) or c.is_digit())

@@ -1,4 +1,5 @@
 // Parses a line into a request. README.md lists the commands.
+import unicode
 import ./cheque { Amount, Dollars, Order, Payee, Reference, Report }
 import ./refusal { Refusal }
 import ./sign_in { Role }
@@ -41,8 +42,21 @@ fn parse_order(text: Str) -> Order {
   Order {
     reference: Reference.of(reference) else fail Refusal.bad_reference,
     amount: parse_amount(amount),
-    payee: Payee.of(payee.trim()) else fail Refusal.bad_payee,
+    payee: parse_payee(payee.trim()),
   }
+}
+
+// A name that prints as nothing would leave the payee's line open for anyone to fill in.
+fn parse_payee(text: Str) -> Payee {
+  if not text.char_list().any(c => is_visible_letter(c) or c.is_digit()) { fail Refusal.bad_payee }
+  Payee.of(text) else fail Refusal.bad_payee
+}
+
+// Unicode counts the Hangul fillers, which are ignorable, and two blank hieroglyphs as letters.
+fn is_visible_letter(c: Char) -> Bool {
+  unicode.is_letter(c)
+    and not unicode.is_default_ignorable(c)
+    and c is not '\u{13441}' | '\u{13442}'
 }
 
 // The point and both places are required, so that a count of cents can't pass for dollars.

@@ -17,12 +17,25 @@ test "an amount needs digits, a point and two places" {
 }
 
 expect parse_order("r1 1.00  Café Müller & Co ").payee == "Café Müller & Co"
+expect parse_order("r1 1.00 76").payee == "76"
 expect parse_order("r1 1.00 東京").payee == "東京"
 expect parse_order("r1 1.00 {"a".repeat(200)}").payee.size == 200
 
 test "a payee has to be printable" {
   payee = each("", "  ", "\u{a0}", "\u{200b}", "a\rb", "a\u{1b}[2J", "a\u{202e}b", "a".repeat(201))
   expect parse_order("r1 1.00 {payee}") fails :bad_payee
+}
+
+test "a letter that prints as nothing isn't a name, though a name may have one" {
+  blank = each("\u{3164}", "\u{115f}", "\u{1160}", "\u{ffa0}", "\u{13441}", "\u{13442}")
+  for payee in ["{blank}", "{blank} {blank}", "\u{a0}{blank}\u{200b}", "{blank}."] {
+    expect parse_order("r1 1.00 {payee}") fails :bad_payee
+  }
+
+  expect parse_order("r1 1.00 한{blank}").payee == "한{blank}"
+
+  // A register may hold one from before they were refused, and it still has to load.
+  expect Payee.of(blank) is not none
 }
 
 test "a reference is a word of up to 64 printable ASCII characters" {
