@@ -64,6 +64,10 @@ pub fn Cheque.fate(self) -> Fate {
 pub fn Cheque.after(self, report: Report, stamp: Stamp) -> Cheque {
   claim succeeds == accepts(self, report)
   claim if succeeds { shows(result, report) and keeps_trail(self, result) }
+  claim if succeeds { records(self, result, report, stamp) }
+  claim if fails Refusal(reason) {
+    reason == if @voided is none { Refusal.already_printed } else { Refusal.already_voided }
+  }
 
   match (report, @fate()) {
     (:printed, :pending) => Cheque { ..self, printed: stamp }
@@ -85,6 +89,16 @@ pub spec fn accepts(cheque: Cheque, report: Report) -> Bool {
 
 pub spec fn shows(cheque: Cheque, report: Report) -> Bool {
   cheque.fate() == if report is :printed { Fate.printed } else { Fate.voided }
+}
+
+// The first report of each kind goes on the record with its own reason, terminal and time, and a
+// report of one kind never passes for the other.
+pub spec fn records(was: Cheque, now: Cheque, report: Report, stamp: Stamp) -> Bool {
+  match report {
+    :printed => now.printed == (was.printed else stamp) and now.voided == was.voided
+    :voided(reason) =>
+      now.voided == (was.voided else Void { reason, stamp }) and now.printed == was.printed
+  }
 }
 
 // Nothing on a cheque's record is rewritten, and a void is final.

@@ -1,7 +1,7 @@
 // The cheque register: every number that has been issued, in order.
 import bytes { Bytes }
 import server/state_machine
-import ./cheque { Cheque, Order, Reference, Report, Stamp, accepts, keeps_trail, shows }
+import ./cheque { Cheque, Order, Reference, Report, Stamp, accepts, keeps_trail, records, shows }
 import ./refusal { Refusal }
 
 // The number on the first sheet of the stock.
@@ -51,6 +51,7 @@ pub fn Register.issue(edit self, order: Order, stamp: Stamp) -> Cheque {
   claim if is_new {
     succeeds
       and result.number == old (@first_number + @cheques.size)
+      and result.issued == stamp
       and @cheques == old @cheques + [Frozen.of(result)]
   } else {
     identical(self, old self)
@@ -58,6 +59,21 @@ pub fn Register.issue(edit self, order: Order, stamp: Stamp) -> Cheque {
 
   claim if succeeds {
     result.order == order and result.issued.by == stamp.by and result.fate() is :pending
+  }
+
+  // A retry of a pending order gets its cheque again. Any other repeat is told why it can't.
+  claim every was in old @cheques {
+    if was.issued.by == stamp.by and was.order.reference == order.reference {
+      if was.order != order {
+        fails Refusal.reference_reused
+      } else if was.voided is not none {
+        fails Refusal.already_voided
+      } else if was.printed is not none {
+        fails Refusal.already_printed
+      } else {
+        succeeds and result == was.value
+      }
+    }
   }
 
   // Nobody is handed a number that's void, printed or another terminal's.
@@ -99,6 +115,7 @@ pub fn Register.settle(edit self, number: Int, report: Report, stamp: Stamp) -> 
   spec place = number - (old @first_number)
   claim succeeds == ((old @cheques).get(place) is some(was) and accepts(was.value, report))
   claim if succeeds { result.number == number and shows(result, report) }
+  claim if succeeds { records((old @cheques)[place].value, result, report, stamp) }
 
   // Only that cheque changes, and none does if the report is refused.
   claim if succeeds {
