@@ -17,6 +17,25 @@ pub fn parse_sign_in(line: [u8]) -> (Role, Text) {
 }
 
 pub fn parse(line: [u8]) -> Request {
+  claim if succeeds { says(line, result) }
+
+  // A line that says a request is accepted, unless it has a payee that can't be seen.
+  claim every request: Request {
+    if line.utf8() is not none and says(line, request) {
+      succeeds or (request is :issue(order) and not is_visible(order.payee))
+    }
+  }
+
+  // An amount is refused as too large only if it's above the maximum.
+  claim if fails Refusal.amount_too_large {
+    cents_typed(word_at(line, 2)) is some(cents) and is_above_maximum(cents)
+  }
+
+  // An order above the maximum is always refused.
+  claim if word_at(line, 0) == "ISSUE" and cents_typed(word_at(line, 2)) is some(cents) {
+    if is_above_maximum(cents) { fails } else { never fails Refusal.bad_amount }
+  }
+
   (verb, rest) = first_word(line.utf8() else fail Refusal.bad_request)
   match verb {
     "ISSUE" => :issue(parse_order(rest))
@@ -48,8 +67,12 @@ fn parse_order(text: Str) -> Order {
 
 // A name that prints as nothing would leave the payee's line open for anyone to fill in.
 fn parse_payee(text: Str) -> Payee {
-  if not text.char_list().any(c => is_visible_letter(c) or c.is_digit()) { fail Refusal.bad_payee }
+  if not is_visible(text) { fail Refusal.bad_payee }
   Payee.of(text) else fail Refusal.bad_payee
+}
+
+fn is_visible(text: Str) -> Bool {
+  text.char_list().any(c => is_visible_letter(c) or c.is_digit())
 }
 
 // Unicode counts the Hangul fillers, which are ignorable, and two blank hieroglyphs as letters.
@@ -61,15 +84,64 @@ fn is_visible_letter(c: Char) -> Bool {
 
 // The point and both places are required, so that a count of cents can't pass for dollars.
 fn parse_amount(text: Str) -> Amount {
+  claim match cents_typed(text) {
+    none => fails Refusal.bad_amount
+    some(cents) if is_above_maximum(cents) => fails Refusal.amount_too_large
+    some(cents) => succeeds and result.units == cents
+  }
+
   (dollars, after_point) = text.cut('.')
   cents = after_point else fail Refusal.bad_amount
   if not (is_digits(dollars) and is_digits(cents) and cents.size == 2) { fail Refusal.bad_amount }
 
   // It's well formed, so only its size can stop it from being read.
-  figure = Dollars.read(text) else fail Refusal.amount_too_large
-  Amount.of(figure) else fail Refusal.amount_too_large
+  units = "{dollars}{cents}".parse_digits(10) else fail Refusal.amount_too_large
+  Amount.of(Dollars.units(units)) else fail Refusal.amount_too_large
 }
 
 fn is_digits(text: Str) -> Bool {
   not text.is_empty() and text.bytes.all(byte => byte.is_digit())
+}
+
+// ## What a line says
+
+spec fn is_above_maximum(cents: Int) -> Bool { cents > 99_999_999_999 }
+
+// The line asks for just this request.
+pub spec fn says(line: [u8], request: Request) -> Bool {
+  match request {
+    :issue(order) => word_at(line, 0) == "ISSUE"
+      and word_at(line, 1) == order.reference
+      and cents_typed(word_at(line, 2)) == order.amount.units
+      and after_words(line, 3).trim() == order.payee
+    :settle(number, report) =>
+      word_at(line, 0) == verb_for(report) and number_typed(after_words(line, 1)) == number
+    :audit => word_at(line, 0) == "AUDIT" and after_words(line, 1) == ""
+  }
+}
+
+spec fn verb_for(report: Report) -> [u8] {
+  match report {
+    :printed => "PRINTED"
+    :voided(:spoiled) => "SPOILED"
+    :voided(:cancelled) => "CANCEL"
+  }
+}
+
+spec fn word_at(line: [u8], index: Int) -> [u8] { after_words(line, index).cut(' ').0 }
+
+spec fn after_words(line: [u8], count: Int) -> [u8] {
+  if count <= 0 { line } else { after_words(line, count - 1).cut(' ').1 else [] }
+}
+
+// Returns none unless the text is digits, a point and two more digits.
+spec fn cents_typed(text: [u8]) -> Int? {
+  point = text.size - 3
+  if point < 0 or text[point] != '.' { return none }
+  (try number_typed(text[..point])) * 100 + (try number_typed(text[point + 1..]))
+}
+
+spec fn number_typed(text: [u8]) -> Int? {
+  is_number = text.size > 0 and every byte in text { '0' <= byte <= '9' }
+  if is_number { value_of_digits(text, 10) } else { none }
 }

@@ -7,7 +7,8 @@ expect parse_amount("0000000000000000000000007.50") == 7.50
 expect parse_amount("999999999.99") == 999_999_999.99
 
 test "an amount above the maximum is refused, however large it is" {
-  text = each("1000000000.00", "92233720368547758.08", "{"9".repeat(60)}.00")
+  text =
+    each("1000000000.00", "92233720368547758.07", "92233720368547758.08", "{"9".repeat(60)}.00")
   expect parse_amount(text) fails :amount_too_large
 }
 
