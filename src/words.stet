@@ -1,4 +1,6 @@
 // Writes an amount in words, for the face of a cheque.
+part proofs/words
+
 import ./cheque { Amount }
 
 // The first twenty are in order from zero, and the tens follow.
@@ -38,8 +40,22 @@ table Word  | value: Int {
 
 // As in "One thousand two hundred thirty-four dollars and zero cents".
 pub fn in_words(amount: Amount) -> Text {
+  // Whoever reads the cheque gets exactly the amount, and finds no word out of place.
+  claim cents_read(result) == amount.units
+
+  // Zero cents is written out.
+  claim if amount.units % 100 == 0 { result.ends_with(" and zero cents") }
+
+  // Nothing comes between an exact "thousand" or "million" and "dollars".
+  claim if amount.units > 0 and amount.units % 100_000 == 0 {
+    scale = if amount.units % 100_000_000 == 0 { "million" } else { "thousand" }
+    result.ends_with(scale + " dollars and zero cents")
+  }
+
   (dollars, cents) = wording(amount)
   text = "{phrase(dollars, "dollar")} and {phrase(cents, "cent")}"
+  proof reads_back(dollars, cents, phrase(dollars, "dollar"), phrase(cents, "cent"))
+  prove plain(text[..1].upper_ascii() + text[1..]) == plain(text)
   "{text[..1].upper_ascii()}{text[1..]}"
 }
 
@@ -61,6 +77,7 @@ fn number_words(number: Int) -> List<Word> {
   require 0 <= number < 1_000_000_000
   claim number_said(result) == number
   claim if number == 0 { result == [Word.zero] }
+  claim if number == 1 { result == [Word.one] }
 
   // Nothing follows the "thousand" or the "million" of an exact one.
   claim if number > 0 and number % 1_000 == 0 {
@@ -125,8 +142,21 @@ fn tens_word(tens: Int) -> Word {
 
 // Spells the words out, with a hyphen as in "forty-two", and ends with the unit.
 fn phrase(words: [Word], unit: Str) -> Text {
+  claim plain(result) == spaced(words) + plain(unit) + if words == [Word.one] { "" } else { "s" }
+  claim if words.last() is some(last) and last is not :one {
+    result.ends_with(last.name + " " + unit + "s")
+  }
+
+  claim if words == [Word.zero] { result == "zero " + unit + "s" }
+  claim words.size == 0 or result[0] < 128
+
   var text = ""
   for index, word in words {
+    invariant plain(text) == spaced(words[..index])
+    invariant index == 0 or text[0] < 128
+    invariant if index == words.size and index > 0 { text.ends_with(words[index - 1].name + " ") }
+
+    proof name_is_plain(word)
     is_hyphenated =
       20 <= word.value <= 90 and words.get(index + 1) is some(next) and next.value < 10
     text.add(word.name)
@@ -137,6 +167,34 @@ fn phrase(words: [Word], unit: Str) -> Text {
 }
 
 // ## How a reader takes the words
+
+// Returns none unless the text is a number of dollars, "and", and a number of cents below 100.
+pub spec fn cents_read(text: [u8]) -> Int? {
+  tokens = plain(text).parts(' ')
+  at = try tokens.find_where(token => token == "and")
+  dollars = try count_read(tokens[..at], "dollar")
+  cents = try count_read(tokens[at + 1..], "cent")
+  if 0 <= cents < 100 { dollars * 100 + cents } else { none }
+}
+
+// A capital or a hyphen makes no difference to the reader.
+spec fn plain(text: [u8]) -> [u8] {
+  text.map(c => if c == '-' { ' ' } else { c.lower_ascii() })
+}
+
+// Reads a number and then its unit, which is singular for one alone.
+spec fn count_read(tokens: [List<u8>], unit: [u8]) -> Int? {
+  last = try tokens.last()
+  count = try number_said(try words_named(tokens[..tokens.size - 1]))
+  if last == unit + if count == 1 { "" } else { "s" } { count } else { none }
+}
+
+spec fn words_named(tokens: [List<u8>]) -> [Word]? {
+  last = tokens.last() else return []
+  (try words_named(tokens[..tokens.size - 1])) + [try word_named(last)]
+}
+
+spec fn word_named(token: [u8]) -> Word? { Word.all.first_where(word => word.name == token) }
 
 // `total` has the millions and thousands that have been read, and `group` what has come since.
 spec data Reading { is_valid: Bool, total: Int, group: Int }
