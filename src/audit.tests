@@ -1,11 +1,28 @@
-import ./cheque { Order, Payee, Stamp }
-import ./register { Register }
+import ./cheque { Amount, Fate, Order, Payee, Report, VoidReason }
+import ./register { FirstNumber, Register }
+
+data Row {
+  number: Int,
+  fate: Fate,
+  amount: Amount,
+  payee: Text,
+  reference: Text,
+  issued_by: Text,
+  issued_at: Moment,
+  printed_by: Text?,
+  printed_at: Moment?,
+  void_reason: VoidReason?,
+  voided_by: Text?,
+  voided_at: Moment?,
+}
+
+Row is csv.Csv
 
 fn stamp(by: Str, minutes: Int) -> Stamp { Stamp { by, at: Moment.epoch() + 1m * minutes } }
 
 fn download(register: Register) -> Text {
-  var text = ""
-  write(register.cheques, piece => text.add(piece))
+  var text = "", pieces = Download(register.cheques)
+  while pieces.next_piece() is some(piece) { text.add(piece) }
   text
 }
 
@@ -36,7 +53,7 @@ test "each number is listed with its fate, and with who did what when" {
 }
 
 test "no number is lost between two pieces" {
-  count = each(0, rows_per_piece, 2 * rows_per_piece + 1)
+  count = each(0, rows_per_piece - 1, rows_per_piece, 2 * rows_per_piece + 1)
   var register = Register(1)
   for index in 0..count {
     _ = register.issue(Order { reference: "r{index}", payee: "Acme", amount: 1 }, stamp("ann", 0))
@@ -54,4 +71,54 @@ test "any payee stays on its own line, and reads back" (payee: Payee, amount: Am
 
   row = copy csv.decode<Row>(text, ',', csv.RecordOptions { unescape_formulas: true })[0]
   expect row.payee == payee and row.amount == amount
+}
+
+// A plain version, in which the library takes each column's heading and format from Row.
+fn plain_download(register: Register) -> Text {
+  var writer = csv.Writer.for_people(',', line_ending: :lf)
+  writer.write_header<Row>()
+  for cheque in register.cheques {
+    writer.write_record(Row {
+      number: cheque.number,
+      fate: cheque.fate(),
+      amount: cheque.order.amount,
+      payee: cheque.order.payee,
+      reference: cheque.order.reference,
+      issued_by: cheque.issued.by,
+      issued_at: cheque.issued.at,
+      printed_by: cheque.printed?.by,
+      printed_at: cheque.printed?.at,
+      void_reason: cheque.voided?.reason,
+      voided_by: cheque.voided?.stamp.by,
+      voided_at: cheque.voided?.stamp.at,
+    })
+  }
+
+  writer.take_text()
+}
+
+test "any cheque is written as the plain version writes it" (
+  first_number: FirstNumber,
+  order: Order,
+  issued: Stamp,
+  reports: List<(Report, Stamp)>,
+) {
+  var register = Register(first_number)
+  _ = register.issue(order, issued)
+  for (report, reported) in reports {
+    _ = register.settle(first_number, report, reported) catch _ { continue }
+  }
+
+  expect download(register) == plain_download(register)
+}
+
+test "a spreadsheet won't take a name or a reference for a number" {
+  name = each("007", "1E5", "3-4", "true")
+  var register = Register(999_999_999_999)
+  order = Order { reference: name, payee: name, amount: 999_999_999.99 }
+  _ = register.issue(order, stamp(name, 1))
+  _ = register.settle(999_999_999_999, :printed, stamp(name, 2))
+  _ = register.settle(999_999_999_999, :voided(:cancelled), stamp(name, 3))
+  expect download(register).count("'{name}") == 5
+  expect download(register) == plain_download(register)
 }

@@ -16,7 +16,12 @@ pub Command is Bytes
 
 pub data WholeRegister {}
 
-pub data Listing { first_number: FirstNumber, cheques: List<Frozen<Cheque>> }
+pub type Listing {
+  pub readonly first_number: FirstNumber,
+  pub readonly cheques: List<Frozen<Cheque>>,
+}
+  // The auditor gets every number once, in order.
+  claim every index, cheque in @cheques { cheque.number == @first_number + index }
 
 pub shared port Engine =
   state_machine.Machine<Register, Command, WholeRegister, Cheque, Refusal, Listing>
@@ -29,6 +34,8 @@ fn apply(edit register: Register, command: Command) -> Cheque fails Refusal {
 }
 
 fn list(register: Register, _query: WholeRegister) -> Listing {
+  claim result.first_number == register.first_number and result.cheques == register.cheques
+
   Listing { first_number: register.first_number, cheques: register.cheques }
 }
 

@@ -2,7 +2,8 @@
 import error
 import net
 import server/listener
-import ./audit
+import ./audit { Download }
+import ./cheque { Cheque }
 import ./engine
 import ./protocol
 import ./refusal { Refusal }
@@ -66,9 +67,30 @@ fn respond(edit connection: listener.Connection, caller: Caller) {
     :audit => {
       listing = engine.listing()
       connection.send("OK {listing.cheques.size}\n")
-      audit.write(listing.cheques, piece => connection.send(piece))
+      send_download(edit connection, listing.cheques)
     }
   }
+}
+
+fn send_download(edit connection: listener.Connection, cheques: [Frozen<Cheque>]) {
+  // Each piece of these cheques' download is sent once, in turn, and nothing else is.
+  claim Download.new.calls.size == 1 and Download.new(cheques) called
+  claim before Download.next_piece(_) {
+    Download.next_piece.calls.size == listener.Connection.send.calls.size
+  }
+
+  claim before listener.Connection.send(_, bytes) {
+    Download.next_piece.calls.size == listener.Connection.send.calls.size + 1
+      and last Download.next_piece returned some(piece)
+      and bytes == piece
+  }
+
+  claim if succeeds {
+    last Download.next_piece returned none and listener.Connection.send never failed
+  }
+
+  var download = Download(cheques)
+  while download.next_piece() is some(piece) { connection.send(piece) }
 }
 
 // The listener calls this whenever a connection ends, unless handle_connection returned normally.
