@@ -3,7 +3,7 @@ import bytes { Bytes }
 import error
 import server/config
 import server/state_machine
-import ./cheque { Cheque, Order, Report, Stamp }
+import ./cheque { Cheque, Order, Report, Stamp, keeps_trail }
 import ./refusal { Refusal }
 import ./register { FirstNumber, Register }
 import ./sign_in { Caller }
@@ -27,6 +27,33 @@ pub shared port Engine =
   state_machine.Machine<Register, Command, WholeRegister, Cheque, Refusal, Listing>
 
 fn apply(edit register: Register, command: Command) -> Cheque fails Refusal {
+  // The register is asked once, for just what the command says, and its answer is passed on.
+  claim Register.issue.calls.size + Register.settle.calls.size == 1
+  claim before Register.issue(_, order, stamp) {
+    command.action == :issue(order) and stamp == command.stamp
+  }
+
+  claim before Register.settle(_, number, report, stamp) {
+    command.action == :settle(number, report) and stamp == command.stamp
+  }
+
+  claim if succeeds {
+    Register.issue returned result or Register.settle returned result
+  } else {
+    (Register.issue failed or Register.settle failed) and identical(register, old register)
+  }
+
+  // The cheque in an answer is the one on record, and no command loses or rewrites another.
+  claim if succeeds {
+    register.cheques[result.number - register.first_number].value == result
+  }
+
+  claim register.first_number == old register.first_number
+    and register.cheques.size >= old register.cheques.size
+    and every index, was in old register.cheques {
+      keeps_trail(was.value, register.cheques[index].value)
+    }
+
   match command.action {
     :issue(order) => register.issue(order, command.stamp)
     :settle(number, report) => register.settle(number, report, command.stamp)
@@ -64,9 +91,26 @@ fn check_first_number(given: FirstNumber) {
 
 // Returns the cheque as the action left it, once that's on disk.
 pub fn execute(caller: Caller, action: Action) -> Cheque {
+  // Only a terminal's action is run, as it was asked for and under that terminal's name.
+  claim before state_machine.execute<Register, Command>(_, command) {
+    command.action == action and caller.role is :terminal and command.stamp.by == caller.name
+  }
+
+  claim if succeeds {
+    last state_machine.execute<Register, Command, WholeRegister, Cheque> returned saved
+      and result == saved
+  }
+
   stamp = Stamp { by: caller.terminal_name(), at: Clock.now() }
   state_machine.execute(Engine, Command { action, stamp })
 }
 
 // Returns the whole register as it was at one moment.
-pub fn listing() -> Listing { state_machine.look_up(Engine, WholeRegister {}) }
+pub fn listing() -> Listing {
+  claim if succeeds {
+    last state_machine.look_up<Register, Command, WholeRegister, Cheque, Refusal, Listing> returned found
+      and result == found
+  }
+
+  state_machine.look_up(Engine, WholeRegister {})
+}

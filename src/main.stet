@@ -12,6 +12,10 @@ import ./register { FirstNumber }
 import ./sign_in { Tokens }
 import ./talk
 
+// The claims on `respond` and `execute` cover every change, since there's no other way to make one.
+claim never uses state_machine.call_all except [engine.execute]
+claim never uses engine.execute except [talk.respond]
+
 data Options is cli.Cli {
   listen: net.Address,        // where terminals connect
   data: cli.File,             // the folder that holds the register

@@ -7,7 +7,7 @@ import ./refusal { Refusal }
 pub type Role = terminal | auditor
 
 // Only this module can make one, so a Caller has shown a token.
-pub type Caller { name: Text, role: Role }
+pub type Caller { pub readonly name: Text, pub readonly role: Role }
 
 pub type Tokens { terminals: config.Tokens, auditors: config.Tokens }
 

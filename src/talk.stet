@@ -55,6 +55,35 @@ fn read_sign_in(edit connection: listener.Connection, tokens: Tokens) -> Caller 
 
 // Reads one request, and replies to it.
 fn respond(edit connection: listener.Connection, caller: Caller) {
+  // The register is given just what the line says, once.
+  claim engine.execute.calls.size <= 1
+  claim before engine.execute(who, action) {
+    who == caller and last listener.Connection.read_line returned line and match action {
+      :issue(order) => protocol.says(line, :issue(order))
+      :settle(number, report) => protocol.says(line, :settle(number, report))
+    }
+  }
+
+  // Nothing is confirmed until it's saved, and then the reply is about the cheque that was saved.
+  claim before listener.Connection.send(_, reply) {
+    engine.listing returned _ or any engine.execute(_, action) returned cheque {
+      reply
+        == "OK {cheque.number} {if action is :issue(_) { in_words(cheque.order.amount) } else { cheque.fate().name }}\n"
+    }
+  }
+
+  claim after engine.execute(_, _) returned _ { listener.Connection.send called }
+  claim if succeeds { engine.execute returned _ or send_download returned _ }
+
+  // A download is of the whole register, and only answers AUDIT.
+  claim before engine.listing() {
+    last listener.Connection.read_line returned line and protocol.says(line, :audit)
+  }
+
+  claim before send_download(_, cheques) {
+    last engine.listing returned listing and cheques == listing.cheques
+  }
+
   match protocol.parse(next_line(edit connection)) {
     :issue(order) => {
       cheque = engine.execute(caller, :issue(order))
