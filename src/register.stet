@@ -157,3 +157,22 @@ pub Register is state_machine.InRows {
     }
   }
 }
+
+// Loading a snapshot's rows gives the same register, whatever first number the server was given.
+pub fn survives_snapshot(register: Register, given: FirstNumber) -> Bool {
+  claim result
+  claim never panics
+
+  var loaded = Register(given)
+  spec var row_count = 0
+  register.each_row(row => {
+    invariant row_count == 0
+      or (loaded.first_number == register.first_number
+        and loaded.cheques == register.cheques[..row_count - 1])
+
+    loaded.restore(row)
+    spec row_count += 1
+  })
+
+  loaded.first_number == register.first_number and loaded.cheques == register.cheques
+}
