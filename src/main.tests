@@ -117,6 +117,41 @@ test "nothing is done for a caller without a token for its role" {
   })
 }
 
+test "a stranger learns nothing of the register, or of how close a token was" {
+  with_server(() => {
+    if each(false, true) {
+      expect send("ann", "ISSUE r1 1.00 Acme").starts_with("OK 1001 ")
+    }
+
+    (line, reason) = each(
+      ("AUDIT", "bad_request"),
+      ("CANCEL 1001", "bad_request"),
+      ("AUDITOR auditor", "bad_token"),
+      ("AUDITOR {token("auditor")}0", "bad_token"),
+      ("AUDITOR {token("auditor").trim_suffix("f")}", "bad_token"),
+    )
+    reply = write_bytes("eve", "{line}\nAUDIT\n", 1s)
+    expect reply.bytes() == "ERR {reason}\n" and reply.is_closed()
+  })
+}
+
+test "no token reaches the log, the disk or the download" {
+  with_server(() => {
+    since = scenarios.Checkpoint {}
+    expect send("eve", "AUDITOR {token("ann")}") == "ERR bad_token"
+    expect send("ann", "ISSUE r1 1.00 Acme").starts_with("OK 1001 ")
+    expect send("bob", "CANCEL 1001") == "OK 1001 voided"
+    download = send("auditor", "AUDIT")
+    send_sigterm()
+    for name in ["ann", "bob", "auditor"] {
+      expect not download.contains(token(name)) and not since.was_logged(token(name))
+      expect scenarios.count_writes_containing(token(name)) == 0
+    }
+
+    expect scenarios.count_writes_containing("Acme") > 0
+  })
+}
+
 test "an auditor can't change the register" {
   with_server(() => {
     expect send("auditor", "ISSUE r1 1.00 Acme") == "ERR forbidden"

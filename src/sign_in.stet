@@ -22,6 +22,17 @@ pub fn tokens_from_env() -> Tokens {
 }
 
 pub fn Tokens.verify(self, socket: net.Conn, role: Role, token: Str) -> Caller {
+  // A caller gets a role, and its name, only from a token on that role's list.
+  claim before auth_throttle.verify_token_text(_, shown, listed) {
+    shown == token and identical(listed, if role is :terminal { @terminals } else { @auditors })
+  }
+
+  claim if succeeds {
+    result.role == role
+      and last auth_throttle.verify_token_text returned :valid(name)
+      and result.name == name
+  }
+
   outcome = match role {
     :terminal => auth_throttle.verify_token_text(socket, token, @terminals)
     :auditor => auth_throttle.verify_token_text(socket, token, @auditors)

@@ -19,6 +19,18 @@ pub const options: listener.Options = listener.Options {
 }
 
 pub fn handle_connection(edit connection: listener.Connection, tokens: Tokens) {
+  // Only a caller who has signed in reaches the register.
+  claim before respond(_, who) { Tokens.verify returned who }
+  claim never uses engine.Engine except [respond]
+
+  // Anyone else is sent one of three fixed lines, which tell nothing of a token or a cheque.
+  claim before listener.Connection.send(_, reply) {
+    Tokens.verify returned _
+      or reply == "ERR bad_request\n"
+      or reply == "ERR bad_token\n"
+      or reply == "ERR try_later\n"
+  }
+
   caller = read_sign_in(edit connection, tokens) catch Refusal(reason) {
     return connection.send("ERR {reason.name}\n")
   }
