@@ -5,12 +5,13 @@
 - **Can a cheque be cancelled once it has printed?** Here it can, and the trail keeps both the printing and the void.
 - **Who may connect?** The spec has no sign-in. Here each terminal and each auditor has a token, so that the trail can say who did what. Any terminal may settle any cheque, since the one that asked for it may have died.
 - **What if the next box of stock doesn't follow on from the last?** The sequence never skips, so that stock needs a register of its own.
+- **Should the server itself catch a register that has gone back in time?** Rules 1 and 2 fail on an older copy of the data, or a log that lost its end after a crash, until someone follows README.md's steps. Catching that needs a record outside the data folder, such as the next sheet's number typed in at each start. Today nothing asks for one.
 
 ## Rules that must always hold
 1. Numbers are issued in strict sequence, each exactly once, even when terminals ask at the same moment.
 2. A voided number is never issued again, and it stays void.
 3. Every number issued is printed, voided or still pending, and the auditor's download has them all.
-4. Whatever a terminal has been told is still true after a crash or a power failure.
+4. Whatever a terminal has been told is still true after a crash or a power failure, provided that the disk keeps what it has saved.
 5. The words state the amount exactly. Zero cents is written out, and exact thousands carry no stray words.
 6. An amount above the maximum is refused, and a refused request uses no number.
 

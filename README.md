@@ -11,6 +11,20 @@ A TCP server for clerks who print cheques on pre-numbered stock. It issues the n
 - After the first start, set `DATA_THERE=1`. The server then refuses a missing or empty folder, where otherwise it would begin the numbers again.
 - Stop it with SIGTERM before an upgrade.
 
+## Backups, and what to do after a restore
+What a terminal was told survives a crash, a power failure, a full disk and a failed write, **as long as the disk keeps what it has saved.** The server refuses to start (exit code 4) if a record before the end of its log is damaged, or if the log was cut short after a clean stop. But it can't detect these, even with `DATA_THERE=1`:
+- An older copy of the data folder.
+- A log whose end was lost or damaged after a crash or a kill. That looks like a write that the crash interrupted. The server may log that it removed some bytes, and may not.
+
+It then starts without the later commands. **It will issue the lost numbers again, and a cheque whose void was lost is no longer void.**
+
+To back up, stop the server with SIGTERM and copy the whole folder. Keep the auditor's downloads somewhere else. After a restore, or whenever the disk is in doubt, do this before any clerk carries on:
+1. Set aside the folder that you're replacing. Start the server with `--listen` on an address that the terminals don't use.
+2. Send `AUDIT`. Find the highest number that was ever handed out, from the stock, the terminals and the latest download. A terminal may hold a number whose sheet is still blank.
+3. Issue each missing number up to that one, in order, and check the number in each reply. If you have its `ISSUE` line, send that with the same terminal's token, so that a late retry gets the same number. If not, send one such as `ISSUE lost-1003 0.00 Lost in a restore`, cancel it, stop any cheque with that number, and make sure that no terminal is still retrying its request.
+4. Send each lost `PRINTED`, `SPOILED` and `CANCEL` again, including those for numbers that the register still had.
+5. Check a new download against the paper, and restart on the usual address. Tell the auditor, since these steps are on the trail with the time of the repair.
+
 ## The protocol
 A request is one line of UTF-8, and the reply is `OK …` or `ERR reason`. Here `>` marks what the terminal sends.
 
@@ -51,5 +65,5 @@ These are about the register in src/register.stet, and the choice of words in sr
 - Reading a request, which includes refusing an amount above the maximum, and writing the replies and the download.
 - Signing in, and that an auditor can't change anything.
 - That terminals which act at once get replies that fit some order of their requests.
-- That what a terminal was told survives a crash, a power failure or a bad disk. The sequence is also checked whenever a snapshot is loaded.
+- That what a terminal was told survives a crash, a power failure, a full disk or a failed write, within the limits above. So are the refusal of damaged data, and the steps after a restore. The sequence is also checked whenever a snapshot is loaded.
 - Size: the register is kept in memory. With 100 terminals, 500,000 of the largest cheques took 540 MB, about a second to load and five to download.

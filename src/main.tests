@@ -4,7 +4,8 @@ import csv
 import sim
 import tasks
 import server/scenarios {
-  checkpoint, close, kill, power_loss, send_sigterm, set_disk_fault, start, wait, write_bytes,
+  checkpoint, close, kill, power_loss, read_file_bytes, remove_file, send_sigterm, set_disk_fault,
+  start, wait, write_bytes, write_file,
 }
 
 with scenarios
@@ -405,5 +406,91 @@ test "a request that's cut off isn't run" {
     close("ann")
     wait(1s)
     expect audit().is_empty()
+  })
+}
+
+// ## A disk that loses what it had saved
+
+const data_files: [Str] = ["data/state_machine.0", "data/state_machine.1", "data/state_machine.end"]
+
+// Returns each file's contents, or none if it isn't there.
+fn copy_data() -> List<List<u8>?> { data_files.map(path => read_file_bytes(path)) }
+
+fn put_back(backup: [List<u8>?]) {
+  for index, path in data_files {
+    if backup[index] is some(contents) {
+      write_file(path, contents)
+    } else if read_file_bytes(path) is not none {
+      remove_file(path)
+    }
+  }
+}
+
+// Damages the files that mention `payee`, given where it is in each.
+fn damage(payee: Str, change: fn(edit List<u8>, Int)) {
+  for path in data_files {
+    var contents = read_file_bytes(path) else continue
+    at = contents.find_bytes(payee) else continue
+    change(edit contents, at)
+    write_file(path, contents)
+  }
+}
+
+test "the server won't start on data that it can tell is damaged or missing" {
+  with_server(() => {
+    for payee in ["Acme", "Bolt", "Cork"] {
+      expect send("ann", "ISSUE {payee.lower_ascii()} 1.00 {payee}").starts_with("OK ")
+    }
+
+    (harm, was_killed, exit_code) =
+      each(("changed", true, 4), ("changed", false, 4), ("cut", false, 4), ("missing", false, 2))
+    if was_killed { kill() } else { send_sigterm() }
+    match harm {
+      "changed" => damage("Bolt", (contents, at) => contents[at] ^= 1)
+      "cut" => damage("Bolt", (contents, at) => contents.truncate(at))
+      else => put_back([none, none, none])
+    }
+
+    since = checkpoint()
+    start(["DATA_THERE=1"])
+    expect since.exit_codes() == [exit_code]
+  })
+}
+
+test "README.md's steps after a restore bring back the lost numbers and voids" {
+  with_server(() => {
+    expect send("ann", "ISSUE r1 1.00 Acme").starts_with("OK 1001 ")
+    send_sigterm()
+    backup = copy_data()
+    start([])
+    reconnect_all()
+    reply = send("ann", "ISSUE r2 2.00 Bolt")
+    for request in ["ISSUE r1 3.00 Cork", "SPOILED 1003", "CANCEL 1001"] {
+      expect send("bob", request).starts_with("OK ")
+    }
+
+    kill()
+    if each("older copy", "log cut short") == "older copy" {
+      put_back(backup)
+    } else {
+      damage("Bolt", (contents, at) => contents.truncate(at))
+    }
+
+    // The server can't tell either from a register that never had the later commands.
+    start(["DATA_THERE=1"])
+    reconnect_all()
+    expect audit() == ["1001 pending ann r1"]
+
+    // Ann's terminal still has its request for 1002, and nothing is known of 1003.
+    expect send("ann", "ISSUE r2 2.00 Bolt") == reply
+    expect send("cyd", "ISSUE lost-1003 0.00 Lost in a restore").starts_with("OK 1003 ")
+    for number in [1003, 1001] {
+      expect send("cyd", "CANCEL {number}") == "OK {number} voided"
+    }
+
+    expect send("ann", "ISSUE r2 2.00 Bolt") == reply
+    expect send("ann", "ISSUE r1 1.00 Acme") == "ERR already_voided"
+    expect send("bob", "PRINTED 1003") == "ERR already_voided"
+    expect send("bob", "ISSUE r2 3.00 Cork").starts_with("OK 1004 ")
   })
 }
