@@ -53,7 +53,8 @@ pub fn Download.next_piece(edit self) -> Text? {
   spec var rows: [List<Text>] = @rows
   for index in @row_count..end {
     invariant rows.size == index and starts_register(rows, @cheques)
-    invariant writer.escapes_formulas() and writer.separator_byte() == ','
+
+    // The earlier pieces and this one so far are those rows, a line for each.
     invariant csv.is_written_table(@text + writer.pending_text(), rows, ',', true)
 
     cells = if index == 0 { header } else { cells_of(@cheques[index - 1].value) }

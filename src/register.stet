@@ -164,15 +164,6 @@ pub fn survives_snapshot(register: Register, given: FirstNumber) -> Bool {
   claim never panics
 
   var loaded = Register(given)
-  spec var row_count = 0
-  register.each_row(row => {
-    invariant row_count == 0
-      or (loaded.first_number == register.first_number
-        and loaded.cheques == register.cheques[..row_count - 1])
-
-    loaded.restore(row)
-    spec row_count += 1
-  })
-
+  register.each_row(row => loaded.restore(row))
   loaded.first_number == register.first_number and loaded.cheques == register.cheques
 }

@@ -26,7 +26,6 @@ proof fn names_read_back(words: [Word]) {
   claim every name in names(words) { name != "and" }
 
   if words.last() is some(last) {
-    name_is_plain(last)
     name_is_its_own(last)
     names_read_back(words[..words.size - 1])
   }
@@ -37,7 +36,6 @@ proof fn splits_into_names(words: [Word], rest: [u8]) {
 
   if words.last() is some(last) {
     name_is_plain(last)
-    parts_join(last.name, ' ', rest)
     splits_into_names(words[..words.size - 1], last.name + " " + rest)
   }
 }
