@@ -164,6 +164,16 @@ pub fn survives_snapshot(register: Register, given: FirstNumber) -> Bool {
   claim never panics
 
   var loaded = Register(given)
-  register.each_row(row => loaded.restore(row))
+  spec var row_count = 0
+  register.each_row(row => {
+    // The first row sets the first number, and each later one adds the next cheque.
+    invariant row_count == 0
+      or (loaded.first_number == register.first_number
+        and loaded.cheques == register.cheques[..row_count - 1])
+
+    loaded.restore(row)
+    spec row_count += 1
+  })
+
   loaded.first_number == register.first_number and loaded.cheques == register.cheques
 }
