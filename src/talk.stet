@@ -78,9 +78,16 @@ fn respond(edit connection: listener.Connection, caller: Caller) {
 
   // Nothing is confirmed until it's saved, and then the reply is about the cheque that was saved.
   claim before listener.Connection.send(_, reply) {
-    engine.listing returned _ or any engine.execute(_, action) returned cheque {
-      reply
-        == "OK {cheque.number} {if action is :issue(_) { in_words(cheque.order.amount) } else { cheque.fate().name }}\n"
+    if engine.listing called {
+      Download.new called
+        or (last engine.listing returned all and reply == "OK {all.cheques.size}\n")
+    } else {
+      any engine.execute(_, action) returned cheque {
+        match action {
+          :issue(_) => reply == "OK {cheque.number} {in_words(cheque.order.amount)}\n"
+          :settle(_, _) => reply == "OK {cheque.number} {cheque.fate().name}\n"
+        }
+      }
     }
   }
 
