@@ -54,16 +54,44 @@ A request is one line of UTF-8, and the reply is `OK …` or `ERR reason`. Here 
 - Any other line gets `ERR bad_request`. `ERR unavailable` means that the request may or may not have been saved, so send it again later. The connection closes after either, and after a failed sign-in.
 
 ## What's proved
-These are about the register in src/register.stet, and the choice of words in src/words.stet.
+**The register** (src/register.stet, src/cheque.stet)
 - The numbers run on from the first, with no gap and no repeat. A new order always gets the next one, and a repeated reference uses none.
-- An order is never answered with a number that's void, printed or another terminal's.
+- A retry of a pending order gets the same cheque. An order is never answered with a number that's void, printed or another terminal's.
 - No command drops a cheque or rewrites its record, and a void stays void.
 - A report is accepted exactly when the number was issued and its fate allows it. It changes that cheque alone, and a refused one changes nothing.
-- For every amount from zero to the maximum, the words that are chosen read back as exactly that amount, with none out of place. Zero cents is written out, and the number of an exact thousand ends at its "thousand" or "million". Spelling them, joining them and adding "dollars" and "cents" is only tested.
+- The first report of each kind is recorded with its own reason, terminal and time. Voiding a cheque never marks it as printed.
+- A snapshot's rows load as the same register. Turning them into bytes and back is only tested.
+
+**Requests** (src/protocol.stet, src/talk.stet, src/engine.stet)
+- The register is given just what the line says: its reference, its payee and its amount to the cent, or its number and report. Nothing else sends it a command.
+- An amount above 999,999,999.99 is refused before it reaches the register, and no other is called too large.
+- A well-formed request is always read, unless its payee can't be seen. Which payees and references are allowed is only tested.
+- A reply of `OK` to an order or a report gives the number, and the words or the fate, of the cheque that the register answered with. Which `ERR` line is sent for a refusal is only tested.
+
+**The words** (src/words.stet)
+- For every amount from zero to the maximum, the text reads back as exactly that amount, with "dollars" and "cents" and no word out of place.
+- Zero cents is written out, and an exact thousand ends in "thousand dollars and zero cents", or the same with "million".
+- The proof's reader ignores capitals and hyphens, and uses the code's own table of words. So those, and each word's spelling and value, are only tested, against a second version.
+
+**The download** (src/audit.stet)
+- A download that finishes is the count, a header, and then every number once, in order. Read as CSV, each row has its own cheque's fate, amount, payee and reference, and who did what when.
+- That's once the `'` that stops a formula is taken off. Where those marks go, the headings and the format of a time are only tested.
+
+**Signing in** (src/sign_in.stet, src/talk.stet)
+- A caller reaches the register only after the library has accepted its token for that role. Until then, the connection's handler sends it nothing but one of three fixed `ERR` lines.
+- Only a terminal can change the register, and the change goes under its own name.
+
+**Where the proofs stop.** They're about one request, command or download at a time. They take it that the `server/state_machine` library runs each command once on this register, one at a time, saves it and returns its answer, and that the listener delivers what it's given. They say nothing of a disk that loses what it saved.
 
 ## What's only tested
-- Reading a request, which includes refusing an amount above the maximum, and writing the replies and the download.
-- Signing in, and that an auditor can't change anything.
 - That terminals which act at once get replies that fit some order of their requests.
-- That what a terminal was told survives a crash, a power failure, a full disk or a failed write, within the limits above. So are the refusal of damaged data, and the steps after a restore. The sequence is also checked whenever a snapshot is loaded.
+- That what a terminal was told survives a crash, a power failure, a full disk or a failed write, within the limits under "Backups".
+- That damaged or missing data stops a start where that section says so, and that its steps bring back lost numbers and voids.
+- That a cheque's time is the time of its request.
+- Reading the sign-in line, comparing tokens, and that no token reaches the log, the disk or a download.
 - Size: the register is kept in memory. With 100 terminals, 500,000 of the largest cheques took 540 MB, about a second to load and five to download.
+
+## What's checked as it runs
+- A snapshot's cheques have to be in sequence, with one for each request.
+- Each amount, payee and reference that's read from disk has to be within its limits.
+- `--first-number` has to be the register's own.
