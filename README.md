@@ -66,7 +66,7 @@ A request is one line of UTF-8, and the reply is `OK …` or `ERR reason`. Here 
 - The register is given just what the line says: its reference, its payee and its amount to the cent, or its number and report. Nothing else sends it a command.
 - An amount above 999,999,999.99 is refused before it reaches the register, and no other is called too large.
 - A well-formed request is always read, unless its payee can't be seen. Which payees and references are allowed is only tested.
-- A reply of `OK` to an order or a report gives the number, and the words or the fate, of the cheque that the register answered with. Which `ERR` line is sent for a refusal is only tested.
+- Once the register accepts an order or a report, the reply gives the number of the cheque that it answered with, and that cheque's words or fate. What's sent for a refusal is only tested.
 
 **The words** (src/words.stet)
 - For every amount from zero to the maximum, the text reads back as exactly that amount, with "dollars" and "cents" and no word out of place.

@@ -100,7 +100,9 @@ fn respond(edit connection: listener.Connection, caller: Caller) {
   }
 
   claim before send_download(_, cheques) {
-    last engine.listing returned listing and cheques == listing.cheques
+    last engine.listing returned listing
+      and cheques == listing.cheques
+      and listener.Connection.send.calls.size == 1
   }
 
   match protocol.parse(next_line(edit connection)) {
