@@ -1,10 +1,12 @@
 #!/usr/bin/env python3
-"""Runs the built server with many terminals and the largest requests, through a kill and a shutdown.
+"""Runs the built server with many terminals and the largest requests, through a kill and a shutdown,
+and then with a register that fills its memory.
 
 The test runner sets PROGRAM and PORT, and starts this in an empty folder. Set CHEQUES to try a
 larger register.
 """
 import csv
+import itertools
 import os
 import socket
 import subprocess
@@ -30,22 +32,24 @@ def token(name):
     return f"{name}-0123456789abcdef"
 
 
-def launch(port):
-    flags = ["--listen", f"127.0.0.1:{port}", "--data", "data", "--first-number", str(FIRST_NUMBER)]
+def launch(port, folder="data", **settings):
+    flags = ["--listen", f"127.0.0.1:{port}", "--data", folder, "--first-number", str(FIRST_NUMBER)]
     tokens = {
         "TERMINAL_TOKENS": ",".join(f"{name}:{token(name)}" for name in TERMINALS),
         "AUDITOR_TOKENS": f"auditor:{token('auditor')}",
     }
     server = subprocess.Popen(
-        [os.environ["PROGRAM"], *flags], env={**os.environ, **tokens}, stdout=subprocess.PIPE
+        [os.environ["PROGRAM"], *flags],
+        env={**os.environ, **tokens, **settings},
+        stdout=subprocess.PIPE,
     )
     servers.append(server)
     return server
 
 
-def start():
+def start(**settings):
     began = time.monotonic()
-    server = launch(PORT)
+    server = launch(PORT, **settings)
     assert server.stdout.readline().startswith(b"listening on"), "the server didn't start"
     print(f"started in {time.monotonic() - began:.1f} s")
     return server
@@ -87,7 +91,7 @@ def check_audit(told):
     print(f"downloaded in {time.monotonic() - began:.1f} s")
 
 
-def main():
+def check_many_terminals():
     server = start()
     began = time.monotonic()
     with ThreadPoolExecutor(len(TERMINALS)) as pool:
@@ -105,14 +109,39 @@ def main():
 
     server.terminate()
     assert server.wait(60) == 0, "the server didn't stop cleanly"
-    start()
+    server = start()
     check_audit(told)
     reply = Client("TERMINAL", TERMINALS[0]).ask("ISSUE last 0.00 Acme")
     assert reply == f"OK {next_number} Zero dollars and zero cents", reply
+    server.kill()
+    server.wait()
+
+
+def issue_until_full(name):
+    """Returns the number, fate and terminal of each cheque that it was given."""
+    terminal = Client("TERMINAL", name)
+    told = []
+    for index in itertools.count():
+        assert index < 100_000, "the memory never filled"
+        reply = terminal.ask(f"ISSUE {index} {AMOUNT} {PAYEE}")
+        if reply == "ERR unavailable":
+            return told
+        told.append((int(reply.split()[1]), "pending", name))
+
+
+def check_full_memory():
+    """Whatever the server has taken in, the auditor can download."""
+    server = start(folder="full", STET_MEMORY="32M")
+    with ThreadPoolExecutor(50) as pool:
+        told = sorted(itertools.chain(*pool.map(issue_until_full, TERMINALS[:50])))
+    check_audit(told)
+    server.kill()
+    server.wait()
 
 
 try:
-    main()
+    check_many_terminals()
+    check_full_memory()
 finally:
     for each in servers:
         each.kill()
