@@ -8,6 +8,7 @@ larger register.
 import csv
 import itertools
 import os
+import signal
 import socket
 import subprocess
 import time
@@ -25,6 +26,17 @@ WORDS = (
 )
 REPORTS = [("PRINTED", "printed"), ("SPOILED", "voided"), ("CANCEL", "voided"), (None, "pending")]
 
+# The server library asks for at least eight times the size of the program.
+SMALL_MEMORY = "32M"
+
+# The size of a terminal's name, the payee, and the reports on each cheque. The first makes the most
+# rows for the memory, and the last makes the longest.
+ROW_SHAPES = [
+    (2, "A", []),
+    (6, PAYEE, []),
+    (255, "A" + '"' * 199, [("PRINTED", "printed"), ("CANCEL", "voided")]),
+]
+
 servers = []
 
 
@@ -32,10 +44,14 @@ def token(name):
     return f"{name}-0123456789abcdef"
 
 
+def token_list(names):
+    return ",".join(f"{name}:{token(name)}" for name in names)
+
+
 def launch(port, folder="data", **settings):
     flags = ["--listen", f"127.0.0.1:{port}", "--data", folder, "--first-number", str(FIRST_NUMBER)]
     tokens = {
-        "TERMINAL_TOKENS": ",".join(f"{name}:{token(name)}" for name in TERMINALS),
+        "TERMINAL_TOKENS": token_list(TERMINALS),
         "AUDITOR_TOKENS": f"auditor:{token('auditor')}",
     }
     server = subprocess.Popen(
@@ -80,13 +96,13 @@ def print_cheques(name):
     return told
 
 
-def check_audit(told):
+def check_audit(told, payee=PAYEE):
     began = time.monotonic()
     auditor = Client("AUDITOR", "auditor")
     assert auditor.ask("AUDIT") == f"OK {len(told)}"
     for expected, row in zip(told, csv.DictReader(auditor.lines)):
         assert (int(row["number"]), row["fate"], row["issued_by"]) == expected, row
-        assert (row["amount"], row["payee"]) == (AMOUNT, PAYEE), row
+        assert (row["amount"], row["payee"]) == (AMOUNT, payee), row
     assert int(row["number"]) == told[-1][0], "the download was cut short"
     print(f"downloaded in {time.monotonic() - began:.1f} s")
 
@@ -117,31 +133,58 @@ def check_many_terminals():
     server.wait()
 
 
-def issue_until_full(name):
+def issue_until_full(name, payee, reports):
     """Returns the number, fate and terminal of each cheque that it was given."""
     terminal = Client("TERMINAL", name)
     told = []
     for index in itertools.count():
         assert index < 100_000, "the memory never filled"
-        reply = terminal.ask(f"ISSUE {index} {AMOUNT} {PAYEE}")
+        reply = terminal.ask(f"ISSUE {index} {AMOUNT} {payee}")
         if reply == "ERR unavailable":
             return told
-        told.append((int(reply.split()[1]), "pending", name))
+        number = int(reply.split()[1])
+        told.append((number, "pending", name))
+        for verb, fate in reports:
+            reply = terminal.ask(f"{verb} {number}")
+            if reply == "ERR unavailable":
+                return told
+            assert reply == f"OK {number} {fate}", reply
+            told[-1] = (number, fate, name)
 
 
-def check_full_memory():
-    """Whatever the server has taken in, the auditor can download."""
-    server = start(folder="full", STET_MEMORY="32M")
-    with ThreadPoolExecutor(50) as pool:
-        told = sorted(itertools.chain(*pool.map(issue_until_full, TERMINALS[:50])))
-    check_audit(told)
+def check_audits_at_once(told, payee):
+    with ThreadPoolExecutor(3) as pool:
+        list(pool.map(lambda _: check_audit(told, payee), range(3)))
+
+
+def check_full_memory(name_size, payee, reports):
+    """Whatever the server has taken in, auditors can download, and again after any restart."""
+    names = [f"{index:d>{name_size}}" for index in range(40)]
+    settings = {
+        "folder": f"full-{name_size}",
+        "STET_MEMORY": SMALL_MEMORY,
+        "TERMINAL_TOKENS": token_list(names),
+    }
+    server = start(**settings)
+    with ThreadPoolExecutor(len(names)) as pool:
+        each_told = pool.map(lambda name: issue_until_full(name, payee, reports), names)
+        told = sorted(itertools.chain(*each_told))
+    print(f"{len(told)} cheques filled {SMALL_MEMORY}")
+
+    check_audits_at_once(told, payee)
+    for stop_signal in [signal.SIGKILL, signal.SIGTERM]:
+        server.send_signal(stop_signal)
+        server.wait()
+        server = start(**settings)
+        check_audits_at_once(told, payee)
     server.kill()
     server.wait()
 
 
 try:
     check_many_terminals()
-    check_full_memory()
+    for shape in ROW_SHAPES:
+        check_full_memory(*shape)
 finally:
     for each in servers:
         each.kill()
