@@ -10,6 +10,7 @@ A TCP server for clerks who print cheques on pre-numbered stock. It issues the n
 - `--first-number` is the number on the stock's first sheet, and has to be the same at every start.
 - After the first start, set `DATA_THERE=1`. The server then refuses a missing or empty folder, where otherwise it would begin the numbers again.
 - Stop it with SIGTERM before an upgrade.
+- The register is kept in memory, at about 700 bytes a cheque. The limit is `STET_MEMORY`, or else the container's or the machine's, and should be at least `32M`. When that's nearly full, orders and reports get `ERR unavailable` until you restart with more, and downloads still work.
 
 ## Backups, and what to do after a restore
 What a terminal was told survives a crash, a power failure, a full disk and a failed write, **as long as the disk keeps what it has saved.** The server refuses to start (exit code 4) if a record before the end of its log is damaged, or if the log was cut short after a clean stop. But it can't detect these, even with `DATA_THERE=1`:
@@ -89,7 +90,8 @@ A request is one line of UTF-8, and the reply is `OK …` or `ERR reason`. Here 
 - That damaged or missing data stops a start where that section says so, and that its steps bring back lost numbers and voids.
 - That a cheque's time is the time of its request.
 - Reading the sign-in line, comparing tokens, and that no token reaches the log, the disk or a download.
-- Size: the register is kept in memory. With 100 terminals, 500,000 of the largest cheques took 540 MB, about a second to load and five to download.
+- That a register which fills the memory can still be downloaded, and loads again after a restart.
+- Size: 500,000 cheques with the longest payees and references took 340 MB, and about a second each to load and to download.
 
 ## What's checked as it runs
 - A snapshot's cheques have to be in sequence, with one for each request.

@@ -1,6 +1,7 @@
 // Writes the register as CSV, for an auditor.
 import csv
 import ./cheque { Cheque, Stamp }
+import ./register { Cheques }
 
 const header: List<Text> = [
   "number", "fate", "amount", "payee", "reference", "issued_by", "issued_at", "printed_by",
@@ -11,27 +12,28 @@ const header: List<Text> = [
 const formats: List<csv.ColumnFormat> =
   List.filled_by(header.size, column => if column is 0 | 2 { :general } else { :words })
 
-const rows_per_piece = 256
+// Even the longest rows then take about 20 KB, which is what the listener allows for a connection.
+const rows_per_piece = 16
 
 // Gives the text in pieces, so that it's never all in memory. `text` is all the pieces so far, and
 // `rows` has the cells that they were written from.
 pub type Download {
-  pub readonly cheques: [Frozen<Cheque>],
+  pub readonly cheques: read Cheques,
   row_count: Size = 0,
   pub readonly text: ProofOnly<List<u8>> = proof_only([]),
   pub readonly rows: ProofOnly<List<List<Text>>> = proof_only([]),
 }
-  claim @rows.size == @row_count and starts_register(@rows, @cheques)
+  claim @rows.size == @row_count and starts_register(@rows, @cheques.items)
   claim csv.is_written_table(@text, @rows, ',', true)
 
-pub fn Download.new(cheques: [Frozen<Cheque>]) -> Download {
-  claim result.cheques == cheques and result.text == []
+pub fn Download.new(cheques: Cheques) -> Download {
+  claim result.cheques.items == cheques.items and result.text == []
 
   Download { cheques }
 }
 
 pub fn Download.next_piece(edit self) -> Text? {
-  claim @cheques == old @cheques
+  claim @cheques.items == old @cheques.items
   claim if result is some(piece) { @text == old @text + piece } else { @text == old @text }
 
   // Each piece has a row or more, so the pieces come to an end.
@@ -39,7 +41,9 @@ pub fn Download.next_piece(edit self) -> Text? {
 
   // By then a reader of CSV finds the header, and then each cheque once, in order, with its record.
   claim if result is none {
-    @rows.size == @cheques.size + 1 and starts_register(@rows, @cheques) and reads_as(@text, @rows)
+    @rows.size == @cheques.size + 1
+      and starts_register(@rows, @cheques.items)
+      and reads_as(@text, @rows)
   }
 
   if @row_count > @cheques.size {
@@ -52,12 +56,12 @@ pub fn Download.next_piece(edit self) -> Text? {
   end = min(@row_count + rows_per_piece, @cheques.size + 1)
   spec var rows: [List<Text>] = @rows
   for index in @row_count..end {
-    invariant rows.size == index and starts_register(rows, @cheques)
+    invariant rows.size == index and starts_register(rows, @cheques.items)
 
     // The earlier pieces and this one so far are those rows, a line for each.
     invariant csv.is_written_table(@text + writer.pending_text(), rows, ',', true)
 
-    cells = if index == 0 { header } else { cells_of(@cheques[index - 1].value) }
+    cells = if index == 0 { header } else { cells_of(@cheques.at(index - 1).value) }
     spec before = writer.pending_text()
     writer.write_row(cells)
     proof one_more_row(@text, before, writer, rows, cells)

@@ -53,7 +53,7 @@ test "each number is listed with its fate, and with who did what when" {
 }
 
 test "no number is lost between two pieces" {
-  count = each(0, rows_per_piece - 1, rows_per_piece, 2 * rows_per_piece + 1)
+  count = each(0, rows_per_piece - 1, rows_per_piece, 2 * rows_per_piece + 1, 513)
   var register = Register(1)
   for index in 0..count {
     _ = register.issue(Order { reference: "r{index}", payee: "Acme", amount: 1 }, stamp("ann", 0))
@@ -77,7 +77,8 @@ test "any payee stays on its own line, and reads back" (payee: Payee, amount: Am
 fn plain_download(register: Register) -> Text {
   var writer = csv.Writer.for_people(',', line_ending: :lf)
   writer.write_header<Row>()
-  for cheque in register.cheques {
+  for index in 0..register.cheques.size {
+    cheque = register.cheques.at(index)
     writer.write_record(Row {
       number: cheque.number,
       fate: cheque.fate(),

@@ -5,7 +5,7 @@ import server/config
 import server/state_machine
 import ./cheque { Cheque, Order, Report, Stamp, keeps_trail }
 import ./refusal { Refusal }
-import ./register { FirstNumber, Register }
+import ./register { Cheques, FirstNumber, Register }
 import ./sign_in { Caller }
 
 pub type Action = issue(Order) | settle(number: Int, report: Report)
@@ -16,12 +16,9 @@ pub Command is Bytes
 
 pub data WholeRegister {}
 
-pub type Listing {
-  pub readonly first_number: FirstNumber,
-  pub readonly cheques: List<Frozen<Cheque>>,
-}
+pub type Listing { pub readonly first_number: FirstNumber, pub readonly cheques: Cheques }
   // The auditor gets every number once, in order.
-  claim every index, cheque in @cheques { cheque.number == @first_number + index }
+  claim every index, cheque in @cheques.items { cheque.number == @first_number + index }
 
 pub shared port Engine =
   state_machine.Machine<Register, Command, WholeRegister, Cheque, Refusal, Listing>
@@ -45,13 +42,13 @@ fn apply(edit register: Register, command: Command) -> Cheque fails Refusal {
 
   // The cheque in an answer is the one on record, and no command loses or rewrites another.
   claim if succeeds {
-    register.cheques[result.number - register.first_number].value == result
+    register.cheques.items[result.number - register.first_number].value == result
   }
 
   claim register.first_number == old register.first_number
     and register.cheques.size >= old register.cheques.size
-    and every index, was in old register.cheques {
-      keeps_trail(was.value, register.cheques[index].value)
+    and every index, was in old register.cheques.items {
+      keeps_trail(was.value, register.cheques.items[index].value)
     }
 
   match command.action {
@@ -61,7 +58,8 @@ fn apply(edit register: Register, command: Command) -> Cheque fails Refusal {
 }
 
 fn list(register: Register, _query: WholeRegister) -> Listing {
-  claim result.first_number == register.first_number and result.cheques == register.cheques
+  claim result.first_number == register.first_number
+    and result.cheques.items == register.cheques.items
 
   Listing { first_number: register.first_number, cheques: register.cheques }
 }
@@ -109,7 +107,7 @@ pub fn execute(caller: Caller, action: Action) -> Cheque {
 pub fn listing() -> Listing {
   claim if succeeds {
     last state_machine.look_up<Register, Command, WholeRegister, Cheque, Refusal, Listing> returned found
-      and result == found
+      and identical(result, found)
   }
 
   state_machine.look_up(Engine, WholeRegister {})

@@ -2,6 +2,7 @@
 import bytes { Bytes }
 import server/state_machine
 import ./cheque { Cheque, Order, Reference, Report, Stamp, accepts, keeps_trail, records, shows }
+import ./paged_list { PagedList }
 import ./refusal { Refusal }
 
 // The number on the first sheet of the stock.
@@ -14,26 +15,30 @@ fn key_of(cheque: Cheque) -> RequestKey {
   RequestKey { terminal: cheque.issued.by, reference: cheque.order.reference }
 }
 
-// Each cheque is Frozen, so that a copy of the whole list is cheap.
+// A download holds a copy of these, which has to be small even when the register fills the memory.
+pub type Cheques = PagedList<Frozen<Cheque>>
+
 pub type Register {
   pub readonly first_number: FirstNumber,
-  pub readonly cheques: List<Frozen<Cheque>> = [],
+  pub readonly cheques: Cheques = PagedList(),
   index_of: Map<RequestKey, Size> = Map(),
 }
   // The numbers run on from the first, with no gap and no repeat.
-  claim every index, cheque in @cheques { cheque.number == @first_number + index }
+  claim every index, cheque in @cheques.items { cheque.number == @first_number + index }
 
   // No request has two cheques.
-  claim every index, cheque in @cheques { @index_of.get(key_of(cheque.value)) == index }
+  claim every index, cheque in @cheques.items { @index_of.get(key_of(cheque.value)) == index }
   claim every key, index in @index_of {
-    index < @cheques.size and key_of(@cheques[index].value) == key
+    index < @cheques.size and key_of(@cheques.items[index].value) == key
   }
 
   // No command drops a cheque, rewrites its record or brings a void back.
   claim every method except [restore] {
     @first_number == old @first_number
       and @cheques.size >= old @cheques.size
-      and every index, was in old @cheques { keeps_trail(was.value, @cheques[index].value) }
+      and every index, was in old @cheques.items {
+        keeps_trail(was.value, @cheques.items[index].value)
+      }
   }
 
 pub fn Register.new(first_number: FirstNumber) -> Register { Register { first_number } }
@@ -43,7 +48,7 @@ fn Register.next_number(self) -> Int { @first_number + @cheques.size }
 // Issues the next number. If the terminal has sent this order before, it must have lost the reply,
 // so it gets the same cheque again, for as long as that's pending.
 pub fn Register.issue(edit self, order: Order, stamp: Stamp) -> Cheque {
-  spec is_new = every was in old @cheques {
+  spec is_new = every was in old @cheques.items {
     was.issued.by != stamp.by or was.order.reference != order.reference
   }
 
@@ -52,7 +57,7 @@ pub fn Register.issue(edit self, order: Order, stamp: Stamp) -> Cheque {
     succeeds
       and result.number == old (@first_number + @cheques.size)
       and result.issued == stamp
-      and @cheques == old @cheques + [Frozen.of(result)]
+      and @cheques.items == old @cheques.items + [Frozen.of(result)]
   } else {
     identical(self, old self)
   }
@@ -62,7 +67,7 @@ pub fn Register.issue(edit self, order: Order, stamp: Stamp) -> Cheque {
   }
 
   // A retry of a pending order gets its cheque again. Any other repeat is told why it can't.
-  claim every was in old @cheques {
+  claim every was in old @cheques.items {
     if was.issued.by == stamp.by and was.order.reference == order.reference {
       if was.order != order {
         fails Refusal.reference_reused
@@ -78,7 +83,7 @@ pub fn Register.issue(edit self, order: Order, stamp: Stamp) -> Cheque {
 
   // Nobody is handed a number that's void, printed or another terminal's.
   claim if succeeds {
-    every was in old @cheques {
+    every was in old @cheques.items {
       if was.number == result.number {
         was.voided is none and was.printed is none and was.issued.by == stamp.by
       }
@@ -86,7 +91,7 @@ pub fn Register.issue(edit self, order: Order, stamp: Stamp) -> Cheque {
   }
 
   if @index_of.get(RequestKey { terminal: stamp.by, reference: order.reference }) is some(index) {
-    return answer_retry(@cheques[index].value, order)
+    return answer_retry(@cheques.at(index).value, order)
   }
 
   cheque = Cheque(@next_number(), order, stamp)
@@ -113,23 +118,25 @@ fn Register.append(edit self, cheque: Cheque) {
 // Records what became of a cheque, and returns it.
 pub fn Register.settle(edit self, number: Int, report: Report, stamp: Stamp) -> Cheque {
   spec place = number - (old @first_number)
-  claim succeeds == ((old @cheques).get(place) is some(was) and accepts(was.value, report))
+  claim succeeds == ((old @cheques.items).get(place) is some(was) and accepts(was.value, report))
   claim if succeeds { result.number == number and shows(result, report) }
-  claim if succeeds { records((old @cheques)[place].value, result, report, stamp) }
+  claim if succeeds {
+    records((old @cheques.items)[place].value, result, report, stamp)
+  }
 
   // Only that cheque changes, and none does if the report is refused.
   claim if succeeds {
     @cheques.size == old @cheques.size
-      and @cheques[place].value == result
-      and every index, was in old @cheques { index == place or @cheques[index] == was }
+      and @cheques.items[place].value == result
+      and every index, was in old @cheques.items { index == place or @cheques.items[index] == was }
   }
 
   claim if fails { identical(self, old self) }
 
   if not (@first_number <= number < @next_number()) { fail Refusal.unknown_number }
   index = number - @first_number
-  cheque = @cheques[index].after(report, stamp)
-  @cheques[index] = Frozen.of(cheque)
+  cheque = @cheques.at(index).after(report, stamp)
+  @cheques.set(index, Frozen.of(cheque))
   cheque
 }
 
@@ -143,7 +150,7 @@ pub Register is state_machine.InRows {
 
   fn each_row(self, save: fn(take SavedRow)) {
     save(:first_number(@first_number))
-    for cheque in @cheques { save(:cheque(cheque.value)) }
+    for index in 0..@cheques.size { save(:cheque(@cheques.at(index).value)) }
   }
 
   fn restore(edit self, row: SavedRow) {
@@ -159,8 +166,10 @@ pub Register is state_machine.InRows {
 }
 
 // Loading a snapshot's rows gives the same register, whatever first number the server was given.
-pub fn survives_snapshot(register: Register, given: FirstNumber) -> Bool {
-  claim result
+pub fn through_snapshot(register: Register, given: FirstNumber) -> Register {
+  claim result.first_number == register.first_number
+    and result.cheques.items == register.cheques.items
+
   claim never panics
 
   var loaded = Register(given)
@@ -169,11 +178,11 @@ pub fn survives_snapshot(register: Register, given: FirstNumber) -> Bool {
     // The first row sets the first number, and each later one adds the next cheque.
     invariant row_count == 0
       or (loaded.first_number == register.first_number
-        and loaded.cheques == register.cheques[..row_count - 1])
+        and loaded.cheques.items == register.cheques.items[..row_count - 1])
 
     loaded.restore(row)
     spec row_count += 1
   })
 
-  loaded.first_number == register.first_number and loaded.cheques == register.cheques
+  loaded
 }

@@ -3,10 +3,10 @@ import error
 import net
 import server/listener
 import ./audit { Download }
-import ./cheque { Cheque }
 import ./engine
 import ./protocol
 import ./refusal { Refusal }
+import ./register { Cheques }
 import ./sign_in { Caller, Tokens }
 import ./words { in_words }
 
@@ -101,7 +101,7 @@ fn respond(edit connection: listener.Connection, caller: Caller) {
 
   claim before send_download(_, cheques) {
     last engine.listing returned listing
-      and cheques == listing.cheques
+      and cheques.items == listing.cheques.items
       and listener.Connection.send.calls.size == 1
   }
 
@@ -122,7 +122,7 @@ fn respond(edit connection: listener.Connection, caller: Caller) {
   }
 }
 
-fn send_download(edit connection: listener.Connection, cheques: [Frozen<Cheque>]) {
+fn send_download(edit connection: listener.Connection, cheques: Cheques) {
   // Each piece of these cheques' download is sent once, in turn, and nothing else is.
   claim Download.new.calls.size == 1 and Download.new(cheques) called
   claim before Download.next_piece(_) {
