@@ -22,6 +22,13 @@ expect parse_order("r1 1.00 76").payee == "76"
 expect parse_order("r1 1.00 東京").payee == "東京"
 expect parse_order("r1 1.00 {"a".repeat(200)}").payee.size == 200
 
+test "spaces around a payee are dropped, whatever their kind, and those inside it are kept" {
+  space = each(" ", "\u{a0}", "\u{2003}", "\u{202f}", "\u{3000}", " \u{a0} ")
+  name = each("Acme{space}Ltd", "a".repeat(200))
+  expect parse("ISSUE r1 1.00 {space}{name}{space}") == parse("ISSUE r1 1.00 {name}")
+  expect parse_order("r1 1.00 {space}{name}{space}").payee == name
+}
+
 test "a payee has to be printable" {
   payee = each("", "  ", "\u{a0}", "\u{200b}", "a\rb", "a\u{1b}[2J", "a\u{202e}b", "a".repeat(201))
   expect parse_order("r1 1.00 {payee}") fails :bad_payee
