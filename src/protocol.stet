@@ -61,7 +61,7 @@ fn parse_order(text: Str) -> Order {
   Order {
     reference: Reference.of(reference) else fail Refusal.bad_reference,
     amount: parse_amount(amount),
-    payee: parse_payee(payee.trim()),
+    payee: parse_payee(unicode.trim(payee)),
   }
 }
 
@@ -113,7 +113,8 @@ pub spec fn says(line: [u8], request: Request) -> Bool {
     :issue(order) => word_at(line, 0) == "ISSUE"
       and word_at(line, 1) == order.reference
       and cents_typed(word_at(line, 2)) == order.amount.units
-      and after_words(line, 3).trim() == order.payee
+      and after_words(line, 3).utf8() is some(payee)
+      and unicode.trim(payee) == order.payee
     :settle(number, report) =>
       word_at(line, 0) == verb_for(report) and number_typed(after_words(line, 1)) == number
     :audit => word_at(line, 0) == "AUDIT" and after_words(line, 1) == ""
