@@ -6,6 +6,9 @@
 - **Who may connect?** The spec has no sign-in. Here each terminal and each auditor has a token, so that the trail can say who did what. Any terminal may settle any cheque, since the one that asked for it may have died.
 - **What if the next box of stock doesn't follow on from the last?** The sequence never skips, so that stock needs a register of its own.
 - **Should the server itself catch a register that has gone back in time?** Rules 1 and 2 fail on an older copy of the data, or a log that lost its end after a crash, until someone follows README.md's steps. Catching that needs a record outside the data folder, such as the next sheet's number typed in at each start. Today nothing asks for one.
+- **Should a missing data folder always stop the server?** Today it only does with `DATA_THERE=1`. Without that, a mistyped `--data` logs a warning and issues the first number again. The alternative is a flag that has to be given to begin a register.
+- **Should two tokens with one name be refused?** Today they're one terminal, which lets a token be replaced gradually. But two desks that are set up that way, and send the same order, are both told the same number.
+- **Should the trail show that a void was printed anyway?** If one terminal cancels a cheque while another is printing it, `PRINTED` gets `ERR already_voided` and isn't recorded. The auditor can't tell that a good-looking sheet exists.
 
 ## Rules that must always hold
 1. Numbers are issued in strict sequence, each exactly once, even when terminals ask at the same moment.
@@ -17,11 +20,11 @@
 
 ## Other rules
 - The words are in the North American style: a capital first, hyphens as in "forty-two", and "and" only before the cents. One is singular, as in "One dollar and one cent".
-- A payee needs a visible letter or a digit, and can't have control characters or marks that change the direction of text. Spaces around it are dropped. A cheque that's already in the register with an invisible payee stays there.
+- A payee needs a visible letter or a digit from 0 to 9, and can't have control characters or marks that change the direction of text. Spaces of any kind around it are dropped. A cheque that's already in the register with an invisible payee stays there.
 - A reference belongs to its terminal's name for good, so two terminals may use the same one. A replacement for a void needs a new reference.
 - A pending cheque stays pending until a terminal reports on it, even if its connection closes.
 - A repeated report keeps the first one's terminal, time and reason. So cancelling a spoiled cheque answers `OK`, and it stays spoiled.
 - A download is the whole register at one moment, with times in UTC. Terminals may ask for it too, which is how they find what's pending.
-- In a download, a payee or a reference that a spreadsheet would run as a formula gets a `'` in front.
+- In a download, a payee, a reference or a terminal's name gets a `'` wherever a spreadsheet would run it as a formula or change it, as it would `0017` or `2027-01`. So a terminal retries with its own line, since `'0017` is a new reference and gets a second cheque.
 - A line has at most 1,024 bytes, and 30 seconds to arrive. A connection that's silent for an hour is closed.
 - The first number is from 0 to 999,999,999,999.

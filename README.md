@@ -6,10 +6,10 @@ A TCP server for clerks who print cheques on pre-numbered stock. It issues the n
     export TERMINAL_TOKENS=desk1:change-me-0123456789 AUDITOR_TOKENS=ida:change-me-9876543210
     tmp/main --listen 127.0.0.1:9000 --data data --first-number 1001
 
-- Each variable has `name:token` pairs, with commas between them. Give each terminal a name of its own, and a random token of at least 16 bytes. Nothing is encrypted, so use a network that you trust, or a tunnel.
+- Each variable has `name:token` pairs, with commas between them. Give each terminal a name of its own, and a random token of at least 16 bytes. Two tokens with one name are one terminal, so the same `ISSUE` line from both gets the same number. Nothing is encrypted, so use a network that you trust, or a tunnel.
 - `--first-number` is the number on the stock's first sheet, and has to be the same at every start.
 - After the first start, set `DATA_THERE=1`. The server then refuses a missing or empty folder, where otherwise it would begin the numbers again.
-- Stop it with SIGTERM before an upgrade.
+- Stop it with SIGTERM before an upgrade. After a crash or a kill, a new build refuses to start (exit code 2) until the old one has been started and stopped that way.
 - The register is kept in memory, at about 700 bytes a cheque. The limit is `STET_MEMORY`, or else the container's or the machine's, and should be at least `32M`. When that's nearly full, orders and reports get `ERR unavailable` until you restart with more, and downloads still work.
 
 ## Backups, and what to do after a restore
@@ -20,10 +20,10 @@ What a terminal was told survives a crash, a power failure, a full disk and a fa
 It then starts without the later commands. **It will issue the lost numbers again, and a cheque whose void was lost is no longer void.**
 
 To back up, stop the server with SIGTERM and copy the whole folder. Keep the auditor's downloads somewhere else. After a restore, or whenever the disk is in doubt, do this before any clerk carries on:
-1. Set aside the folder that you're replacing. Start the server with `--listen` on an address that the terminals don't use.
+1. Stop the server, and set aside the folder that you're replacing. Start the server with `--listen` on an address that the terminals don't use.
 2. Send `AUDIT`. Find the highest number that was ever handed out, from the stock, the terminals and the latest download. A terminal may hold a number whose sheet is still blank.
-3. Issue each missing number up to that one, in order, and check the number in each reply. If you have its `ISSUE` line, send that with the same terminal's token, so that a late retry gets the same number. If not, send one such as `ISSUE lost-1003 0.00 Lost in a restore`, cancel it, stop any cheque with that number, and make sure that no terminal is still retrying its request.
-4. Send each lost `PRINTED`, `SPOILED` and `CANCEL` again, including those for numbers that the register still had.
+3. Issue each missing number up to that one, in order, and check the number in each reply. If you have its `ISSUE` line, send that with the same terminal's token, so that a late retry gets the same number. If you rebuild the line from a download, take off each `'` that the download added. If you have neither, send one such as `ISSUE lost-1003 0.00 Lost in a restore`, cancel it, stop any cheque with that number, and make sure that no terminal is still retrying its request.
+4. Send each lost `PRINTED`, `SPOILED` and `CANCEL` again, in the order they were made, including those for numbers that the register still had.
 5. Check a new download against the paper, and restart on the usual address. Tell the auditor, since these steps are on the trail with the time of the repair.
 
 ## The protocol
@@ -76,15 +76,16 @@ A request is one line of UTF-8, and the reply is `OK …` or `ERR reason`. Here 
 
 **The download** (src/audit.stet)
 - A download that finishes is the count, a header, and then every number once, in order. Read as CSV, each row has its own cheque's fate, amount, payee and reference, and who did what when.
-- That's once the `'` that stops a formula is taken off. Where those marks go, the headings and the format of a time are only tested.
+- That's once each `'` that was added for a spreadsheet is taken off. Where those marks go, the headings and the format of a time are only tested.
 
 **Signing in** (src/sign_in.stet, src/talk.stet)
 - A caller reaches the register only after the library has accepted its token for that role. Until then, the connection's handler sends it nothing but one of three fixed `ERR` lines.
 - Only a terminal can change the register, and the change goes under its own name.
 
-**Where the proofs stop.** They're about one request, command or download at a time. They take it that the `server/state_machine` library runs each command once on this register, one at a time, saves it and returns its answer, and that the listener delivers what it's given. They say nothing of a disk that loses what it saved.
+**Where the proofs stop.** They're about one request, command or download at a time. They take it that the `server/state_machine` library runs each command once on this register, one at a time, saves it and returns its answer, and that the listener delivers what it's given. They say nothing of a disk that loses what it saved, or of memory that runs out.
 
 ## What's only tested
+- That the library is started with these rules, that each list of tokens goes to its own role, and that a signed-in terminal isn't turned away.
 - That terminals which act at once get replies that fit some order of their requests.
 - That what a terminal was told survives a crash, a power failure, a full disk or a failed write, within the limits under "Backups".
 - That damaged or missing data stops a start where that section says so, and that its steps bring back lost numbers and voids.
