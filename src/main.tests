@@ -494,3 +494,38 @@ test "README.md's steps after a restore bring back the lost numbers and voids" {
     expect send("bob", "ISSUE r2 3.00 Cork").starts_with("OK 1004 ")
   })
 }
+
+// ## A register that's behind its terminals
+
+fn restart() {
+  start([])
+  reconnect_all()
+}
+
+test "an older copy is stopped by a terminal that has seen more, until it's restarted" {
+  with_server(() => {
+    expect send("ann", "ISSUE a 10.00 Acme").starts_with("OK 1001 ")
+    send_sigterm()
+    backup = copy_data()
+    restart()
+    expect send("ann", "ISSUE b 20.00 Bolt").starts_with("OK 1002 ")
+    send_sigterm()
+    put_back(backup)
+    restart()
+
+    expect send("ann", "SEEN 1002") == "ERR register_behind"
+    for request in ["ISSUE c 30.00 Cog", "CANCEL 1001", "SEEN 1001"] {
+      expect send("bob", request) == "ERR register_behind"
+    }
+
+    expect send("ann-again", "TERMINAL {token("ann")}") == "OK"
+    expect send("ann-again", "ISSUE a 10.00 Acme") == "ERR register_behind"
+    expect audit() == ["1001 pending ann a"]
+
+    if each(false, true) { kill() }
+    restart()
+    expect send("ann", "ISSUE b 20.00 Bolt") == "OK 1002 Twenty dollars and zero cents"
+    expect send("ann", "SEEN 1002") == "OK"
+    expect send("bob", "ISSUE c 30.00 Cog") == "OK 1003 Thirty dollars and zero cents"
+  })
+}
