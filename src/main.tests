@@ -265,12 +265,17 @@ test "a retry that races its original gets the same number" {
 type Step =
   | issue(terminal: Text, reference: Text)
   | report(terminal: Text, verb: Text, number: Int)
+  | seen(terminal: Text, number: Int)
   | download
 
 // The model is the paper register that one clerk would keep, with a line for each number.
 data Line { terminal: Text, reference: Text, fate: Text }
 
-fn model_reply(edit lines: List<Line>, step: Step) -> Text {
+data Book { lines: List<Line> = [], is_behind: Bool = false }
+
+fn model_reply(edit book: Book, step: Step) -> Text {
+  if book.is_behind and step is not :download { return "ERR register_behind" }
+  edit lines = book.lines
   match step {
     :issue(terminal, reference) => {
       earlier = lines.find_where(line => line.terminal == terminal and line.reference == reference)
@@ -286,6 +291,12 @@ fn model_reply(edit lines: List<Line>, step: Step) -> Text {
       line.fate = if verb == "PRINTED" { "printed" } else { "voided" }
       "OK {number} {line.fate}"
     }
+    :seen(_, number) => {
+      if number < 1001 { return "ERR unknown_number" }
+      if lines.get(number - 1001) is not none { return "OK" }
+      book.is_behind = true
+      "ERR register_behind"
+    }
     :download => {
       rows = List.filled_by(
         lines.size,
@@ -300,6 +311,7 @@ fn real_reply(step: Step) -> Text {
   match step {
     :issue(terminal, reference) => send(terminal, "ISSUE {reference} 1.00 Acme")
     :report(terminal, verb, number) => send(terminal, "{verb} {number}")
+    :seen(terminal, number) => send(terminal, "SEEN {number}")
     :download => audit().join("\n")
   }
 }
@@ -311,19 +323,30 @@ fn random_step(caller: Str) -> Step {
   :report(caller, ["PRINTED", "SPOILED", "CANCEL"][Sim.below(3)], 1001 + Sim.below(3))
 }
 
-test "what concurrent callers are told is explained by some order of their requests" {
-  with_server(() => {
-    pace = concurrency_check.Timing { gaps: [0s, 0s, 1ms, 150ms] }
-    histories = simulate(only: [], () => tasks.map(["ann", "bob", "cyd", "auditor"], caller => {
-      List.filled_by(5, _ => concurrency_check.call(random_step(caller), pace, real_reply))
-    }))
+fn check_concurrent_callers(next_step: concurrent fn(Str) -> Step) {
+  pace = concurrency_check.Timing { gaps: [0s, 0s, 1ms, 150ms] }
+  histories = simulate(only: [], () => tasks.map(["ann", "bob", "cyd", "auditor"], caller => {
+    List.filled_by(5, _ => concurrency_check.call(next_step(caller), pace, real_reply))
+  }))
 
-    violation = concurrency_check.find_violation(
-      List<Line>(),
-      concurrency_check.merge(histories),
-      (lines, call) => call.result == model_reply(edit lines, call.request),
-    )
-    expect violation is none
+  violation = concurrency_check.find_violation(
+    Book {},
+    concurrency_check.merge(histories),
+    (book, call) => call.result == model_reply(edit book, call.request),
+  )
+  expect violation is none
+}
+
+test "what concurrent callers are told is explained by some order of their requests" {
+  with_server(() => check_concurrent_callers(random_step))
+}
+
+test "and so it is when one of them says what it has seen" {
+  with_server(() => {
+    set_disk_fault(:slow(20ms))  // so that requests arrive while others are being saved
+    check_concurrent_callers(caller => {
+      if caller == "cyd" { :seen(caller, 1000 + Sim.below(4)) } else { random_step(caller) }
+    })
   })
 }
 
@@ -527,5 +550,63 @@ test "an older copy is stopped by a terminal that has seen more, until it's rest
     expect send("ann", "ISSUE b 20.00 Bolt") == "OK 1002 Twenty dollars and zero cents"
     expect send("ann", "SEEN 1002") == "OK"
     expect send("bob", "ISSUE c 30.00 Cog") == "OK 1003 Thirty dollars and zero cents"
+  })
+}
+
+type Clerk = ann | bob
+
+type Event = order(Clerk) | void_latest(Clerk) | back_up | restore | crash
+
+type Events = List<Event> where it.size <= 10
+
+test "whichever copy is put back, terminals that say what they've seen never get a number twice" (
+  events: Events,
+) {
+  with_server(() => {
+    send_sigterm()
+    var backup = copy_data(), backup_size = 0, register_size = 0
+    var highest = Map<Text, Int>(), given_count = 0
+    restart()
+
+    // The last order shows whether the server carries on whenever it safely can.
+    for index, event in events + [:order(:ann)] {
+      is_behind = register_size < given_count
+      match event {
+        :order(clerk) => {
+          reply = send(clerk.name, "ISSUE r{index} 1.00 Acme")
+          if is_behind {
+            expect reply == "ERR register_behind"
+            continue
+          }
+
+          expect reply == "OK {1001 + given_count} One dollar and zero cents"
+          highest[clerk.name] = 1001 + given_count
+          given_count += 1
+          register_size += 1
+          continue
+        }
+        :void_latest(clerk) => {
+          number = highest.get(clerk.name) else continue
+          expect send(clerk.name, "SPOILED {number}")
+            == if is_behind { "ERR register_behind" } else { "OK {number} voided" }
+          continue
+        }
+        :back_up => {
+          send_sigterm()
+          (backup, backup_size) = (copy_data(), register_size)
+        }
+        :restore => {
+          send_sigterm()
+          put_back(backup)
+          register_size = backup_size
+        }
+        :crash => kill()
+      }
+
+      restart()
+      for name, number in highest { _ = send(name, "SEEN {number}") }
+    }
+
+    expect audit().size == register_size
   })
 }
