@@ -5,7 +5,6 @@
 - **Can a cheque be cancelled once it has printed?** Here it can, and the trail keeps both the printing and the void.
 - **Who may connect?** The spec has no sign-in. Here each terminal and each auditor has a token, so that the trail can say who did what. Any terminal may settle any cheque, since the one that asked for it may have died.
 - **What if the next box of stock doesn't follow on from the last?** The sequence never skips, so that stock needs a register of its own.
-- **Should the server itself catch a register that has gone back in time?** Rules 1 and 2 fail on an older copy of the data, or a log that lost its end after a crash, until someone follows README.md's steps. Catching that needs a record outside the data folder, such as the next sheet's number typed in at each start. Today nothing asks for one.
 - **Should a missing data folder always stop the server?** Today it only does with `DATA_THERE=1`. Without that, a mistyped `--data` logs a warning and issues the first number again. The alternative is a flag that has to be given to begin a register.
 - **Should two tokens with one name be refused?** Today they're one terminal, which lets a token be replaced gradually. But two desks that are set up that way, and send the same order, are both told the same number.
 - **Should the trail show that a void was printed anyway?** If one terminal cancels a cheque while another is printing it, `PRINTED` gets `ERR already_voided` and isn't recorded. The auditor can't tell that a good-looking sheet exists.
@@ -17,6 +16,7 @@
 4. Whatever a terminal has been told is still true after a crash or a power failure, provided that the disk keeps what it has saved.
 5. The words state the amount exactly. Zero cents is written out, and exact thousands carry no stray words.
 6. An amount above the maximum is refused, and a refused request uses no number.
+7. Once a terminal has been told `register_behind`, no request sent afterwards changes the register until a restart. `SEEN` itself never changes it.
 
 ## Other rules
 - The words are in the North American style: a capital first, hyphens as in "forty-two", and "and" only before the cents. One is singular, as in "One dollar and one cent".
@@ -26,5 +26,7 @@
 - A repeated report keeps the first one's terminal, time and reason. So cancelling a spoiled cheque answers `OK`, and it stays spoiled.
 - A download is the whole register at one moment, with times in UTC. Terminals may ask for it too, which is how they find what's pending.
 - In a download, a payee, a reference or a terminal's name gets a `'` wherever a spreadsheet would run it as a formula or change it, as it would `0017` or `2027-01`. So a terminal retries with its own line, since `'0017` is a new reference and gets a second cheque.
+- A malformed request gets its own refusal, even from an auditor or during a halt. So `SEEN x` always gets `ERR unknown_number`, as does a report whose number is too large for 64 bits.
+- `SEEN` takes any run of digits as a number, however long. Each one that's above the last is logged, even during a halt.
 - A line has at most 1,024 bytes, and 30 seconds to arrive. A connection that's silent for an hour is closed.
 - The first number is from 0 to 999,999,999,999.

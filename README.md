@@ -13,18 +13,25 @@ A TCP server for clerks who print cheques on pre-numbered stock. It issues the n
 - The register is kept in memory, at about 700 bytes a cheque. The limit is `STET_MEMORY`, or else the container's or the machine's, and should be at least `32M`. When that's nearly full, orders and reports get `ERR unavailable` until you restart with more, and downloads still work.
 
 ## Backups, and what to do after a restore
-What a terminal was told survives a crash, a power failure, a full disk and a failed write, **as long as the disk keeps what it has saved.** The server refuses to start (exit code 4) if a record before the end of its log is damaged, or if the log was cut short after a clean stop. But it can't detect these, even with `DATA_THERE=1`:
+What a terminal was told survives a crash, a power failure, a full disk and a failed write, **as long as the disk keeps what it has saved.** The server refuses to start (exit code 4) if a record before the end of its log is damaged, or if the log was cut short after a clean stop. But a start can't detect these, even with `DATA_THERE=1`:
 - An older copy of the data folder.
 - A log whose end was lost or damaged after a crash or a kill. That looks like a write that the crash interrupted. The server may log that it removed some bytes, and may not.
 
-It then starts without the later commands. **It will issue the lost numbers again, and a cheque whose void was lost is no longer void.**
+It then starts without the later commands. **Unless a terminal stops it, it will issue the lost numbers again, and a cheque whose void was lost is no longer void.**
 
-To back up, stop the server with SIGTERM and copy the whole folder. Keep the auditor's downloads somewhere else. After a restore, or whenever the disk is in doubt, do this before any clerk carries on:
-1. Stop the server, and set aside the folder that you're replacing. Start the server with `--listen` on an address that the terminals don't use.
-2. Send `AUDIT`. Find the highest number that was ever handed out, from the stock, the terminals and the latest download. A terminal may hold a number whose sheet is still blank.
+So after each sign-in, a terminal should send `SEEN` with the highest number that it has been given. If the register hasn't reached that number, the server logs the terminal's name, that number and its own next one, and halts. Until it's restarted, every well-formed order, report and `SEEN` from any terminal gets `ERR register_behind`, and changes nothing. Connections stay open, and signing in and `AUDIT` still work. `SEEN` has limits:
+- It can't notice a lost report, since the register still has that cheque's number.
+- It can't notice a number that was issued again before any terminal spoke up, such as when a desk with a lower number signs in first and sends an order.
+- A restart ends the halt, whether or not anything was mended.
+- The server takes a terminal's word. A mistyped number, or one from another register, halts it too.
+
+To back up, stop the server with SIGTERM and copy the whole folder. Keep the auditor's downloads somewhere else. After a restore or an `ERR register_behind`, or whenever the disk is in doubt, do this before any clerk carries on:
+1. Stop the server, and set aside any folder that you're replacing. Start the server with `--listen` on an address that the terminals don't use.
+2. Send `AUDIT`. Find the highest number that was ever handed out, from the stock, the terminals, the latest download and any `SEEN` in the log. A terminal may hold a number whose sheet is still blank. Don't send `SEEN` yet, since a halt would refuse the repairs until you restart.
 3. Issue each missing number up to that one, in order, and check the number in each reply. If you have its `ISSUE` line, send that with the same terminal's token, so that a late retry gets the same number. If you rebuild the line from a download, take off each `'` that the download added. If you have neither, send one such as `ISSUE lost-1003 0.00 Lost in a restore`, cancel it, stop any cheque with that number, and make sure that no terminal is still retrying its request.
 4. Send each lost `PRINTED`, `SPOILED` and `CANCEL` again, in the order they were made, including those for numbers that the register still had.
-5. Check a new download against the paper, and restart on the usual address. Tell the auditor, since these steps are on the trail with the time of the repair.
+5. Send `SEEN` with each terminal's highest number. Each has to get `OK`. If one doesn't, restart and go back to step 2.
+6. Check a new download against the paper, and restart on the usual address. Tell the auditor, since these steps are on the trail with the time of the repair.
 
 ## The protocol
 A request is one line of UTF-8, and the reply is `OK …` or `ERR reason`. Here `>` marks what the terminal sends.
@@ -47,10 +54,12 @@ A request is one line of UTF-8, and the reply is `OK …` or `ERR reason`. Here 
 | `PRINTED number` | Confirms a pending cheque | `unknown_number`, `already_voided` |
 | `SPOILED number` | Voids a pending cheque | `unknown_number`, `already_printed` |
 | `CANCEL number` | Voids a pending or printed cheque | `unknown_number` |
+| `SEEN number` | Answers `OK` if the register has that number, whatever its fate, and halts the register if it's above the last | `unknown_number`, `register_behind` |
 | `AUDIT` | Sends `OK count`, a CSV header, and that many rows: every number with its fate, and who did what when | |
 
 - An amount is from `0.00` to `999999999.99`, always with both places. A payee has up to 200 bytes.
 - A reference is up to 64 ASCII characters with no space, and the terminal makes up a new one for each cheque. If a reply is lost, send the same line again. It gets the same number while that's pending, and never a second one. The three reports are safe to repeat too.
+- While the register is halted, orders and reports get `ERR register_behind` too.
 - An auditor can only `AUDIT`, and gets `ERR forbidden` for the rest.
 - Any other line gets `ERR bad_request`. `ERR unavailable` means that the request may or may not have been saved, so send it again later. The connection closes after either, and after a failed sign-in.
 
@@ -68,6 +77,11 @@ A request is one line of UTF-8, and the reply is `OK …` or `ERR reason`. Here 
 - An amount above 999,999,999.99 is refused before it reaches the register, and no other is called too large.
 - A well-formed request is always read, unless its payee can't be seen. Which payees and references are allowed is only tested.
 - Once the register accepts an order or a report, the reply gives the number of the cheque that it answered with, and that cheque's words or fate. What's sent for a refusal is only tested.
+
+**`SEEN` and halts** (src/engine.stet, src/halt.stet)
+- `SEEN` never sends the register a command. It only gets `OK` for a number that the register has, and not if it finds a halt.
+- A terminal's number that's above the last one issued begins a halt, however large it is, and nothing else does.
+- The halt has begun before a `SEEN` is refused as behind, and nothing ends it. Each order and report looks for a halt first, and if it finds one, it isn't run.
 
 **The words** (src/words.stet)
 - For every amount from zero to the maximum, the text reads back as exactly that amount, with "dollars" and "cents" and no word out of place.
@@ -87,6 +101,7 @@ A request is one line of UTF-8, and the reply is `OK …` or `ERR reason`. Here 
 ## What's only tested
 - That the library is started with these rules, that each list of tokens goes to its own role, and that a signed-in terminal isn't turned away.
 - That terminals which act at once get replies that fit some order of their requests.
+- That an order can't get ahead of a `SEEN` that's being answered, that a good `SEEN` isn't refused, what a halt logs, and that a halt lasts until a restart and no longer.
 - That what a terminal was told survives a crash, a power failure, a full disk or a failed write, within the limits under "Backups".
 - That damaged or missing data stops a start where that section says so, and that its steps bring back lost numbers and voids.
 - That a cheque's time is the time of its request.

@@ -4,6 +4,7 @@ import error
 import server/config
 import server/state_machine
 import ./cheque { Cheque, Order, Report, Stamp, keeps_trail }
+import ./halt { Digits, Halt, Numbers }
 import ./refusal { Refusal }
 import ./register { Cheques, FirstNumber, Register }
 import ./sign_in { Caller }
@@ -94,13 +95,70 @@ pub fn execute(caller: Caller, action: Action) -> Cheque {
     command.action == action and caller.role is :terminal and command.stamp.by == caller.name
   }
 
+  // Nothing is run once the register has been halted.
+  claim before state_machine.execute(_, _) { last Halt.numbers returned none }
+  claim if Halt.numbers returned some(_) { fails }
+
   claim if succeeds {
     last state_machine.execute<Register, Command, WholeRegister, Cheque> returned saved
       and result == saved
   }
 
   stamp = Stamp { by: caller.terminal_name(), at: Clock.now() }
+  if halt.in_turn(() => Halt.numbers()) is not none { fail Refusal.register_behind }
   state_machine.execute(Engine, Command { action, stamp })
+}
+
+// Checks that the register has a number which a terminal was given, and halts it if it's behind.
+pub fn check_seen(caller: Caller, seen: Digits) {
+  spec number = value_of_digits(seen, 10)
+
+  // A terminal is only told OK of a number that's in the register, and never during a halt.
+  claim if succeeds {
+    last Halt.numbers returned none
+      and last issued_numbers returned issued
+      and issued.first <= number < issued.next
+  }
+
+  // A number above the last always halts the register, and nothing else does.
+  claim after issued_numbers() returned issued { number < issued.next or Halt.begin called }
+  claim before Halt.begin(_) {
+    caller.role is :terminal
+      and (Halt.numbers returned some(_)
+        or (last issued_numbers returned issued and number >= issued.next))
+  }
+
+  // The halt has begun by the time that a terminal is told of it.
+  claim if fails Refusal.register_behind { Halt.begin called or Halt.numbers returned some(_) }
+
+  terminal = caller.terminal_name()
+  halt.in_turn(() => {
+    halted_at = Halt.numbers()
+    numbers = halted_at else issued_numbers()
+    match numbers.standing_of(seen) {
+      :ahead => {
+        Halt.begin(numbers)
+        Log.line(
+          "the register is behind: terminal {terminal} has seen {seen}, and the next number is {numbers.next}"
+        )
+        fail Refusal.register_behind
+      }
+      _ if halted_at is not none => fail Refusal.register_behind
+      :below => fail Refusal.unknown_number
+      :issued => {}
+    }
+  })
+}
+
+fn issued_numbers() -> Numbers {
+  claim if succeeds {
+    last state_machine.look_up<Register, Command, WholeRegister, Cheque, Refusal, Listing> returned all
+      and result.first == all.first_number
+      and result.next == all.first_number + all.cheques.size
+  }
+
+  all = state_machine.look_up(Engine, WholeRegister {})
+  Numbers { first: all.first_number, next: all.first_number + all.cheques.size }
 }
 
 // Returns the whole register as it was at one moment.

@@ -3,11 +3,13 @@
 // Issues cheque numbers to clerks' terminals, and keeps the register. README.md has the protocol.
 import cli
 import net
+import semaphore { Semaphore }
 import system
 import server/config
 import server/listener
 import server/state_machine
 import ./engine { Engine }
+import ./halt { Halt, Latch, Turns }
 import ./register { FirstNumber }
 import ./sign_in { Tokens }
 import ./talk
@@ -15,6 +17,7 @@ import ./talk
 // The claims on `respond` and `execute` cover every change, since there's no other way to make one.
 claim never uses state_machine.call_all except [engine.execute]
 claim never uses engine.execute except [talk.respond]
+claim never uses Halt.begin except [engine.check_seen]
 
 data Options is cli.Cli {
   listen: net.Address,        // where terminals connect
@@ -40,7 +43,7 @@ fn main() {
   system.private_file_modes()  // so that this machine's other users can't read the register
   options = cli.read<Options>("cheque-run")
   tokens = sign_in.tokens_from_env()
-  with Engine = state_machine.new() {
+  with Engine = state_machine.new(), Halt = Latch(), Turns = Semaphore(1) {
     engine.run(options.data.path(), options.first_number, () => serve(options.listen, tokens))
   }
 }

@@ -43,6 +43,11 @@ fn reconnect_all() {
   connect_all()
 }
 
+fn restart() {
+  start([])
+  reconnect_all()
+}
+
 // Sends a request on the named connection, which stays open. Returns the reply, which is empty if
 // there wasn't one.
 fn send(connection: Str, request: Str) -> Text {
@@ -503,6 +508,8 @@ test "README.md's steps after a restore bring back the lost numbers and voids" {
     start(["DATA_THERE=1"])
     reconnect_all()
     expect audit() == ["1001 pending ann r1"]
+    expect send("bob", "SEEN 1003") == "ERR register_behind"
+    restart()
 
     // Ann's terminal still has its request for 1002, and nothing is known of 1003.
     expect send("ann", "ISSUE r2 2.00 Bolt") == reply
@@ -511,6 +518,7 @@ test "README.md's steps after a restore bring back the lost numbers and voids" {
       expect send("cyd", "CANCEL {number}") == "OK {number} voided"
     }
 
+    expect send("ann", "SEEN 1002") == "OK" and send("bob", "SEEN 1003") == "OK"
     expect send("ann", "ISSUE r2 2.00 Bolt") == reply
     expect send("ann", "ISSUE r1 1.00 Acme") == "ERR already_voided"
     expect send("bob", "PRINTED 1003") == "ERR already_voided"
@@ -519,11 +527,6 @@ test "README.md's steps after a restore bring back the lost numbers and voids" {
 }
 
 // ## A register that's behind its terminals
-
-fn restart() {
-  start([])
-  reconnect_all()
-}
 
 test "an older copy is stopped by a terminal that has seen more, until it's restarted" {
   with_server(() => {
@@ -608,5 +611,89 @@ test "whichever copy is put back, terminals that say what they've seen never get
     }
 
     expect audit().size == register_size
+  })
+}
+
+test "a number that the register has, or that it could never have given, stops nothing" {
+  with_server(() => {
+    expect send("ann", "ISSUE a 10.00 Acme").starts_with("OK 1001 ")
+    (verb, fate) = each(("", ""), ("SPOILED", "voided"), ("PRINTED", "printed"))
+    if verb != "" { expect send("ann", "{verb} 1001") == "OK 1001 {fate}" }
+    download = send("auditor", "AUDIT")
+
+    for number in ["1001", "{"0".repeat(30)}1001"] { expect send("bob", "SEEN {number}") == "OK" }
+    for number in ["1000", "0", "x", "", "-1002", "+1002", "1002 x", "1002.0"] {
+      expect send("bob", "SEEN {number}") == "ERR unknown_number"
+    }
+
+    for number in [1000, 1001, 5000] { expect send("auditor", "SEEN {number}") == "ERR forbidden" }
+    expect send("auditor", "AUDIT") == download
+    expect send("ann", "ISSUE b 20.00 Bolt").starts_with("OK 1002 ")
+  })
+}
+
+test "any number above the last is logged, and stops even an empty register" {
+  with_server(() => {
+    number = each("1001", "9223372036854775807", "9223372036854775808", "9".repeat(60))
+    since = checkpoint()
+    for name in ["ann", "bob"] {
+      expect send(name, "SEEN {number}") == "ERR register_behind"
+      expect since.was_logged("terminal {name} has seen {number}, and the next number is 1001")
+    }
+
+    expect send("cyd", "ISSUE a 10.00 Acme") == "ERR register_behind"
+    expect audit().is_empty()
+  })
+}
+
+test "a halt refuses every well-formed request from a terminal, even on a bad disk" {
+  with_server(() => {
+    expect send("ann", "ISSUE a 10.00 Acme").starts_with("OK 1001 ")
+    download = send("auditor", "AUDIT")
+    fault = each(scenarios.DiskFault.ok, :full)
+    set_disk_fault(fault, optional: true)
+    if fault is :full {
+      expect send("cyd", "ISSUE b 20.00 Bolt") == "ERR unavailable"
+    }
+
+    expect send("ann", "SEEN 1002") == "ERR register_behind"
+    set_disk_fault(:ok)
+    wait(1m)
+
+    for verb in ["PRINTED", "SPOILED", "CANCEL", "SEEN"] {
+      for number in [1000, 1001, 1002] {
+        expect send("bob", "{verb} {number}") == "ERR register_behind"
+      }
+
+      expect send("bob", "{verb} x") == "ERR unknown_number"
+      expect send("auditor", "{verb} 1001") == "ERR forbidden"
+    }
+
+    expect send("ann", "ISSUE a 20.00 Bolt") == "ERR register_behind"
+    expect send("ann", "ISSUE b 20 Bolt") == "ERR bad_amount"
+    expect send(each("auditor", "bob"), "AUDIT") == download
+  })
+}
+
+test "an order that arrives while a SEEN waits for the disk doesn't get ahead of it" {
+  with_server(() => {
+    (seen, verdict, order_reply) = each(
+      (1001, "OK", "OK 1002 One dollar and zero cents"),
+      (1002, "ERR register_behind", "ERR register_behind"),
+    )
+    set_disk_fault(:slow(1s))
+    requests = [
+      ("ann", "ISSUE r1 1.00 Acme"),
+      ("bob", "SEEN {seen}"),
+      ("cyd", "ISSUE r1 1.00 Acme"),
+    ]
+    replies = tasks.map_index(requests.size, index => {
+      wait(100ms * index)
+      send(requests[index].0, requests[index].1)
+    })
+
+    expect replies[0].starts_with("OK 1001 ")
+      and replies[1] == verdict
+      and replies[2] == order_reply
   })
 }

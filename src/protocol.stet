@@ -1,10 +1,11 @@
 // Parses a line into a request. README.md lists the commands.
 import unicode
 import ./cheque { Amount, Dollars, Order, Payee, Reference, Report }
+import ./halt { Digits }
 import ./refusal { Refusal }
 import ./sign_in { Role }
 
-pub type Request = issue(Order) | settle(number: Int, report: Report) | audit
+pub type Request = issue(Order) | settle(number: Int, report: Report) | seen(Digits) | audit
 
 // Parses a connection's first line, and returns the role that it asks for and its token.
 pub fn parse_sign_in(line: [u8]) -> (Role, Text) {
@@ -42,6 +43,7 @@ pub fn parse(line: [u8]) -> Request {
     "PRINTED" => :settle(parse_number(rest), :printed)
     "SPOILED" => :settle(parse_number(rest), :voided(:spoiled))
     "CANCEL" => :settle(parse_number(rest), :voided(:cancelled))
+    "SEEN" => :seen(Digits.of(rest) else fail Refusal.unknown_number)
     "AUDIT" if rest.is_empty() => :audit
     else => fail Refusal.bad_request
   }
@@ -117,6 +119,7 @@ pub spec fn says(line: [u8], request: Request) -> Bool {
       and unicode.trim(payee) == order.payee
     :settle(number, report) =>
       word_at(line, 0) == verb_for(report) and number_typed(after_words(line, 1)) == number
+    :seen(digits) => word_at(line, 0) == "SEEN" and after_words(line, 1) == digits
     :audit => word_at(line, 0) == "AUDIT" and after_words(line, 1) == ""
   }
 }

@@ -15,4 +15,5 @@ pub table Refusal  | ends_connection: Bool {
   unknown_number   | false
   already_printed  | false
   already_voided   | false
+  register_behind  | false
 }

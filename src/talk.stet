@@ -76,11 +76,19 @@ fn respond(edit connection: listener.Connection, caller: Caller) {
     }
   }
 
+  claim before engine.check_seen(who, number) {
+    who == caller
+      and last listener.Connection.read_line returned line
+      and protocol.says(line, :seen(number))
+  }
+
   // Nothing is confirmed until it's saved, and then the reply is about the cheque that was saved.
   claim before listener.Connection.send(_, reply) {
     if engine.listing called {
       Download.new called
         or (last engine.listing returned all and reply == "OK {all.cheques.size}\n")
+    } else if engine.check_seen called {
+      engine.check_seen returned _ and reply == "OK\n"
     } else {
       any engine.execute(_, action) returned cheque {
         match action {
@@ -92,7 +100,10 @@ fn respond(edit connection: listener.Connection, caller: Caller) {
   }
 
   claim after engine.execute(_, _) returned _ { listener.Connection.send called }
-  claim if succeeds { engine.execute returned _ or send_download returned _ }
+  claim after engine.check_seen(_, _) returned _ { listener.Connection.send called }
+  claim if succeeds {
+    engine.execute returned _ or engine.check_seen returned _ or send_download returned _
+  }
 
   // A download is of the whole register, and only answers AUDIT.
   claim before engine.listing() {
@@ -113,6 +124,10 @@ fn respond(edit connection: listener.Connection, caller: Caller) {
     :settle(number, report) => {
       cheque = engine.execute(caller, :settle(number, report))
       connection.send("OK {cheque.number} {cheque.fate().name}\n")
+    }
+    :seen(number) => {
+      engine.check_seen(caller, number)
+      connection.send("OK\n")
     }
     :audit => {
       listing = engine.listing()
