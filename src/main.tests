@@ -12,8 +12,8 @@ with scenarios
 
 const terminals: [Str] = ["ann", "bob", "cyd"]
 
-fn flags(first_number: Str) -> List<Text> {
-  ["--listen", "127.0.0.1:8090", "--data", "data", "--first-number", first_number]
+fn flags(first_number: Str, folder: Str = "data") -> List<Text> {
+  ["--listen", "127.0.0.1:8090", "--data", folder, "--first-number", first_number]
 }
 
 fn token(name: Str) -> Text { "{name}-0123456789abcdef" }
@@ -695,5 +695,27 @@ test "an order that arrives while a SEEN waits for the disk doesn't get ahead of
     expect replies[0].starts_with("OK 1001 ")
       and replies[1] == verdict
       and replies[2] == order_reply
+  })
+}
+
+// ## Beginning a register
+
+// Starts the server with these settings, and returns its exit code if it doesn't serve.
+fn try_start(settings: [Text]) -> Int? {
+  send_sigterm()
+  since = checkpoint()
+  start(settings)
+  since.exit_codes().first()
+}
+
+test "a mistyped folder doesn't begin the numbers again" {
+  with_server(() => {
+    expect send("ann", "ISSUE a 10.00 Acme").starts_with("OK 1001 ")
+    since = checkpoint()
+    expect try_start(flags("1001", folder: "dta")) == 2 and since.was_logged("--new-register")
+
+    expect try_start(flags("1001")) is none
+    reconnect_all()
+    expect send("ann", "ISSUE b 20.00 Bolt").starts_with("OK 1002 ")
   })
 }
