@@ -700,9 +700,8 @@ test "an order that arrives while a SEEN waits for the disk doesn't get ahead of
 
 // ## Beginning a register
 
-// Starts the server with these settings, and returns its exit code if it doesn't serve.
+// Starts the stopped server with these settings, and returns its exit code if it doesn't serve.
 fn try_start(settings: [Text]) -> Int? {
-  send_sigterm()
   since = checkpoint()
   start(settings)
   since.exit_codes().first()
@@ -711,11 +710,99 @@ fn try_start(settings: [Text]) -> Int? {
 test "a mistyped folder doesn't begin the numbers again" {
   with_server(() => {
     expect send("ann", "ISSUE a 10.00 Acme").starts_with("OK 1001 ")
+    send_sigterm()
     since = checkpoint()
     expect try_start(flags("1001", folder: "dta")) == 2 and since.was_logged("--new-register")
 
     expect try_start(flags("1001")) is none
     reconnect_all()
     expect send("ann", "ISSUE b 20.00 Bolt").starts_with("OK 1002 ")
+  })
+}
+
+fn new_register_flags() -> List<Text> { flags("1001") + ["--new-register"] }
+
+fn remove_data() {
+  send_sigterm()
+  put_back([none, none, none])
+}
+
+test "a folder without a register only gets one when that's asked for" {
+  with_server(() => {
+    remove_data()
+    match each(
+      "no files",
+      "other files",
+      "empty files",
+      "a log that ends before its first record",
+    ) {
+      "no files" => {}
+      "other files" => write_file("data/notes.txt", "not a register")
+      "empty files" => for path in data_files[..2] { write_file(path, "") }
+      else => {
+        start(new_register_flags())
+        kill()
+        log = read_file_bytes(data_files[0]) else panic("there's a log")
+        write_file(data_files[0], log[..=(log.find_bytes("\n\n") else panic("it has a heading"))])
+      }
+    }
+
+    before = copy_data()
+    for setting in ["DATA_THERE=0", "DATA_THERE=1", "DATA_THERE=0"] {
+      since = checkpoint()
+      expect try_start(flags("1001") + [setting]) == 2 and since.was_logged("--new-register")
+      expect copy_data() == before
+    }
+
+    expect try_start(new_register_flags()) is none
+    reconnect_all()
+    expect send("ann", "ISSUE a 10.00 Acme").starts_with("OK 1001 ")
+  })
+}
+
+test "a register is never begun over another, even one with no cheques" {
+  with_server(() => {
+    remove_data()
+    expect try_start(new_register_flags()) is none
+    reconnect_all()
+    count = each(0, 1)
+    if count == 1 {
+      expect send("ann", "ISSUE a 10.00 Acme").starts_with("OK 1001 ")
+    }
+
+    download = send("auditor", "AUDIT")
+    match each("kill", "power loss", "shutdown") {
+      "kill" => kill()
+      "power loss" => power_loss()
+      else => send_sigterm()
+    }
+
+    before = copy_data()
+    expect try_start(flags(each("1001", "7")) + ["--new-register"]) == 2 and copy_data() == before
+
+    expect try_start(flags("1001")) is none
+    reconnect_all()
+    expect send("auditor", "AUDIT") == download
+    expect send("ann", "ISSUE b 20.00 Bolt").starts_with("OK {1001 + count} ")
+  })
+}
+
+test "a damaged register isn't begun again" {
+  with_server(() => {
+    expect send("ann", "ISSUE a 10.00 Acme").starts_with("OK 1001 ")
+    send_sigterm()
+    damage("Acme", (contents, at) => contents[at] ^= 1)
+    before = copy_data()
+    expect try_start(new_register_flags()) == 2 and copy_data() == before
+    expect try_start(flags("1001")) == 4
+  })
+}
+
+test "DATA_THERE=1 refuses an empty folder, even when a register is asked for" {
+  with_server(() => {
+    remove_data()
+    since = checkpoint()
+    expect try_start(new_register_flags() + ["DATA_THERE=1"]) == 2
+    expect since.was_logged("DATA_THERE") and copy_data() == [none, none, none]
   })
 }
