@@ -5,7 +5,6 @@
 - **Can a cheque be cancelled once it has printed?** Here it can, and the trail keeps both the printing and the void.
 - **Who may connect?** The spec has no sign-in. Here each terminal and each auditor has a token, so that the trail can say who did what. Any terminal may settle any cheque, since the one that asked for it may have died.
 - **What if the next box of stock doesn't follow on from the last?** The sequence never skips, so that stock needs a register of its own.
-- **Should a missing data folder always stop the server?** Today it only does with `DATA_THERE=1`. Without that, a mistyped `--data` logs a warning and issues the first number again. The alternative is a flag that has to be given to begin a register.
 - **Should two tokens with one name be refused?** Today they're one terminal, which lets a token be replaced gradually. But two desks that are set up that way, and send the same order, are both told the same number.
 - **Should the trail show that a void was printed anyway?** If one terminal cancels a cheque while another is printing it, `PRINTED` gets `ERR already_voided` and isn't recorded. The auditor can't tell that a good-looking sheet exists.
 
@@ -17,6 +16,7 @@
 5. The words state the amount exactly. Zero cents is written out, and exact thousands carry no stray words.
 6. An amount above the maximum is refused, and a refused request uses no number.
 7. Once a terminal has been told `register_behind`, no request sent afterwards changes the register until a restart. `SEEN` itself never changes it.
+8. No start begins a register unless `--new-register` asked for one, and none replaces one.
 
 ## Other rules
 - The words are in the North American style: a capital first, hyphens as in "forty-two", and "and" only before the cents. One is singular, as in "One dollar and one cent".
@@ -29,4 +29,5 @@
 - A malformed request gets its own refusal, even from an auditor or during a halt. So `SEEN x` always gets `ERR unknown_number`, as does a report whose number is too large for 64 bits.
 - `SEEN` takes any run of digits as a number, however long. Each one that's above the last is logged, even during a halt.
 - A line has at most 1,024 bytes, and 30 seconds to arrive. A connection that's silent for an hour is closed.
+- A first start that fails after saving the register, as when its port is taken, has still begun it. The next start leaves the flag out.
 - The first number is from 0 to 999,999,999,999.

@@ -4,11 +4,12 @@ A TCP server for clerks who print cheques on pre-numbered stock. It issues the n
 ## Running it
     stet build
     export TERMINAL_TOKENS=desk1:change-me-0123456789 AUDITOR_TOKENS=ida:change-me-9876543210
-    tmp/main --listen 127.0.0.1:9000 --data data --first-number 1001
+    tmp/main --listen 127.0.0.1:9000 --data data --first-number 1001 --new-register
 
 - Each variable has `name:token` pairs, with commas between them. Give each terminal a name of its own, and a random token of at least 16 bytes. Two tokens with one name are one terminal, so the same `ISSUE` line from both gets the same number. Nothing is encrypted, so use a network that you trust, or a tunnel.
 - `--first-number` is the number on the stock's first sheet, and has to be the same at every start.
-- After the first start, set `DATA_THERE=1`. The server then refuses a missing or empty folder, where otherwise it would begin the numbers again.
+- Give `--new-register` at the first start only. Without it, a folder that's missing or has no register stops the start (exit code 2), and nothing is made. With it, a folder that has a register does, even one that's damaged or has no cheques yet.
+- `DATA_THERE=1` refuses a missing or empty folder even with `--new-register`.
 - Stop it with SIGTERM before an upgrade. After a crash or a kill, a new build refuses to start (exit code 2) until the old one has been started and stopped that way.
 - The register is kept in memory, at about 700 bytes a cheque. The limit is `STET_MEMORY`, or else the container's or the machine's, and should be at least `32M`. When that's nearly full, orders and reports get `ERR unavailable` until you restart with more, and downloads still work.
 
@@ -91,6 +92,9 @@ A request is one line of UTF-8, and the reply is `OK …` or `ERR reason`. Here 
 **The download** (src/audit.stet)
 - A download that finishes is the count, a header, and then every number once, in order. Read as CSV, each row has its own cheque's fate, amount, payee and reference, and who did what when.
 - That's once each `'` that was added for a spreadsheet is taken off. Where those marks go, the headings and the format of a time are only tested.
+
+**Starting** (src/main.stet, src/data_folder.stet)
+- Without `--new-register`, the folder is only opened if a register was found there. With it, only if none was. Finding one is only tested, and nothing stops the folder from being changed in between.
 
 **Signing in** (src/sign_in.stet, src/talk.stet)
 - A caller reaches the register only after the library has accepted its token for that role. Until then, the connection's handler sends it nothing but one of three fixed `ERR` lines.

@@ -4,6 +4,7 @@ import error
 import server/config
 import server/state_machine
 import ./cheque { Cheque, Order, Report, Stamp, keeps_trail }
+import ./data_folder
 import ./halt { Digits, Halt, Numbers }
 import ./refusal { Refusal }
 import ./register { Cheques, FirstNumber, Register }
@@ -65,8 +66,14 @@ fn list(register: Register, _query: WholeRegister) -> Listing {
   Listing { first_number: register.first_number, cheques: register.cheques }
 }
 
-// Loads the register in `folder`, or starts one there, and keeps it for as long as `serve` runs.
-pub fn run(folder: Path, first_number: FirstNumber, serve: concurrent fn() fails error.Error) {
+// Loads the register in `folder`, or begins one there, and keeps it for as long as `serve` runs.
+pub fn run(
+  folder: Path,
+  first_number: FirstNumber,
+  wants_new: Bool,
+  serve: concurrent fn() fails error.Error,
+) {
+  data_folder.check(folder, wants_new)
   state_machine.run(
     Engine,
     folder,

@@ -1,4 +1,4 @@
-// cheque-run --listen HOST:PORT --data FOLDER --first-number N
+// cheque-run --listen HOST:PORT --data FOLDER --first-number N [--new-register]
 //
 // Issues cheque numbers to clerks' terminals, and keeps the register. README.md has the protocol.
 import cli
@@ -8,6 +8,7 @@ import system
 import server/config
 import server/listener
 import server/state_machine
+import ./data_folder
 import ./engine { Engine }
 import ./halt { Halt, Latch, Turns }
 import ./register { FirstNumber }
@@ -19,10 +20,19 @@ claim never uses state_machine.call_all except [engine.execute]
 claim never uses engine.execute except [talk.respond]
 claim never uses Halt.begin except [engine.check_seen]
 
+// A folder is only opened if it has a register and no new one was asked for, or the other way
+// round.
+claim before state_machine.run(_, folder) {
+  any cli.read<Options>(_, _, _, _, _) returned options {
+    last data_folder.has_register(folder) returned found and found != options.new_register
+  }
+}
+
 data Options is cli.Cli {
   listen: net.Address,        // where terminals connect
   data: cli.File,             // the folder that holds the register
   first_number: FirstNumber,  // the number of the register's first cheque
+  new_register: Bool,         // begin a register in a folder that has none
 }
 
 fn serve(address: net.Address, tokens: Tokens) {
@@ -44,6 +54,11 @@ fn main() {
   options = cli.read<Options>("cheque-run")
   tokens = sign_in.tokens_from_env()
   with Engine = state_machine.new(), Halt = Latch(), Turns = Semaphore(1) {
-    engine.run(options.data.path(), options.first_number, () => serve(options.listen, tokens))
+    engine.run(
+      options.data.path(),
+      options.first_number,
+      options.new_register,
+      () => serve(options.listen, tokens),
+    )
   }
 }

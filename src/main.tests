@@ -16,6 +16,8 @@ fn flags(first_number: Str, folder: Str = "data") -> List<Text> {
   ["--listen", "127.0.0.1:8090", "--data", folder, "--first-number", first_number]
 }
 
+fn new_register_flags() -> List<Text> { flags("1001") + ["--new-register"] }
+
 fn token(name: Str) -> Text { "{name}-0123456789abcdef" }
 
 fn token_list(names: [Str]) -> Text { names.map(name => "{name}:{token(name)}").join(",") }
@@ -23,10 +25,11 @@ fn token_list(names: [Str]) -> Text { names.map(name => "{name}:{token(name)}").
 // Starts the server with three terminals and an auditor, each signed in on a connection of its
 // name.
 fn with_server(scene: fn()) {
-  var settings = flags("1001")
+  var settings = new_register_flags()
   settings.push("TERMINAL_TOKENS={token_list(terminals)}")
   settings.push("AUDITOR_TOKENS={token_list(["auditor"])}")
   scenarios.run(main, settings: settings.map(setting => setting[..]), () => {
+    start(flags("1001"))  // Later starts repeat these flags, and mustn't ask for a new register.
     connect_all()
     scene()
   })
@@ -720,8 +723,6 @@ test "a mistyped folder doesn't begin the numbers again" {
   })
 }
 
-fn new_register_flags() -> List<Text> { flags("1001") + ["--new-register"] }
-
 fn remove_data() {
   send_sigterm()
   put_back([none, none, none])
@@ -804,5 +805,20 @@ test "DATA_THERE=1 refuses an empty folder, even when a register is asked for" {
     since = checkpoint()
     expect try_start(new_register_flags() + ["DATA_THERE=1"]) == 2
     expect since.was_logged("DATA_THERE") and copy_data() == [none, none, none]
+  })
+}
+
+test "whatever fails in the first start, repeating it leaves a register that opens" {
+  with_server(() => {
+    remove_data()
+    since = checkpoint()
+
+    // This repeats a start that fails, which is refused if the register had been saved by then.
+    simulate(() => start(new_register_flags()))
+    expect not since.exit_codes().has(4)
+
+    start(flags("1001"))
+    reconnect_all()
+    expect send("ann", "ISSUE a 10.00 Acme").starts_with("OK 1001 ")
   })
 }

@@ -48,8 +48,10 @@ def token_list(names):
     return ",".join(f"{name}:{token(name)}" for name in names)
 
 
-def launch(port, folder="data", **settings):
+def launch(port, folder="data", is_new=False, **settings):
     flags = ["--listen", f"127.0.0.1:{port}", "--data", folder, "--first-number", str(FIRST_NUMBER)]
+    if is_new:
+        flags.append("--new-register")
     tokens = {
         "TERMINAL_TOKENS": token_list(TERMINALS),
         "AUDITOR_TOKENS": f"auditor:{token('auditor')}",
@@ -108,7 +110,8 @@ def check_audit(told, payee=PAYEE):
 
 
 def check_many_terminals():
-    server = start()
+    assert launch(PORT).wait(60) == 2 and not os.path.exists("data"), "a register began unasked"
+    server = start(is_new=True)
     began = time.monotonic()
     with ThreadPoolExecutor(len(TERMINALS)) as pool:
         told = sorted(cheque for cheques in pool.map(print_cheques, TERMINALS) for cheque in cheques)
@@ -117,6 +120,7 @@ def check_many_terminals():
     assert [number for number, _, _ in told] == list(range(FIRST_NUMBER, next_number))
 
     assert launch(PORT + 1).wait(60) == 3, "a second server started on the same register"
+    assert launch(PORT + 1, is_new=True).wait(60) == 2, "a register in use was begun again"
 
     server.kill()
     server.wait()
@@ -165,7 +169,7 @@ def check_full_memory(name_size, payee, reports):
         "STET_MEMORY": SMALL_MEMORY,
         "TERMINAL_TOKENS": token_list(names),
     }
-    server = start(**settings)
+    server = start(is_new=True, **settings)
     with ThreadPoolExecutor(len(names)) as pool:
         each_told = pool.map(lambda name: issue_until_full(name, payee, reports), names)
         told = sorted(itertools.chain(*each_told))
