@@ -9,6 +9,7 @@ import ./halt { Digits, Halt, Numbers }
 import ./refusal { Refusal }
 import ./register { Cheques, FirstNumber, Register }
 import ./sign_in { Caller }
+import ./turns
 
 pub type Action = issue(Order) | settle(number: Int, report: Report)
 
@@ -112,8 +113,12 @@ pub fn execute(caller: Caller, action: Action) -> Cheque {
   }
 
   stamp = Stamp { by: caller.terminal_name(), at: Clock.now() }
-  if halt.in_turn(() => Halt.numbers()) is not none { fail Refusal.register_behind }
-  state_machine.execute(Engine, Command { action, stamp })
+
+  // Commands wait together, so that they can share a write to the disk.
+  turns.together(() => {
+    if Halt.numbers() is not none { fail Refusal.register_behind }
+    state_machine.execute(Engine, Command { action, stamp })
+  })
 }
 
 // Checks that the register has a number which a terminal was given, and halts it if it's behind.
@@ -139,7 +144,9 @@ pub fn check_seen(caller: Caller, seen: Digits) {
   claim if fails Refusal.register_behind { Halt.begin called or Halt.numbers returned some(_) }
 
   terminal = caller.terminal_name()
-  halt.in_turn(() => {
+
+  // No order may take this very number between the look at the register and the halt.
+  turns.alone(() => {
     halted_at = Halt.numbers()
     numbers = halted_at else issued_numbers()
     match numbers.standing_of(seen) {

@@ -2,9 +2,6 @@
 //
 // This is kept apart from the register, which is saved. A halt has to last when a full disk makes
 // the library load the register again, and has to end at a restart, even one that replays the log.
-import error
-import semaphore { Semaphore }
-import tasks
 
 // A number as a terminal typed it, which may be too large for an Int.
 pub type Digits = Text where it.size > 0 and it.bytes.all(byte => byte.is_digit())
@@ -41,14 +38,4 @@ fn Latch.numbers(self) -> Numbers? {
   claim result == @halted_at
 
   @halted_at
-}
-
-// A SEEN keeps its turn while it waits for the register, so no later command gets ahead of its
-// verdict. A command gives its turn up before it's run, so that many can share a write to the disk.
-pub shared port Turns = Semaphore
-
-pub fn in_turn<R: Owned, E>(step: fn() -> R fails E | error.Error) -> R fails E | error.Error {
-  semaphore.with_permit(Turns, step) catch tasks.CancelReason(_) {
-    fail error.new(503, "the request was stopped before its turn")
-  }
 }

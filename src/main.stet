@@ -10,10 +10,11 @@ import server/listener
 import server/state_machine
 import ./data_folder
 import ./engine { Engine }
-import ./halt { Halt, Latch, Turns }
+import ./halt { Halt, Latch }
 import ./register { FirstNumber }
 import ./sign_in { Tokens }
 import ./talk
+import ./turns { Running, Steps, Turns }
 
 // The claims on `respond` and `execute` cover every change, since there's no other way to make one.
 claim never uses state_machine.call_all except [engine.execute]
@@ -53,7 +54,7 @@ fn main() {
   system.private_file_modes()  // so that this machine's other users can't read the register
   options = cli.read<Options>("cheque-run")
   tokens = sign_in.tokens_from_env()
-  with Engine = state_machine.new(), Halt = Latch(), Turns = Semaphore(1) {
+  with Engine = state_machine.new(), Halt = Latch(), Turns = Semaphore(1), Running = Steps() {
     engine.run(
       options.data.path(),
       options.first_number,

@@ -678,6 +678,16 @@ test "a halt refuses every well-formed request from a terminal, even on a bad di
   })
 }
 
+test "an order and a SEEN of the number that it would get are both refused, or neither is" {
+  with_server(() => {
+    requests = [("ann", "ISSUE r1 1.00 Acme"), ("bob", "SEEN 1001"), ("cyd", "CANCEL 7")]
+    replies =
+      simulate(only: [], () => tasks.map(requests, ((name, request)) => send(name, request)))
+    expect (replies[0], replies[1]) is ("OK 1001 One dollar and zero cents", "OK")
+      | ("ERR register_behind", "ERR register_behind")
+  })
+}
+
 test "an order that arrives while a SEEN waits for the disk doesn't get ahead of it" {
   with_server(() => {
     (seen, verdict, order_reply) = each(
