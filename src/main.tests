@@ -832,3 +832,16 @@ test "whatever fails in the first start, repeating it leaves a register that ope
     expect send("ann", "ISSUE a 10.00 Acme").starts_with("OK 1001 ")
   })
 }
+
+// ## Terminals' names
+
+test "two desks can't be given one name" {
+  with_server(() => {
+    send_sigterm()
+    since = checkpoint()
+    expect try_start(["TERMINAL_TOKENS=ann:first-0123456789abcdef,ann:second-0123456789abcdef"])
+      == 2
+    expect since.was_logged("ann")
+    for part in ["first", "second", "0123456789abcdef"] { expect not since.was_logged(part) }
+  })
+}
