@@ -845,3 +845,46 @@ test "two desks can't be given one name" {
     for part in ["first", "second", "0123456789abcdef"] { expect not since.was_logged(part) }
   })
 }
+
+// Some of these differ only in case, or begin with another.
+type DeskName = desk | desk2 | till
+
+type Desks = List<(DeskName, Bool)> where 1 <= it.size <= 4
+
+test "however the tokens are listed, desks that send one order get a number each, or none starts" (
+  desks: Desks,
+  is_json: Bool,
+) {
+  with_server(() => {
+    names = desks.map(((name, is_capital)) => if is_capital {
+      name.name.upper_ascii()
+    } else {
+      Text(name.name)
+    })
+
+    tokens = List.filled_by(names.size, index => "secret:{index}-0123456789abcdef")
+    entries = List.filled_by(names.size, index => {
+      if is_json {
+        "\"{tokens[index]}\": \"{names[index]}\""
+      } else {
+        "{names[index]}:{tokens[index]}"
+      }
+    })
+
+    listed = if is_json { " \{{entries.join(", ")}}" } else { entries.join(",") }
+    send_sigterm()
+    since = checkpoint()
+    if try_start(["TERMINAL_TOKENS={listed}"]) is some(exit_code) {
+      expect exit_code == 2 and not since.was_logged("secret")
+      expect names.any(
+        name => names.count(other => other == name) > 1 and since.was_logged(" {name} ")
+      )
+      return
+    }
+
+    for index, token_text in tokens {
+      expect send("desk {index}", "TERMINAL {token_text}") == "OK"
+      expect send("desk {index}", "ISSUE a 10.00 Acme").starts_with("OK {1001 + index} ")
+    }
+  })
+}
