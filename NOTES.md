@@ -5,7 +5,6 @@
 - **Can a cheque be cancelled once it has printed?** Here it can, and the trail keeps both the printing and the void.
 - **Who may connect?** The spec has no sign-in. Here each terminal and each auditor has a token, so that the trail can say who did what. Any terminal may settle any cheque, since the one that asked for it may have died.
 - **What if the next box of stock doesn't follow on from the last?** The sequence never skips, so that stock needs a register of its own.
-- **Should two tokens with one name be refused?** Today they're one terminal, which lets a token be replaced gradually. But two desks that are set up that way, and send the same order, are both told the same number.
 - **Should the trail show that a void was printed anyway?** If one terminal cancels a cheque while another is printing it, `PRINTED` gets `ERR already_voided` and isn't recorded. The auditor can't tell that a good-looking sheet exists.
 
 ## Rules that must always hold
@@ -22,6 +21,7 @@
 - The words are in the North American style: a capital first, hyphens as in "forty-two", and "and" only before the cents. One is singular, as in "One dollar and one cent".
 - A payee needs a visible letter or a digit from 0 to 9, and can't have control characters or marks that change the direction of text. Spaces of any kind around it are dropped. A cheque that's already in the register with an invisible payee stays there.
 - A reference belongs to its terminal's name for good, so two terminals may use the same one. A replacement for a void needs a new reference.
+- Names are compared exactly, so `ann` and `Ann` are two terminals. An auditor's name may be repeated.
 - A pending cheque stays pending until a terminal reports on it, even if its connection closes.
 - A repeated report keeps the first one's terminal, time and reason. So cancelling a spoiled cheque answers `OK`, and it stays spoiled.
 - A download is the whole register at one moment, with times in UTC. Terminals may ask for it too, which is how they find what's pending.

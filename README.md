@@ -6,7 +6,8 @@ A TCP server for clerks who print cheques on pre-numbered stock. It issues the n
     export TERMINAL_TOKENS=desk1:change-me-0123456789 AUDITOR_TOKENS=ida:change-me-9876543210
     tmp/main --listen 127.0.0.1:9000 --data data --first-number 1001 --new-register
 
-- Each variable has `name:token` pairs, with commas between them. Give each terminal a name of its own, and a random token of at least 16 bytes. Two tokens with one name are one terminal, so the same `ISSUE` line from both gets the same number. Nothing is encrypted, so use a network that you trust, or a tunnel.
+- Each variable has `name:token` pairs, with commas between them. Give each terminal a name of its own, and a random token of at least 16 bytes. Nothing is encrypted, so use a network that you trust, or a tunnel.
+- A name that's repeated in `TERMINAL_TOKENS` stops the start (exit code 2). **Two desks that share one token still can't be told apart,** so the same `ISSUE` line from both gets the same number.
 - `--first-number` is the number on the stock's first sheet, and has to be the same at every start.
 - Give `--new-register` at the first start only. Without it, a folder that's missing or has no register stops the start (exit code 2), and nothing is made. With it, a folder that has a register does, even one that's damaged or has no cheques yet.
 - `DATA_THERE=1` refuses a missing or empty folder even with `--new-register`.
@@ -109,6 +110,7 @@ A request is one line of UTF-8, and the reply is `OK …` or `ERR reason`. Here 
 - That what a terminal was told survives a crash, a power failure, a full disk or a failed write, within the limits under "Backups".
 - That damaged or missing data stops a start where that section says so, and that its steps bring back lost numbers and voids.
 - That a cheque's time is the time of its request.
+- That a terminal's name can't be listed twice.
 - Reading the sign-in line, comparing tokens, and that no token reaches the log, the disk or a download.
 - That a register which fills the memory can still be downloaded, and loads again after a restart.
 - Size: 500,000 cheques with the longest payees and references took 340 MB, and about a second each to load and to download.

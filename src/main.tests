@@ -846,6 +846,28 @@ test "two desks can't be given one name" {
   })
 }
 
+test "a pair that's listed twice is named too, and a malformed list gives no token away" {
+  with_server(() => {
+    (listed, is_named) = each(
+      ("ann:{token("x")},bob:{token("y")},ann:{token("x")}", true),
+      ("{token("x")},{token("x")}", false),
+      ("\{\"{token("x")}\":\"ann\",\"{token("y")}\":\"ann\",\"{token("y")}\":\"ann\"", false),
+    )
+    send_sigterm()
+    since = checkpoint()
+    expect try_start(["TERMINAL_TOKENS={listed}"]) == 2 and not since.was_logged("0123456789abcdef")
+    expect since.was_logged("ann is listed twice") == is_named
+  })
+}
+
+test "an auditor's name may be repeated, or be a terminal's too" {
+  with_server(() => {
+    start(["AUDITOR_TOKENS=ann:{token("auditor")},ann:{token("ida")}"])
+    reconnect_all()
+    expect send("ida", "AUDITOR {token("ida")}") == "OK"
+  })
+}
+
 // Some of these differ only in case, or begin with another.
 type DeskName = desk | desk2 | till
 
