@@ -57,12 +57,17 @@ fn send(connection: Str, request: Str) -> Text {
   write_bytes(connection, "{request}\n", 10s).bytes().utf8_lossy().trim_end()
 }
 
-// Downloads the register, and returns each row's number, fate, terminal and reference.
-fn audit() -> List<Text> {
+// Downloads the register, and returns the cells of each cheque's row.
+fn download_rows() -> List<List<Text>> {
   (status, rest) = send("auditor", "AUDIT").cut('\n')
   rows = csv.rows(rest else panic("there's a header"), ',') catch e { panic("it's CSV: {e}") }
   expect status == "OK {rows.size - 1}"
-  rows[1..].map(row => "{row[0]} {row[1]} {row[5]} {row[4]}")
+  rows[1..]
+}
+
+// Returns each row's number, fate, terminal and reference.
+fn audit() -> List<Text> {
+  download_rows().map(row => "{row[0]} {row[1]} {row[5]} {row[4]}")
 }
 
 test "terminals share one sequence, and a refused request uses no number" {
@@ -908,5 +913,32 @@ test "however the tokens are listed, desks that send one order get a number each
       expect send("desk {index}", "TERMINAL {token_text}") == "OK"
       expect send("desk {index}", "ISSUE a 10.00 Acme").starts_with("OK {1001 + index} ")
     }
+  })
+}
+
+// ## A void that was printed anyway
+
+test "a cheque that's cancelled while it prints stays void, and its trail shows the printing" {
+  with_server(() => {
+    expect send("ann", "ISSUE a 10.00 Acme").starts_with("OK 1001 ")
+    expect send("bob", "CANCEL 1001") == "OK 1001 voided"
+    cancelled = download_rows()[0]
+    expect cancelled[1] == "voided" and cancelled[9] == "cancelled" and cancelled[10] == "bob"
+
+    wait(5m)
+    expect send("ann", "PRINTED 1001") == "ERR already_voided"
+    wait(5m)
+    expect send("bob", "PRINTED 1001") == "ERR already_voided"
+    match each("kill", "power loss", "shutdown") {
+      "kill" => kill()
+      "power loss" => power_loss()
+      else => send_sigterm()
+    }
+
+    restart()
+    row = download_rows()[0]
+    expect row[7] == "ann" and row[8].starts_with("2027-03-01T09:05:")
+    expect row[..7] == cancelled[..7] and row[9..] == cancelled[9..]
+    expect send("ann", "ISSUE a 10.00 Acme") == "ERR already_voided"
   })
 }
