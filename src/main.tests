@@ -282,7 +282,7 @@ type Step =
   | download
 
 // The model is the paper register that one clerk would keep, with a line for each number.
-data Line { terminal: Text, reference: Text, fate: Text }
+data Line { terminal: Text, reference: Text, fate: Text, printed_by: Text = "" }
 
 data Book { lines: List<Line> = [], is_behind: Bool = false }
 
@@ -297,8 +297,9 @@ fn model_reply(edit book: Book, step: Step) -> Text {
       if lines[index].fate != "pending" { return "ERR already_{lines[index].fate}" }
       "OK {1001 + index} One dollar and zero cents"
     }
-    :report(_, verb, number) => {
+    :report(terminal, verb, number) => {
       edit line = lines.get(number - 1001) else return "ERR unknown_number"
+      if verb == "PRINTED" and line.printed_by == "" { line.printed_by = terminal }
       if verb == "PRINTED" and line.fate == "voided" { return "ERR already_voided" }
       if verb == "SPOILED" and line.fate == "printed" { return "ERR already_printed" }
       line.fate = if verb == "PRINTED" { "printed" } else { "voided" }
@@ -313,7 +314,7 @@ fn model_reply(edit book: Book, step: Step) -> Text {
     :download => {
       rows = List.filled_by(
         lines.size,
-        i => "{1001 + i} {lines[i].fate} {lines[i].terminal} {lines[i].reference}",
+        i => "{1001 + i} {lines[i].fate} {lines[i].terminal} {lines[i].reference} {lines[i].printed_by}",
       )
       rows.join("\n")
     }
@@ -325,7 +326,8 @@ fn real_reply(step: Step) -> Text {
     :issue(terminal, reference) => send(terminal, "ISSUE {reference} 1.00 Acme")
     :report(terminal, verb, number) => send(terminal, "{verb} {number}")
     :seen(terminal, number) => send(terminal, "SEEN {number}")
-    :download => audit().join("\n")
+    :download =>
+      download_rows().map(row => "{row[0]} {row[1]} {row[5]} {row[4]} {row[7]}").join("\n")
   }
 }
 

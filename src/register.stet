@@ -124,6 +124,12 @@ pub fn Register.settle(edit self, number: Int, report: Report, stamp: Stamp) -> 
     records((old @cheques.items)[place].value, result, report, stamp)
   }
 
+  // Whatever the answer, no printed sheet is left off the trail, and no void is disturbed by one.
+  claim if report is :printed and (old @cheques.items).get(place) is some(was) {
+    @cheques.items[place].printed == (was.printed else stamp)
+      and @cheques.items[place].voided == was.voided
+  }
+
   // Only that cheque changes, and none does if the report is refused.
   claim if succeeds {
     @cheques.size == old @cheques.size
