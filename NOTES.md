@@ -5,11 +5,10 @@
 - **Can a cheque be cancelled once it has printed?** Here it can, and the trail keeps both the printing and the void.
 - **Who may connect?** The spec has no sign-in. Here each terminal and each auditor has a token, so that the trail can say who did what. Any terminal may settle any cheque, since the one that asked for it may have died.
 - **What if the next box of stock doesn't follow on from the last?** The sequence never skips, so that stock needs a register of its own.
-- **Should the trail show that a void was printed anyway?** If one terminal cancels a cheque while another is printing it, `PRINTED` gets `ERR already_voided` and isn't recorded. The auditor can't tell that a good-looking sheet exists.
 
 ## Rules that must always hold
 1. Numbers are issued in strict sequence, each exactly once, even when terminals ask at the same moment.
-2. A voided number is never issued again, and it stays void.
+2. A voided number is never issued again, and it stays void with its own reason, terminal and time. Its trail shows the first printing reported for it.
 3. Every number issued is printed, voided or still pending, and the auditor's download has them all.
 4. Whatever a terminal has been told is still true after a crash or a power failure, provided that the disk keeps what it has saved.
 5. The words state the amount exactly. Zero cents is written out, and exact thousands carry no stray words.
@@ -24,6 +23,7 @@
 - Names are compared exactly, so `ann` and `Ann` are two terminals. An auditor's name may be repeated.
 - A pending cheque stays pending until a terminal reports on it, even if its connection closes.
 - A repeated report keeps the first one's terminal, time and reason. So cancelling a spoiled cheque answers `OK`, and it stays spoiled.
+- The first `PRINTED` of a void is the only refused request that changes the register.
 - A download is the whole register at one moment, with times in UTC. Terminals may ask for it too, which is how they find what's pending.
 - In a download, a payee, a reference or a terminal's name gets a `'` wherever a spreadsheet would run it as a formula or change it, as it would `0017` or `2027-01`. So a terminal retries with its own line, since `'0017` is a new reference and gets a second cheque.
 - A malformed request gets its own refusal, even from an auditor or during a halt. So `SEEN x` always gets `ERR unknown_number`, as does a report whose number is too large for 64 bits.

@@ -31,7 +31,7 @@ To back up, stop the server with SIGTERM and copy the whole folder. Keep the aud
 1. Stop the server, and set aside any folder that you're replacing. Start the server with `--listen` on an address that the terminals don't use.
 2. Send `AUDIT`. Find the highest number that was ever handed out, from the stock, the terminals, the latest download and any `SEEN` in the log. A terminal may hold a number whose sheet is still blank. Don't send `SEEN` yet, since a halt would refuse the repairs until you restart.
 3. Issue each missing number up to that one, in order, and check the number in each reply. If you have its `ISSUE` line, send that with the same terminal's token, so that a late retry gets the same number. If you rebuild the line from a download, take off each `'` that the download added. If you have neither, send one such as `ISSUE lost-1003 0.00 Lost in a restore`, cancel it, stop any cheque with that number, and make sure that no terminal is still retrying its request.
-4. Send each lost `PRINTED`, `SPOILED` and `CANCEL` again, in the order they were made, including those for numbers that the register still had.
+4. Send each lost `PRINTED`, `SPOILED` and `CANCEL` again, in the order they were made, including those for numbers that the register still had. A `PRINTED` that got `ERR already_voided` gets it again, and is recorded.
 5. Send `SEEN` with each terminal's highest number. Each has to get `OK`. If one doesn't, restart and go back to step 2.
 6. Check a new download against the paper, and restart on the usual address. Tell the auditor, since these steps are on the trail with the time of the repair.
 
@@ -53,7 +53,7 @@ A request is one line of UTF-8, and the reply is `OK …` or `ERR reason`. Here 
 |-|-|-|
 | `TERMINAL token`, `AUDITOR token` | Signs in, as the first line | `bad_token`, `try_later` |
 | `ISSUE reference amount payee` | Gives the next number, and the amount in words | `bad_reference`, `bad_amount`, `amount_too_large`, `bad_payee`, `reference_reused`, `already_printed`, `already_voided` |
-| `PRINTED number` | Confirms a pending cheque | `unknown_number`, `already_voided` |
+| `PRINTED number` | Confirms a pending cheque. For a void, it records the printing and is refused, so don't mail that sheet | `unknown_number`, `already_voided` |
 | `SPOILED number` | Voids a pending cheque | `unknown_number`, `already_printed` |
 | `CANCEL number` | Voids a pending or printed cheque | `unknown_number` |
 | `SEEN number` | Answers `OK` if the register has that number, whatever its fate, and halts the register if it's above the last | `unknown_number`, `register_behind` |
@@ -70,7 +70,8 @@ A request is one line of UTF-8, and the reply is `OK …` or `ERR reason`. Here 
 - The numbers run on from the first, with no gap and no repeat. A new order always gets the next one, and a repeated reference uses none.
 - A retry of a pending order gets the same cheque. An order is never answered with a number that's void, printed or another terminal's.
 - No command drops a cheque or rewrites its record, and a void stays void.
-- A report is accepted exactly when the number was issued and its fate allows it. It changes that cheque alone, and a refused one changes nothing.
+- A report is taken exactly when the number was issued, unless it would spoil a good printed cheque. It changes that cheque alone, and one that isn't taken changes nothing.
+- The first printing that's reported is recorded even for a void, which keeps its own reason, terminal and time.
 - The first report of each kind is recorded with its own reason, terminal and time. Voiding a cheque never marks it as printed.
 - A snapshot's rows load as the same register. Turning them into bytes and back is only tested.
 
@@ -78,7 +79,7 @@ A request is one line of UTF-8, and the reply is `OK …` or `ERR reason`. Here 
 - The register is given just what the line says: its reference, its payee and its amount to the cent, or its number and report. Nothing else sends it a command.
 - An amount above 999,999,999.99 is refused before it reaches the register, and no other is called too large.
 - A well-formed request is always read, unless its payee can't be seen. Which payees and references are allowed is only tested.
-- Once the register accepts an order or a report, the reply gives the number of the cheque that it answered with, and that cheque's words or fate. What's sent for a refusal is only tested.
+- Once the register takes an order or a report, the reply gives the number of the cheque that it answered with, and that cheque's words or fate. But `PRINTED` for a void always gets `ERR already_voided`, once it's saved. What's sent for any other refusal is only tested.
 
 **`SEEN` and halts** (src/engine.stet, src/halt.stet)
 - `SEEN` never sends the register a command. It only gets `OK` for a number that the register has, and not if it finds a halt.

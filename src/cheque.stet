@@ -36,7 +36,7 @@ pub type Fate = pending | printed | voided
 // What a terminal says has become of a cheque.
 pub type Report = printed | voided(VoidReason)
 
-// A cheque that was printed and then cancelled has both `printed` and `voided`.
+// A void that was printed, before or after it was voided, has both `printed` and `voided`.
 pub type Cheque {
   pub readonly number: Int,
   pub readonly order: Order,
@@ -65,30 +65,28 @@ pub fn Cheque.after(self, report: Report, stamp: Stamp) -> Cheque {
   claim succeeds == accepts(self, report)
   claim if succeeds { shows(result, report) and keeps_trail(self, result) }
   claim if succeeds { records(self, result, report, stamp) }
-  claim if fails Refusal(reason) {
-    reason == if @voided is none { Refusal.already_printed } else { Refusal.already_voided }
-  }
+  claim if fails Refusal(reason) { reason == Refusal.already_printed }
 
   match (report, @fate()) {
-    (:printed, :pending) => Cheque { ..self, printed: stamp }
-    (:printed, :printed) | (:voided(_), :voided) => self
-    (:printed, :voided) => fail Refusal.already_voided
+    (:printed, _) => Cheque { ..self, printed: @printed else stamp }
+    (:voided(_), :voided) => self
     (:voided(:spoiled), :printed) => fail Refusal.already_printed
     (:voided(reason), :pending | :printed) => Cheque { ..self, voided: Void { reason, stamp } }
   }
 }
 
-// A void can't be printed, and a cheque that printed well can be cancelled but not spoiled.
+// A printing always goes on the record. A cheque that printed well can be cancelled but not
+// spoiled.
 pub spec fn accepts(cheque: Cheque, report: Report) -> Bool {
   match report {
-    :printed => cheque.voided is none
     :voided(:spoiled) => cheque.printed is none or cheque.voided is not none
-    :voided(:cancelled) => true
+    :printed | :voided(:cancelled) => true
   }
 }
 
 pub spec fn shows(cheque: Cheque, report: Report) -> Bool {
-  cheque.fate() == if report is :printed { Fate.printed } else { Fate.voided }
+  cheque.fate()
+    == if report is :printed and cheque.voided is none { Fate.printed } else { Fate.voided }
 }
 
 // The first report of each kind goes on the record with its own reason, terminal and time, and a
@@ -107,5 +105,5 @@ pub spec fn keeps_trail(was: Cheque, now: Cheque) -> Bool {
     and now.order == was.order
     and now.issued == was.issued
     and (was.printed is none or now.printed == was.printed)
-    and (was.voided is none or now == was)
+    and (was.voided is none or now.voided == was.voided)
 }

@@ -944,3 +944,34 @@ test "a cheque that's cancelled while it prints stays void, and its trail shows 
     expect send("ann", "ISSUE a 10.00 Acme") == "ERR already_voided"
   })
 }
+
+test "a spoiled cheque's printing is recorded too, and no later printing replaces the first" {
+  with_server(() => {
+    expect send("ann", "ISSUE a 10.00 Acme").starts_with("OK 1001 ")
+    expect send("ann", "SPOILED 1001") == "OK 1001 voided"
+    expect send("bob", "PRINTED 1001") == "ERR already_voided"
+    expect send("bob", "SPOILED 1001") == "OK 1001 voided"
+
+    expect send("ann", "ISSUE b 20.00 Bolt").starts_with("OK 1002 ")
+    expect send("ann", "PRINTED 1002") == "OK 1002 printed"
+    expect send("ann", "CANCEL 1002") == "OK 1002 voided"
+    expect send("bob", "PRINTED 1002") == "ERR already_voided"
+
+    trails = download_rows().map(row => "{row[1]}, {row[9]} by {row[10]}, printed by {row[7]}")
+    expect trails
+      == ["voided, spoiled by ann, printed by bob", "voided, cancelled by ann, printed by ann"]
+  })
+}
+
+test "whatever fails, a void's printing is saved before it's refused" {
+  with_server(() => {
+    expect send("ann", "ISSUE a 10.00 Acme").starts_with("OK 1001 ")
+    expect send("bob", "CANCEL 1001") == "OK 1001 voided"
+    reply = simulate(() => send("ann", "PRINTED 1001"))
+    power_loss()
+    restart()
+    row = download_rows()[0]
+    expect row[1] == "voided"
+    expect reply is "" | "ERR unavailable" or (reply == "ERR already_voided" and row[7] == "ann")
+  })
+}

@@ -1,4 +1,5 @@
-// Why a request was turned down. A refused request changes nothing.
+// Why a request was turned down. A refused request changes nothing, except that the printing of a
+// void is recorded.
 //
 // A line that isn't a request ends the connection, since the client may be speaking another
 // protocol, and its later lines mustn't run as commands.

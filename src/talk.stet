@@ -93,6 +93,7 @@ fn respond(edit connection: listener.Connection, caller: Caller) {
       any engine.execute(_, action) returned cheque {
         match action {
           :issue(_) => reply == "OK {cheque.number} {in_words(cheque.order.amount)}\n"
+          :settle(_, :printed) if cheque.voided is not none => reply == "ERR already_voided\n"
           :settle(_, _) => reply == "OK {cheque.number} {cheque.fate().name}\n"
         }
       }
@@ -123,6 +124,12 @@ fn respond(edit connection: listener.Connection, caller: Caller) {
     }
     :settle(number, report) => {
       cheque = engine.execute(caller, :settle(number, report))
+
+      // A void's printing is on its record now, but nobody may take the sheet for a good one.
+      if report is :printed and cheque.fate() is :voided {
+        return connection.send("ERR {Refusal.already_voided.name}\n")
+      }
+
       connection.send("OK {cheque.number} {cheque.fate().name}\n")
     }
     :seen(number) => {
