@@ -18,6 +18,7 @@ PORT = int(os.environ["PORT"])
 TERMINALS = [f"desk{index}" for index in range(100)]
 CHEQUES_EACH = int(os.environ.get("CHEQUES", 10_000)) // len(TERMINALS)
 FIRST_NUMBER = 999_999_999_999
+MAX_LINE_SIZE = 1024
 PAYEE = "é" * 100
 AMOUNT = "999999999.99"
 WORDS = (
@@ -94,6 +95,8 @@ def print_cheques(name):
         verb, fate = REPORTS[index % len(REPORTS)]
         if verb:
             assert terminal.ask(f"{verb} {number}") == f"OK {number} {fate}"
+        if index % 25 == 2:
+            assert terminal.ask(f"SEEN {number}") == "OK"
         told.append((int(number), fate, name))
     return told
 
@@ -107,6 +110,16 @@ def check_audit(told, payee=PAYEE):
         assert (row["amount"], row["payee"]) == (AMOUNT, payee), row
     assert int(row["number"]) == told[-1][0], "the download was cut short"
     print(f"downloaded in {time.monotonic() - began:.1f} s")
+
+
+def check_halt(last_number):
+    """The longest SEEN halts the register for every terminal."""
+    terminals = [Client("TERMINAL", name) for name in TERMINALS]
+    assert terminals[0].ask(f"SEEN {last_number}") == "OK"
+    assert terminals[0].ask("SEEN ".ljust(MAX_LINE_SIZE, "9")) == "ERR register_behind"
+    with ThreadPoolExecutor(len(terminals)) as pool:
+        replies = pool.map(lambda terminal: terminal.ask("ISSUE late 0.00 Acme"), terminals)
+        assert set(replies) == {"ERR register_behind"}
 
 
 def check_many_terminals():
@@ -133,6 +146,7 @@ def check_many_terminals():
     check_audit(told)
     reply = Client("TERMINAL", TERMINALS[0]).ask("ISSUE last 0.00 Acme")
     assert reply == f"OK {next_number} Zero dollars and zero cents", reply
+    check_halt(next_number)
     server.kill()
     server.wait()
 
@@ -181,6 +195,10 @@ def check_full_memory(name_size, payee, reports):
         server.wait()
         server = start(**settings)
         check_audits_at_once(told, payee)
+
+    terminal = Client("TERMINAL", names[0])
+    assert terminal.ask(f"SEEN {told[-1][0]}") == "OK"
+    assert terminal.ask(f"SEEN {told[-1][0] + 1}") == "ERR register_behind"
     server.kill()
     server.wait()
 
