@@ -1,10 +1,7 @@
 # Notes
 
 ## Open questions
-- **What's the printable maximum, and in which currency?** The spec gives neither. It's 999,999,999.99, in dollars and cents.
-- **Can a cheque be cancelled once it has printed?** Here it can, and the trail keeps both the printing and the void.
-- **Who may connect?** The spec has no sign-in. Here each terminal and each auditor has a token, so that the trail can say who did what. Any terminal may settle any cheque, since the one that asked for it may have died.
-- **What if the next box of stock doesn't follow on from the last?** The sequence never skips, so that stock needs a register of its own.
+- **Should a `SEEN` far beyond the stock halt the register?** Today any number above the last does, so one terminal's typo stops every desk until a restart.
 
 ## Rules that must always hold
 1. Numbers are issued in strict sequence, each exactly once, even when terminals ask at the same moment.
@@ -21,7 +18,7 @@
 - A payee needs a visible letter or a digit from 0 to 9, and can't have control characters or marks that change the direction of text. Spaces of any kind around it are dropped. A cheque that's already in the register with an invisible payee stays there.
 - A reference belongs to its terminal's name for good, so two terminals may use the same one. A replacement for a void needs a new reference.
 - Names are compared exactly, so `ann` and `Ann` are two terminals. An auditor's name may be repeated.
-- A pending cheque stays pending until a terminal reports on it, even if its connection closes.
+- A pending cheque stays pending until a terminal reports on it, even if its connection closes. Any terminal may settle any cheque, since the one that asked for it may have died.
 - A repeated report keeps the first one's terminal, time and reason. So cancelling a spoiled cheque answers `OK`, and it stays spoiled.
 - The first `PRINTED` of a void is the only refused request that changes the register.
 - A download is the whole register at one moment, with times in UTC. Terminals may ask for it too, which is how they find what's pending.
@@ -30,4 +27,4 @@
 - `SEEN` takes any run of digits as a number, however long. Each one that's above the last is logged, even during a halt.
 - A line has at most 1,024 bytes, and 30 seconds to arrive. A connection that's silent for an hour is closed.
 - A first start that fails after saving the register, as when its port is taken, has still begun it. The next start leaves the flag out.
-- The first number is from 0 to 999,999,999,999.
+- The first number is from 0 to 999,999,999,999. The sequence never skips, so stock that doesn't follow on needs a register of its own.
