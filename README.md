@@ -83,7 +83,7 @@ A request is one line of UTF-8, and the reply is `OK …` or `ERR reason`. Here 
 
 **`SEEN` and halts** (src/engine.stet, src/halt.stet)
 - `SEEN` never sends the register a command. It only gets `OK` for a number that the register has, and not if it finds a halt.
-- A terminal's number that's above the last one issued begins a halt, however large it is, and nothing else does.
+- Once a terminal's `SEEN` has read the register, a number above the last one issued begins a halt, however large it is. Nothing else does.
 - The halt has begun before a `SEEN` is refused as behind, and nothing ends it. Each order and report looks for a halt first, and if it finds one, it isn't run.
 
 **The words** (src/words.stet)
@@ -107,7 +107,7 @@ A request is one line of UTF-8, and the reply is `OK …` or `ERR reason`. Here 
 ## What's only tested
 - That the library is started with these rules, that each list of tokens goes to its own role, and that a signed-in terminal isn't turned away.
 - That terminals which act at once get replies that fit some order of their requests.
-- That an order can't get ahead of a `SEEN` that's being answered, that a good `SEEN` isn't refused, what a halt logs, and that a halt lasts until a restart and no longer.
+- That an order can't get ahead of a `SEEN` that's being answered, that a `SEEN` isn't refused without cause, what a halt logs, and that a halt lasts until a restart and no longer.
 - That what a terminal was told survives a crash, a power failure, a full disk or a failed write, within the limits under "Backups".
 - That damaged or missing data stops a start where that section says so, and that its steps bring back lost numbers and voids.
 - That a cheque's time is the time of its request.
