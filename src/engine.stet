@@ -1,6 +1,7 @@
 // Keeps the register on disk. Commands run one at a time, and each is saved before it's answered.
 import bytes { Bytes }
 import error
+import time { YearMonth }
 import server/config
 import server/state_machine
 import ./cheque { Cheque, Order, Report, Stamp, keeps_trail }
@@ -11,11 +12,14 @@ import ./register { Cheques, FirstNumber, Register }
 import ./sign_in { Caller }
 import ./turns
 
-pub type Action = issue(Order) | settle(number: Int, report: Report)
+pub type Action = issue(Order) | settle(number: Int, report: Report) | close(YearMonth)
 
 pub data Command { action: Action, stamp: Stamp }
 
 pub Command is Bytes
+
+// An order or a report is answered with its cheque, as the command left it.
+pub type Answer = cheque(Cheque) | closed
 
 pub data WholeRegister {}
 
@@ -24,11 +28,11 @@ pub type Listing { pub readonly first_number: FirstNumber, pub readonly cheques:
   claim every index, cheque in @cheques.items { cheque.number == @first_number + index }
 
 pub shared port Engine =
-  state_machine.Machine<Register, Command, WholeRegister, Cheque, Refusal, Listing>
+  state_machine.Machine<Register, Command, WholeRegister, Answer, Refusal, Listing>
 
-fn apply(edit register: Register, command: Command) -> Cheque fails Refusal {
+fn apply(edit register: Register, command: Command) -> Answer fails Refusal {
   // The register is asked once, for just what the command says, and its answer is passed on.
-  claim Register.issue.calls.size + Register.settle.calls.size == 1
+  claim Register.issue.calls.size + Register.settle.calls.size + Register.close.calls.size == 1
   claim before Register.issue(_, order, stamp) {
     command.action == :issue(order) and stamp == command.stamp
   }
@@ -37,15 +41,23 @@ fn apply(edit register: Register, command: Command) -> Cheque fails Refusal {
     command.action == :settle(number, report) and stamp == command.stamp
   }
 
+  claim before Register.close(_, month, stamp) {
+    command.action == :close(month) and stamp == command.stamp
+  }
+
   claim if succeeds {
-    Register.issue returned result or Register.settle returned result
+    match result {
+      :cheque(cheque) => Register.issue returned cheque or Register.settle returned cheque
+      :closed => Register.close returned _
+    }
   } else {
-    (Register.issue failed or Register.settle failed) and identical(register, old register)
+    (Register.issue failed or Register.settle failed or Register.close failed)
+      and identical(register, old register)
   }
 
   // The cheque in an answer is the one on record, and no command loses or rewrites another.
-  claim if succeeds {
-    register.cheques.items[result.number - register.first_number].value == result
+  claim if succeeds and result is :cheque(cheque) {
+    register.cheques.items[cheque.number - register.first_number].value == cheque
   }
 
   claim register.first_number == old register.first_number
@@ -55,8 +67,12 @@ fn apply(edit register: Register, command: Command) -> Cheque fails Refusal {
     }
 
   match command.action {
-    :issue(order) => register.issue(order, command.stamp)
-    :settle(number, report) => register.settle(number, report, command.stamp)
+    :issue(order) => :cheque(register.issue(order, command.stamp))
+    :settle(number, report) => :cheque(register.settle(number, report, command.stamp))
+    :close(month) => {
+      register.close(month, command.stamp)
+      :closed
+    }
   }
 }
 
@@ -96,8 +112,8 @@ fn check_first_number(given: FirstNumber) {
   }
 }
 
-// Returns the cheque as the action left it, once that's on disk.
-pub fn execute(caller: Caller, action: Action) -> Cheque {
+// Returns the register's answer, once the action is on disk.
+pub fn execute(caller: Caller, action: Action) -> Answer {
   // Only a terminal's action is run, as it was asked for and under that terminal's name.
   claim before state_machine.execute<Register, Command>(_, command) {
     command.action == action and caller.role is :terminal and command.stamp.by == caller.name
@@ -108,7 +124,7 @@ pub fn execute(caller: Caller, action: Action) -> Cheque {
   claim if Halt.numbers returned some(_) { fails }
 
   claim if succeeds {
-    last state_machine.execute<Register, Command, WholeRegister, Cheque> returned saved
+    last state_machine.execute<Register, Command, WholeRegister, Answer> returned saved
       and result == saved
   }
 
@@ -166,7 +182,7 @@ pub fn check_seen(caller: Caller, seen: Digits) {
 
 fn issued_numbers() -> Numbers {
   claim if succeeds {
-    last state_machine.look_up<Register, Command, WholeRegister, Cheque, Refusal, Listing> returned all
+    last state_machine.look_up<Register, Command, WholeRegister, Answer, Refusal, Listing> returned all
       and result.first == all.first_number
       and result.next == all.first_number + all.cheques.size
   }
@@ -178,7 +194,7 @@ fn issued_numbers() -> Numbers {
 // Returns the whole register as it was at one moment.
 pub fn listing() -> Listing {
   claim if succeeds {
-    last state_machine.look_up<Register, Command, WholeRegister, Cheque, Refusal, Listing> returned found
+    last state_machine.look_up<Register, Command, WholeRegister, Answer, Refusal, Listing> returned found
       and identical(result, found)
   }
 

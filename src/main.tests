@@ -3,9 +3,10 @@ import concurrency_check
 import csv
 import sim
 import tasks
+import time
 import server/scenarios {
-  checkpoint, close, kill, power_loss, read_file_bytes, remove_file, send_sigterm, set_disk_fault,
-  start, wait, write_bytes, write_file,
+  checkpoint, close, kill, move_clock, power_loss, read_file_bytes, remove_file, send_sigterm,
+  set_disk_fault, start, wait, write_bytes, write_file,
 }
 
 with scenarios
@@ -973,5 +974,85 @@ test "whatever fails, a void's printing is saved before it's refused" {
     row = download_rows()[0]
     expect row[1] == "voided"
     expect reply is "" | "ERR unavailable" or (reply == "ERR already_voided" and row[7] == "ann")
+  })
+}
+
+// ## Closing a month
+
+fn set_clock(to: Str) {
+  move_clock((time.parse(to) else panic("it's a time")) - Clock.now())
+}
+
+fn in_january(scene: fn()) {
+  with_server(() => {
+    set_clock("2027-01-07T12:00:00Z")
+    scene()
+  })
+}
+
+fn stop_and_restart(how: Str) {
+  match how {
+    "kill" => kill()
+    "power loss" => power_loss()
+    else => send_sigterm()
+  }
+
+  restart()
+}
+
+test "months close in order up to the current one, and a close can be repeated after any stop" {
+  in_january(() => {
+    expect send("ann", "ISSUE a 10.00 Acme").starts_with("OK 1001 ")
+    download = send("auditor", "AUDIT")
+    expect send("ann", "CLOSE 2027-02") == "ERR wrong_month"
+    expect send("bob", "CLOSE 2026-10") == "OK 2026-10 closed"
+    expect send("auditor", "CLOSE 2026-12") == "ERR forbidden"
+    expect send("ann", "CLOSE 2026-11") == "OK 2026-11 closed"
+    expect send("ann", "CLOSE 2027-01") == "OK 2027-01 closed"
+
+    stop_and_restart(each("kill", "power loss", "shutdown"))
+    for month in ["2026-10", "2026-11", "2027-01"] {
+      expect send("ann", "CLOSE {month}") == "OK {month} closed"
+      expect send("auditor", "CLOSE {month}") == "ERR forbidden"
+    }
+
+    for month in ["0000-01", "2026-09", "2026-12", "2027-02", "9999-12"] {
+      expect send("ann", "CLOSE {month}") == "ERR wrong_month"
+    }
+
+    for caller in ["ann", "auditor"] { expect send(caller, "CLOSE 2026-13") == "ERR bad_month" }
+    expect send("auditor", "AUDIT") == download
+  })
+}
+
+test "the current month is the one in UTC when the close was sent, and not when it's replayed" {
+  with_server(() => {
+    set_clock("2026-12-31T23:59:58Z")
+    expect send("ann", "CLOSE 2027-01") == "ERR wrong_month"
+    wait(2s)
+    stop_and_restart("kill")
+    expect send("ann", "CLOSE 2026-12") == "OK 2026-12 closed"
+    expect send("ann", "CLOSE 2027-01") == "OK 2027-01 closed"
+
+    set_clock("2026-06-01T00:00:00Z")
+    stop_and_restart(each("kill", "shutdown"))
+    expect send("ann", "CLOSE 2027-01") == "OK 2027-01 closed"
+    expect send("ann", "CLOSE 2026-06") == "ERR wrong_month"
+  })
+}
+
+test "a halt refuses a close, even a repeated one" {
+  in_january(() => {
+    expect send("ann", "ISSUE a 10.00 Acme").starts_with("OK 1001 ")
+    expect send("ann", "CLOSE 2026-11") == "OK 2026-11 closed"
+    expect send("ann", "SEEN 1002") == "ERR register_behind"
+    for month in ["2026-12", "2026-11"] {
+      expect send("bob", "CLOSE {month}") == "ERR register_behind"
+    }
+
+    expect send("bob", "CLOSE x") == "ERR bad_month"
+
+    restart()
+    expect send("bob", "CLOSE 2026-12") == "OK 2026-12 closed"
   })
 }

@@ -1,11 +1,17 @@
 // Parses a line into a request. README.md lists the commands.
+import time { YearMonth }
 import unicode
 import ./cheque { Amount, Dollars, Order, Payee, Reference, Report }
 import ./halt { Digits }
 import ./refusal { Refusal }
 import ./sign_in { Role }
 
-pub type Request = issue(Order) | settle(number: Int, report: Report) | seen(Digits) | audit
+pub type Request =
+  | issue(Order)
+  | settle(number: Int, report: Report)
+  | seen(Digits)
+  | close(YearMonth)
+  | audit
 
 // Parses a connection's first line, and returns the role that it asks for and its token.
 pub fn parse_sign_in(line: [u8]) -> (Role, Text) {
@@ -44,6 +50,7 @@ pub fn parse(line: [u8]) -> Request {
     "SPOILED" => :settle(parse_number(rest), :voided(:spoiled))
     "CANCEL" => :settle(parse_number(rest), :voided(:cancelled))
     "SEEN" => :seen(Digits.of(rest) else fail Refusal.unknown_number)
+    "CLOSE" => :close(parse_month(rest))
     "AUDIT" if rest.is_empty() => :audit
     else => fail Refusal.bad_request
   }
@@ -56,6 +63,8 @@ fn first_word(text: Str) -> (Str, Str) {
 }
 
 fn parse_number(text: Str) -> Int { text.parse_digits(10) else fail Refusal.unknown_number }
+
+fn parse_month(text: Str) -> YearMonth { YearMonth.parse(text) else fail Refusal.bad_month }
 
 fn parse_order(text: Str) -> Order {
   (reference, rest) = first_word(text)
@@ -120,6 +129,7 @@ pub spec fn says(line: [u8], request: Request) -> Bool {
     :settle(number, report) =>
       word_at(line, 0) == verb_for(report) and number_typed(after_words(line, 1)) == number
     :seen(digits) => word_at(line, 0) == "SEEN" and after_words(line, 1) == digits
+    :close(month) => word_at(line, 0) == "CLOSE" and after_words(line, 1) == "{month}"
     :audit => word_at(line, 0) == "AUDIT" and after_words(line, 1) == ""
   }
 }

@@ -51,6 +51,31 @@ test "a reference is a word of up to 64 printable ASCII characters" {
   expect parse_order("{each("", "é", "a\tb", "r".repeat(65))} 1.00 Acme") fails :bad_reference
 }
 
+test "any month is read as it's written" (month: YearMonth) {
+  expect parse("CLOSE {month.year.zero_pad(4)}-{month.month.zero_pad(2)}") == :close(month)
+}
+
+test "a month is four digits, a hyphen and two digits from 01 to 12" {
+  text = each(
+    "",
+    "x",
+    "open",
+    "2026-00",
+    "2026-13",
+    "2026-1",
+    "26-10",
+    "02026-10",
+    "+026-10",
+    "2026-+1",
+    "2026/10",
+    "2026-10-01",
+    " 2026-10",
+    "2026-10 ",
+    "２０２６-10",
+  )
+  expect parse("CLOSE {text}") fails :bad_month
+}
+
 test "any line is parsed or refused, without a panic" (line: List<u8>) {
   _ = parse(line) catch _ { return }
 }

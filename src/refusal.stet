@@ -17,4 +17,6 @@ pub table Refusal  | ends_connection: Bool {
   already_printed  | false
   already_voided   | false
   register_behind  | false
+  bad_month        | false
+  wrong_month      | false
 }

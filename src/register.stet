@@ -1,7 +1,9 @@
-// The cheque register: every number that has been issued, in order.
+// The cheque register: every number that has been issued, in order, and each month that's closed.
 import bytes { Bytes }
+import time { YearMonth }
 import server/state_machine
 import ./cheque { Cheque, Order, Reference, Report, Stamp, accepts, keeps_trail, records, shows }
+import ./closes { Close, Closes }
 import ./paged_list { PagedList }
 import ./refusal { Refusal }
 
@@ -21,6 +23,7 @@ pub type Cheques = PagedList<Frozen<Cheque>>
 pub type Register {
   pub readonly first_number: FirstNumber,
   pub readonly cheques: Cheques = PagedList(),
+  pub readonly closes: Closes = Closes(),
   index_of: Map<RequestKey, Size> = Map(),
 }
   // The numbers run on from the first, with no gap and no repeat.
@@ -40,6 +43,9 @@ pub type Register {
         keeps_trail(was.value, @cheques.items[index].value)
       }
   }
+
+  // No command undoes a close or rewrites its record.
+  claim every method except [restore] { (old @closes.list.items).is_prefix_of(@closes.list.items) }
 
 pub fn Register.new(first_number: FirstNumber) -> Register { Register { first_number } }
 
@@ -146,8 +152,20 @@ pub fn Register.settle(edit self, number: Int, report: Report, stamp: Stamp) -> 
   cheque
 }
 
-// A snapshot has the first number, and then each cheque in order.
-pub type SavedRow = first_number(FirstNumber) | cheque(Cheque)
+// Ends the open period, unless that month is closed already.
+pub fn Register.close(edit self, month: YearMonth, stamp: Stamp) {
+  claim @cheques.items == old @cheques.items
+  claim if succeeds {
+    any close in @closes.list.items { close.month == month }
+  }
+
+  claim if fails { identical(self, old self) }
+
+  @closes.close(month, stamp)
+}
+
+// A snapshot has the first number, then each close in order, and then each cheque.
+pub type SavedRow = first_number(FirstNumber) | cheque(Cheque) | close(Close)
 
 pub SavedRow is Bytes
 
@@ -156,12 +174,14 @@ pub Register is state_machine.InRows {
 
   fn each_row(self, save: fn(take SavedRow)) {
     save(:first_number(@first_number))
+    for period in 0..@closes.list.size { save(:close(@closes.list.at(period).value)) }
     for index in 0..@cheques.size { save(:cheque(@cheques.at(index).value)) }
   }
 
   fn restore(edit self, row: SavedRow) {
     match row {
       :first_number(number) => self = Register(number)
+      :close(close) => @closes.restore(close)
       :cheque(cheque) => {
         if cheque.number != @next_number() { panic("a snapshot's cheques are in sequence") }
         if @index_of.has(key_of(cheque)) { panic("a snapshot has one cheque for each request") }
@@ -174,17 +194,21 @@ pub Register is state_machine.InRows {
 // Loading a snapshot's rows gives the same register, whatever first number the server was given.
 pub fn through_snapshot(register: Register, given: FirstNumber) -> Register {
   claim result.first_number == register.first_number
+    and result.closes.list.items == register.closes.list.items
     and result.cheques.items == register.cheques.items
 
   claim never panics
 
   var loaded = Register(given)
   spec var row_count = 0
+  spec close_count = register.closes.list.size
   register.each_row(row => {
-    // The first row sets the first number, and each later one adds the next cheque.
+    // The first row sets the first number, and each later one adds the next close or cheque.
     invariant row_count == 0
       or (loaded.first_number == register.first_number
-        and loaded.cheques.items == register.cheques.items[..row_count - 1])
+        and loaded.closes.list.items
+          == register.closes.list.items[..min(row_count - 1, close_count)]
+        and loaded.cheques.items == register.cheques.items[..max(row_count - 1 - close_count, 0)])
 
     loaded.restore(row)
     spec row_count += 1

@@ -73,6 +73,7 @@ fn respond(edit connection: listener.Connection, caller: Caller) {
     who == caller and last listener.Connection.read_line returned line and match action {
       :issue(order) => protocol.says(line, :issue(order))
       :settle(number, report) => protocol.says(line, :settle(number, report))
+      :close(month) => protocol.says(line, :close(month))
     }
   }
 
@@ -82,7 +83,7 @@ fn respond(edit connection: listener.Connection, caller: Caller) {
       and protocol.says(line, :seen(number))
   }
 
-  // Nothing is confirmed until it's saved, and then the reply is about the cheque that was saved.
+  // Nothing is confirmed until it's saved, and then the reply is about what was saved.
   claim before listener.Connection.send(_, reply) {
     if engine.listing called {
       Download.new called
@@ -90,11 +91,15 @@ fn respond(edit connection: listener.Connection, caller: Caller) {
     } else if engine.check_seen called {
       engine.check_seen returned _ and reply == "OK\n"
     } else {
-      any engine.execute(_, action) returned cheque {
-        match action {
-          :issue(_) => reply == "OK {cheque.number} {in_words(cheque.order.amount)}\n"
-          :settle(_, :printed) if cheque.voided is not none => reply == "ERR already_voided\n"
-          :settle(_, _) => reply == "OK {cheque.number} {cheque.fate().name}\n"
+      any engine.execute(_, action) returned answer {
+        match (action, answer) {
+          (:issue(_), :cheque(cheque)) =>
+            reply == "OK {cheque.number} {in_words(cheque.order.amount)}\n"
+          (:settle(_, :printed), :cheque(cheque)) if cheque.voided is not none =>
+            reply == "ERR already_voided\n"
+          (:settle(_, _), :cheque(cheque)) => reply == "OK {cheque.number} {cheque.fate().name}\n"
+          (:close(month), _) => reply == "OK {month} closed\n"
+          else => false
         }
       }
     }
@@ -119,11 +124,12 @@ fn respond(edit connection: listener.Connection, caller: Caller) {
 
   match protocol.parse(next_line(edit connection)) {
     :issue(order) => {
-      cheque = engine.execute(caller, :issue(order))
+      :cheque(cheque) = engine.execute(caller, :issue(order)) else panic("an order has a cheque")
       connection.send("OK {cheque.number} {in_words(cheque.order.amount)}\n")
     }
     :settle(number, report) => {
-      cheque = engine.execute(caller, :settle(number, report))
+      :cheque(cheque) =
+        engine.execute(caller, :settle(number, report)) else panic("a report has a cheque")
 
       // A void's printing is on its record now, but nobody may take the sheet for a good one.
       if report is :printed and cheque.fate() is :voided {
@@ -135,6 +141,10 @@ fn respond(edit connection: listener.Connection, caller: Caller) {
     :seen(number) => {
       engine.check_seen(caller, number)
       connection.send("OK\n")
+    }
+    :close(month) => {
+      _ = engine.execute(caller, :close(month))
+      connection.send("OK {month} closed\n")
     }
     :audit => {
       listing = engine.listing()
