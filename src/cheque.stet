@@ -43,12 +43,19 @@ pub type Cheque {
   pub readonly issued: Stamp,
   pub readonly printed: Stamp? = none,
   pub readonly voided: Void? = none,
+
+  // The period in which each step was taken. Nothing on a record is rewritten, so these are enough
+  // to show it as it stood at any close. A cheque that was saved without them is in the first.
+  pub readonly issued_in: Size = 0,
+  pub readonly printed_in: Size = 0,
+  pub readonly voided_in: Size = 0,
 }
+  claim (@printed is not none or @printed_in == 0) and (@voided is not none or @voided_in == 0)
 
 pub Cheque is Bytes
 
-pub fn Cheque.new(number: Int, order: Order, issued: Stamp) -> Cheque {
-  Cheque { number, order, issued }
+pub fn Cheque.new(number: Int, order: Order, issued: Stamp, period: Size) -> Cheque {
+  Cheque { number, order, issued, issued_in: period }
 }
 
 pub fn Cheque.fate(self) -> Fate {
@@ -59,19 +66,56 @@ pub fn Cheque.fate(self) -> Fate {
   if @voided is not none { :voided } else if @printed is not none { :printed } else { :pending }
 }
 
+// Returns the cheque as it stood at the end of a period, or none if it hadn't been issued.
+pub fn Cheque.as_of(self, period: Int) -> Cheque? {
+  claim (result is none) == (period < @issued_in)
+  claim if period >= @last_changed_in() { result == self }
+
+  if @issued_in > period { return none }
+  var stood = self
+  if @printed_in > period { (stood.printed, stood.printed_in) = (none, 0) }
+  if @voided_in > period { (stood.voided, stood.voided_in) = (none, 0) }
+  stood
+}
+
+// This copies nothing, so it can be asked of the whole register at once.
+pub fn Cheque.fate_as_of(self, period: Int) -> Fate? {
+  claim result == @as_of(period)?.fate()
+
+  if @issued_in > period { return none }
+  if @voided is not none and @voided_in <= period { return :voided }
+  if @printed is not none and @printed_in <= period { :printed } else { :pending }
+}
+
+pub fn Cheque.last_changed_in(self) -> Size { max(@issued_in, max(@printed_in, @voided_in)) }
+
 // Returns the cheque with the report on its record. A report that's repeated changes nothing, so a
 // terminal that lost the reply can send it again.
-pub fn Cheque.after(self, report: Report, stamp: Stamp) -> Cheque {
+pub fn Cheque.after(self, report: Report, stamp: Stamp, period: Size) -> Cheque {
   claim succeeds == accepts(self, report)
   claim if succeeds { shows(result, report) and keeps_trail(self, result) }
   claim if succeeds { records(self, result, report, stamp) }
   claim if fails Refusal(reason) { reason == Refusal.already_printed }
 
+  // The change falls in this period, and shows in no earlier one.
+  claim if succeeds {
+    every earlier in 0..period { result.as_of(earlier) == @as_of(earlier) }
+  }
+
+  claim if succeeds and result != self and @last_changed_in() <= period {
+    result.last_changed_in() == period
+  }
+
   match (report, @fate()) {
-    (:printed, _) => Cheque { ..self, printed: @printed else stamp }
+    (:printed, _) if @printed is not none => self
+    (:printed, _) => Cheque { ..self, printed: stamp, printed_in: period }
     (:voided(_), :voided) => self
     (:voided(:spoiled), :printed) => fail Refusal.already_printed
-    (:voided(reason), :pending | :printed) => Cheque { ..self, voided: Void { reason, stamp } }
+    (:voided(reason), :pending | :printed) => Cheque {
+      ..self,
+      voided: Void { reason, stamp },
+      voided_in: period,
+    }
   }
 }
 
@@ -103,7 +147,7 @@ pub spec fn records(was: Cheque, now: Cheque, report: Report, stamp: Stamp) -> B
 pub spec fn keeps_trail(was: Cheque, now: Cheque) -> Bool {
   now.number == was.number
     and now.order == was.order
-    and now.issued == was.issued
-    and (was.printed is none or now.printed == was.printed)
-    and (was.voided is none or now.voided == was.voided)
+    and (now.issued == was.issued and now.issued_in == was.issued_in)
+    and (was.printed is none or (now.printed == was.printed and now.printed_in == was.printed_in))
+    and (was.voided is none or (now.voided == was.voided and now.voided_in == was.voided_in))
 }

@@ -35,6 +35,10 @@ pub type Register {
     index < @cheques.size and key_of(@cheques.items[index].value) == key
   }
 
+  // The numbers were issued period by period, and no step is in a period that's yet to begin.
+  claim is_issued_in_order(@cheques.items)
+  claim every cheque in @cheques.items { cheque.last_changed_in() <= @closes.open_period() }
+
   // No command drops a cheque, rewrites its record or brings a void back.
   claim every method except [restore] {
     @first_number == old @first_number
@@ -46,6 +50,30 @@ pub type Register {
 
   // No command undoes a close or rewrites its record.
   claim every method except [restore] { (old @closes.list.items).is_prefix_of(@closes.list.items) }
+
+  // Nor does one change how the register stood at any close.
+  claim every method except [restore, append] {
+    every period in 0..(old @closes.list.size) {
+      stood_alike(old @cheques.items, @cheques.items, period)
+    }
+  }
+
+pub spec fn is_issued_in_order(cheques: [Frozen<Cheque>]) -> Bool {
+  every index, cheque in cheques {
+    every earlier in 0..index { cheques[earlier].issued_in <= cheque.issued_in }
+  }
+}
+
+// At the end of the period, both lists had the same cheques with the same records.
+pub spec fn stood_alike(earlier: [Frozen<Cheque>], later: [Frozen<Cheque>], period: Int) -> Bool {
+  earlier.size <= later.size and every index, cheque in later {
+    if index < earlier.size {
+      cheque.as_of(period) == earlier[index].as_of(period)
+    } else {
+      cheque.as_of(period) is none
+    }
+  }
+}
 
 pub fn Register.new(first_number: FirstNumber) -> Register { Register { first_number } }
 
@@ -63,6 +91,7 @@ pub fn Register.issue(edit self, order: Order, stamp: Stamp) -> Cheque {
     succeeds
       and result.number == old (@first_number + @cheques.size)
       and result.issued == stamp
+      and result.issued_in == @closes.open_period()
       and @cheques.items == old @cheques.items + [Frozen.of(result)]
   } else {
     identical(self, old self)
@@ -100,7 +129,7 @@ pub fn Register.issue(edit self, order: Order, stamp: Stamp) -> Cheque {
     return answer_retry(@cheques.at(index).value, order)
   }
 
-  cheque = Cheque(@next_number(), order, stamp)
+  cheque = Cheque(@next_number(), order, stamp, @closes.open_period())
   @append(cheque)
   cheque
 }
@@ -116,9 +145,16 @@ fn answer_retry(earlier: Cheque, order: Order) -> Cheque {
 
 fn Register.append(edit self, cheque: Cheque) {
   proved require cheque.number == @next_number() and not @index_of.has(key_of(cheque))
+  proved require @fits_periods(cheque)
 
   @index_of[key_of(cheque)] = @cheques.size
   @cheques.push(Frozen.of(cheque))
+}
+
+// True if the cheque can come next, as far as its periods go.
+fn Register.fits_periods(self, cheque: Cheque) -> Bool {
+  cheque.last_changed_in() <= @closes.open_period()
+    and (@cheques.size == 0 or @cheques.at(@cheques.size - 1).issued_in <= cheque.issued_in)
 }
 
 // Records what became of a cheque, and returns it.
@@ -147,7 +183,7 @@ pub fn Register.settle(edit self, number: Int, report: Report, stamp: Stamp) -> 
 
   if not (@first_number <= number < @next_number()) { fail Refusal.unknown_number }
   index = number - @first_number
-  cheque = @cheques.at(index).after(report, stamp)
+  cheque = @cheques.at(index).after(report, stamp, @closes.open_period())
   @cheques.set(index, Frozen.of(cheque))
   cheque
 }
@@ -185,6 +221,7 @@ pub Register is state_machine.InRows {
       :cheque(cheque) => {
         if cheque.number != @next_number() { panic("a snapshot's cheques are in sequence") }
         if @index_of.has(key_of(cheque)) { panic("a snapshot has one cheque for each request") }
+        if not @fits_periods(cheque) { panic("a snapshot's cheques fit its periods") }
         @append(cheque)
       }
     }
