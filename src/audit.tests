@@ -1,5 +1,7 @@
-import ./cheque { Amount, Fate, Order, Payee, Report, VoidReason }
+import time { YearMonth }
+import ./cheque { Amount, Fate, Order, Payee, Report, Stamp, VoidReason }
 import ./register { FirstNumber, Register }
+import ./sheet { Title }
 
 data Row {
   number: Int,
@@ -20,8 +22,9 @@ Row is csv.Csv
 
 fn stamp(by: Str, minutes: Int) -> Stamp { Stamp { by, at: Moment.epoch() + 1m * minutes } }
 
-fn download(register: Register) -> Text {
-  var text = "", pieces = Download(register.cheques)
+fn download(register: Register, title: Title = :audit) -> Text {
+  listing = register.listing()
+  var text = "", pieces = Download(Sheet(listing, title))
   while pieces.next_piece() is some(piece) { text.add(piece) }
   text
 }
@@ -122,4 +125,34 @@ test "a spreadsheet won't take a name or a reference for a number" {
   _ = register.settle(999_999_999_999, :voided(:cancelled), stamp(name, 3))
   expect download(register).count("'{name}") == 5
   expect download(register) == plain_download(register)
+}
+
+fn month(text: Str) -> YearMonth { YearMonth.parse(text) else panic("it's a month") }
+
+test "each close is listed with its period's numbers, and only its name is marked" {
+  var register = Register(7)
+  closes = [
+    ("0000-01", 0, "ann"),
+    ("2026-10", 3, "007"),
+    ("2026-11", 0, "=bo"),
+    ("2027-01", 1, "cyd"),
+  ]
+  for (name, count, by) in closes {
+    for index in 0..count {
+      _ = register.issue(Order { reference: "r{index}", payee: "Acme", amount: 1 }, stamp(by, 0))
+    }
+
+    register.close(month(name), stamp(by, 30_000_000))
+  }
+
+  _ = register.issue(Order { reference: "r", payee: "Acme", amount: 1 }, stamp("ann", 0))
+  register.close(month("2026-10"), stamp("cyd", 30_000_001))
+  expect download(register, :months) == """
+    month,first_number,last_number,closed_by,closed_at
+    0000-01,,,ann,2027-01-15T08:00:00.000Z
+    "2026-10","7","9","'007","2027-01-15T08:00:00.000Z"
+    "2026-11","","","'=bo","2027-01-15T08:00:00.000Z"
+    2027-01,10,10,cyd,2027-01-15T08:00:00.000Z
+
+    """
 }

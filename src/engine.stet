@@ -8,7 +8,7 @@ import ./cheque { Cheque, Order, Report, Stamp, keeps_trail }
 import ./data_folder
 import ./halt { Digits, Halt, Numbers }
 import ./refusal { Refusal }
-import ./register { Cheques, FirstNumber, Register }
+import ./register { FirstNumber, Listing, Register }
 import ./sign_in { Caller }
 import ./turns
 
@@ -22,10 +22,6 @@ pub Command is Bytes
 pub type Answer = cheque(Cheque) | closed
 
 pub data WholeRegister {}
-
-pub type Listing { pub readonly first_number: FirstNumber, pub readonly cheques: Cheques }
-  // The auditor gets every number once, in order.
-  claim every index, cheque in @cheques.items { cheque.number == @first_number + index }
 
 pub shared port Engine =
   state_machine.Machine<Register, Command, WholeRegister, Answer, Refusal, Listing>
@@ -79,8 +75,9 @@ fn apply(edit register: Register, command: Command) -> Answer fails Refusal {
 fn list(register: Register, _query: WholeRegister) -> Listing {
   claim result.first_number == register.first_number
     and result.cheques.items == register.cheques.items
+    and result.closes.list.items == register.closes.list.items
 
-  Listing { first_number: register.first_number, cheques: register.cheques }
+  register.listing()
 }
 
 // Loads the register in `folder`, or begins one there, and keeps it for as long as `serve` runs.

@@ -58,9 +58,9 @@ fn send(connection: Str, request: Str) -> Text {
   write_bytes(connection, "{request}\n", 10s).bytes().utf8_lossy().trim_end()
 }
 
-// Downloads the register, and returns the cells of each cheque's row.
-fn download_rows() -> List<List<Text>> {
-  (status, rest) = send("auditor", "AUDIT").cut('\n')
+// Returns the cells of each row of a download, which is the whole register unless another is named.
+fn download_rows(request: Str = "AUDIT") -> List<List<Text>> {
+  (status, rest) = send("auditor", request).cut('\n')
   rows = csv.rows(rest else panic("there's a header"), ',') catch e { panic("it's CSV: {e}") }
   expect status == "OK {rows.size - 1}"
   rows[1..]
@@ -990,6 +990,9 @@ fn in_january(scene: fn()) {
   })
 }
 
+// Returns each close's month, numbers and terminal.
+fn months() -> List<Text> { download_rows("MONTHS").map(row => row[..4].join(",")) }
+
 fn stop_and_restart(how: Str) {
   match how {
     "kill" => kill()
@@ -1004,6 +1007,7 @@ test "months close in order up to the current one, and a close can be repeated a
   in_january(() => {
     expect send("ann", "ISSUE a 10.00 Acme").starts_with("OK 1001 ")
     download = send("auditor", "AUDIT")
+    expect send("ann", "MONTHS") == "OK 0\nmonth,first_number,last_number,closed_by,closed_at"
     expect send("ann", "CLOSE 2027-02") == "ERR wrong_month"
     expect send("bob", "CLOSE 2026-10") == "OK 2026-10 closed"
     expect send("auditor", "CLOSE 2026-12") == "ERR forbidden"
@@ -1021,6 +1025,8 @@ test "months close in order up to the current one, and a close can be repeated a
     }
 
     for caller in ["ann", "auditor"] { expect send(caller, "CLOSE 2026-13") == "ERR bad_month" }
+    expect months() == ["2026-10,1001,1001,bob", "2026-11,,,ann", "2027-01,,,ann"]
+    expect download_rows("MONTHS").all(row => row[4].starts_with("2027-01-07T12:00:0"))
     expect send("auditor", "AUDIT") == download
   })
 }
@@ -1031,6 +1037,7 @@ test "the current month is the one in UTC when the close was sent, and not when 
     expect send("ann", "CLOSE 2027-01") == "ERR wrong_month"
     wait(2s)
     stop_and_restart("kill")
+    expect months().is_empty()
     expect send("ann", "CLOSE 2026-12") == "OK 2026-12 closed"
     expect send("ann", "CLOSE 2027-01") == "OK 2027-01 closed"
 
@@ -1051,6 +1058,7 @@ test "a halt refuses a close, even a repeated one" {
     }
 
     expect send("bob", "CLOSE x") == "ERR bad_month"
+    expect months() == ["2026-11,1001,1001,ann"]
 
     restart()
     expect send("bob", "CLOSE 2026-12") == "OK 2026-12 closed"

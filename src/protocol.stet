@@ -4,6 +4,7 @@ import unicode
 import ./cheque { Amount, Dollars, Order, Payee, Reference, Report }
 import ./halt { Digits }
 import ./refusal { Refusal }
+import ./sheet { Title }
 import ./sign_in { Role }
 
 pub type Request =
@@ -11,7 +12,7 @@ pub type Request =
   | settle(number: Int, report: Report)
   | seen(Digits)
   | close(YearMonth)
-  | audit
+  | download(Title)
 
 // Parses a connection's first line, and returns the role that it asks for and its token.
 pub fn parse_sign_in(line: [u8]) -> (Role, Text) {
@@ -51,7 +52,8 @@ pub fn parse(line: [u8]) -> Request {
     "CANCEL" => :settle(parse_number(rest), :voided(:cancelled))
     "SEEN" => :seen(Digits.of(rest) else fail Refusal.unknown_number)
     "CLOSE" => :close(parse_month(rest))
-    "AUDIT" if rest.is_empty() => :audit
+    "AUDIT" if rest.is_empty() => :download(:audit)
+    "MONTHS" if rest.is_empty() => :download(:months)
     else => fail Refusal.bad_request
   }
 }
@@ -130,7 +132,8 @@ pub spec fn says(line: [u8], request: Request) -> Bool {
       word_at(line, 0) == verb_for(report) and number_typed(after_words(line, 1)) == number
     :seen(digits) => word_at(line, 0) == "SEEN" and after_words(line, 1) == digits
     :close(month) => word_at(line, 0) == "CLOSE" and after_words(line, 1) == "{month}"
-    :audit => word_at(line, 0) == "AUDIT" and after_words(line, 1) == ""
+    :download(:audit) => word_at(line, 0) == "AUDIT" and after_words(line, 1) == ""
+    :download(:months) => word_at(line, 0) == "MONTHS" and after_words(line, 1) == ""
   }
 }
 

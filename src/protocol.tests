@@ -76,6 +76,8 @@ test "a month is four digits, a hyphen and two digits from 01 to 12" {
   expect parse("CLOSE {text}") fails :bad_month
 }
 
+expect parse("MONTHS 2026-10") fails :bad_request
+
 test "any line is parsed or refused, without a panic" (line: List<u8>) {
   _ = parse(line) catch _ { return }
 }

@@ -200,6 +200,38 @@ pub fn Register.close(edit self, month: YearMonth, stamp: Stamp) {
   @closes.close(month, stamp)
 }
 
+// The register as it was at one moment.
+pub type Listing {
+  pub readonly first_number: FirstNumber,
+  pub readonly cheques: Cheques,
+  pub readonly closes: Closes,
+}
+  // The auditor gets every number once, in order.
+  claim every index, cheque in @cheques.items { cheque.number == @first_number + index }
+  claim is_issued_in_order(@cheques.items)
+
+pub fn Register.listing(self) -> Listing {
+  Listing { first_number: @first_number, cheques: @cheques, closes: @closes }
+}
+
+// Returns how many cheques were issued before the period began.
+pub fn Listing.issued_before(self, period: Int) -> Size {
+  claim result <= @cheques.size
+  claim every index, cheque in @cheques.items { (index < result) == (cheque.issued_in < period) }
+
+  var low: Size = 0, high = @cheques.size
+  while low < high {
+    invariant low <= high <= @cheques.size
+    invariant every index in 0..low { @cheques.items[index].issued_in < period }
+    invariant every index in high..@cheques.size { @cheques.items[index].issued_in >= period }
+
+    middle = (low + high) / 2
+    if @cheques.at(middle).issued_in < period { low = middle + 1 } else { high = middle }
+  }
+
+  low
+}
+
 // A snapshot has the first number, then each close in order, and then each cheque.
 pub type SavedRow = first_number(FirstNumber) | cheque(Cheque) | close(Close)
 

@@ -6,7 +6,7 @@ import ./audit { Download }
 import ./engine
 import ./protocol
 import ./refusal { Refusal }
-import ./register { Cheques }
+import ./sheet { Sheet }
 import ./sign_in { Caller, Tokens }
 import ./words { in_words }
 
@@ -86,8 +86,7 @@ fn respond(edit connection: listener.Connection, caller: Caller) {
   // Nothing is confirmed until it's saved, and then the reply is about what was saved.
   claim before listener.Connection.send(_, reply) {
     if engine.listing called {
-      Download.new called
-        or (last engine.listing returned all and reply == "OK {all.cheques.size}\n")
+      Download.new called or (last Sheet.new returned sheet and reply == "OK {sheet.row_count()}\n")
     } else if engine.check_seen called {
       engine.check_seen returned _ and reply == "OK\n"
     } else {
@@ -111,14 +110,18 @@ fn respond(edit connection: listener.Connection, caller: Caller) {
     engine.execute returned _ or engine.check_seen returned _ or send_download returned _
   }
 
-  // A download is of the whole register, and only answers AUDIT.
+  // A download is the one that the line asks for, of the whole register at one moment.
   claim before engine.listing() {
-    last listener.Connection.read_line returned line and protocol.says(line, :audit)
+    last listener.Connection.read_line returned line
+      and last protocol.parse returned :download(title)
+      and protocol.says(line, :download(title))
   }
 
-  claim before send_download(_, cheques) {
+  claim before send_download(_, sheet) {
     last engine.listing returned listing
-      and cheques.items == listing.cheques.items
+      and identical(sheet.listing, listing)
+      and last listener.Connection.read_line returned line
+      and protocol.says(line, :download(sheet.title))
       and listener.Connection.send.calls.size == 1
   }
 
@@ -146,17 +149,18 @@ fn respond(edit connection: listener.Connection, caller: Caller) {
       _ = engine.execute(caller, :close(month))
       connection.send("OK {month} closed\n")
     }
-    :audit => {
+    :download(title) => {
       listing = engine.listing()
-      connection.send("OK {listing.cheques.size}\n")
-      send_download(edit connection, listing.cheques)
+      sheet = Sheet(listing, title)
+      connection.send("OK {sheet.row_count()}\n")
+      send_download(edit connection, sheet)
     }
   }
 }
 
-fn send_download(edit connection: listener.Connection, cheques: Cheques) {
-  // Each piece of these cheques' download is sent once, in turn, and nothing else is.
-  claim Download.new.calls.size == 1 and Download.new(cheques) called
+fn send_download(edit connection: listener.Connection, sheet: Sheet) {
+  // Each piece of this sheet's download is sent once, in turn, and nothing else is.
+  claim Download.new.calls.size == 1 and Download.new(sheet) called
   claim before Download.next_piece(_) {
     Download.next_piece.calls.size == listener.Connection.send.calls.size
   }
@@ -171,7 +175,7 @@ fn send_download(edit connection: listener.Connection, cheques: Cheques) {
     last Download.next_piece returned none and listener.Connection.send never failed
   }
 
-  var download = Download(cheques)
+  var download = Download(sheet)
   while download.next_piece() is some(piece) { connection.send(piece) }
 }
 
