@@ -9,11 +9,11 @@ const rows_per_piece = 16
 // `rows` has the cells that they were written from.
 pub type Download {
   pub readonly sheet: Sheet,
-  row_count: Size = 0,
+  position: Size = 0,  // The header is at 0, and the sheet's entries follow.
   pub readonly text: ProofOnly<List<u8>> = proof_only([]),
   pub readonly rows: ProofOnly<List<List<Text>>> = proof_only([]),
 }
-  claim @rows.size == @row_count and starts_sheet(@rows, @sheet)
+  claim @position <= @sheet.entry_count() + 1 and starts_sheet(@rows, @sheet, @position)
   claim csv.is_written_table(@text, @rows, ',', true)
 
 pub fn Download.new(sheet: Sheet) -> Download {
@@ -31,33 +31,43 @@ pub fn Download.next_piece(edit self) -> Text? {
 
   // By then a reader of CSV finds the header, and then each of the sheet's rows once, in order.
   claim if result is none {
-    @rows.size == @sheet.row_count() + 1 and starts_sheet(@rows, @sheet) and reads_as(@text, @rows)
-  }
-
-  if @row_count > @sheet.row_count() {
-    proof csv.written_table_reads_back(@text, @rows, ',', true)
-    return none
+    @rows.size == @sheet.row_count() + 1
+      and starts_sheet(@rows, @sheet, @sheet.entry_count() + 1)
+      and reads_as(@text, @rows)
   }
 
   // An auditor will open this in a spreadsheet, which mustn't run a payee's name as a formula.
   var writer = csv.Writer.for_people(',', @sheet.formats(), line_ending: :lf)
-  end = min(@row_count + rows_per_piece, @sheet.row_count() + 1)
+  var position = @position, row_count = 0
   spec var rows: [List<Text>] = @rows
-  for index in @row_count..end {
-    invariant rows.size == index and starts_sheet(rows, @sheet)
+  while position <= @sheet.entry_count() and row_count < rows_per_piece {
+    invariant position <= @sheet.entry_count() + 1 and starts_sheet(rows, @sheet, position)
+    invariant row_count >= 0
+      and rows.size == @rows.size + row_count
+      and (row_count > 0 or rows == @rows)
 
     // The earlier pieces and this one so far are those rows, a line for each.
     invariant csv.is_written_table(@text + writer.pending_text(), rows, ',', true)
 
-    cells = if index == 0 { @sheet.header() } else { @sheet.cells(index - 1) }
-    spec before = writer.pending_text()
-    writer.write_row(cells)
-    proof one_more_row(@text, before, writer, rows, cells)
-    spec rows = rows + [cells]
+    if position == 0 or @sheet.has_row(position - 1) {
+      cells = if position == 0 { @sheet.header() } else { @sheet.cells(position - 1) }
+      spec before = writer.pending_text()
+      writer.write_row(cells)
+      proof one_more_row(@text, before, writer, rows, cells)
+      spec rows = rows + [cells]
+      row_count += 1
+    }
+
+    position += 1
+  }
+
+  if row_count == 0 {
+    proof csv.written_table_reads_back(@text, @rows, ',', true)
+    return none
   }
 
   piece = writer.take_text()
-  (@row_count, @text, @rows) = (end, proof_only(@text + piece), proof_only(rows))
+  (@position, @text, @rows) = (position, proof_only(@text + piece), proof_only(rows))
   piece
 }
 
@@ -72,11 +82,16 @@ pub spec fn reads_as(text: [u8], rows: [List<Text>]) -> Bool {
   }
 }
 
-// The rows are the header and then the sheet's first rows, with none left out.
-pub spec fn starts_sheet(rows: [List<Text>], sheet: Sheet) -> Bool {
-  rows.size <= sheet.row_count() + 1 and every index, row in rows {
-    if index == 0 { row == sheet.header() } else { sheet.is_row(row, index - 1) }
-  }
+// The rows are the header and then those of the entries before this position, with none left out.
+pub spec fn starts_sheet(rows: [List<Text>], sheet: Sheet, position: Int) -> Bool {
+  if position == 0 { return rows.size == 0 }
+  rows.size == 1 + sheet.rows_before(position - 1)
+    and rows[0] == sheet.header()
+    and every index in 0..position - 1 {
+      if sheet.has_row(index) {
+        rows.get(1 + sheet.rows_before(index)) is some(row) and sheet.is_row(row, index)
+      }
+    }
 }
 
 proof fn one_more_row(

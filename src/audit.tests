@@ -1,5 +1,7 @@
 import time { YearMonth }
 import ./cheque { Amount, Fate, Order, Payee, Report, Stamp, VoidReason }
+import ./closes { PeriodName }
+import ./helpers { Step, history }
 import ./register { FirstNumber, Register }
 import ./sheet { Title }
 
@@ -155,4 +157,71 @@ test "each close is listed with its period's numbers, and only its name is marke
     2027-01,10,10,cyd,2027-01-15T08:00:00.000Z
 
     """
+}
+
+// The name that `history` closes a period under.
+fn name_of(period: Int, register: Register) -> PeriodName {
+  if period == register.closes.open_period() {
+    :open
+  } else {
+    :month(YearMonth { year: period, month: 1 })
+  }
+}
+
+fn rows_of(text: Str) -> List<List<Text>> {
+  csv.rows(text, ',') catch e { panic("it's CSV: {e}") }
+}
+
+// A plain version, which compares what AUDIT gave at a close with what it gave at the one before.
+fn plain_statement(earlier: [List<Text>], now: [List<Text>]) -> List<List<Text>> {
+  var rows = [now[0] + ["was"]].map(row => row)
+  for index in 1..now.size {
+    if earlier.get(index) != now[index] or now[index][1] == "pending" {
+      rows.push(now[index] + [earlier.get(index).map(row => row[1]) else ""])
+    }
+  }
+
+  rows
+}
+
+test "a statement is what changed between two audits, and what the open one was at its close" (
+  steps: List<Step>,
+) {
+  (register, at_closes) = history(steps)
+  var earlier = List<List<Text>>()
+  for period, at_close in at_closes {
+    statement = download(register, :statement(name_of(period, register)))
+    expect statement == download(at_close, :statement(:open))
+
+    now = rows_of(download(at_close))
+    expect rows_of(statement) == plain_statement(earlier, now)
+    earlier = now
+  }
+}
+
+test "no row is lost between two pieces of a statement, however far apart they are" {
+  (gap, count) =
+    (each(1, 2, 40), each(0, rows_per_piece - 1, rows_per_piece, 2 * rows_per_piece + 1))
+  var register = Register(0)
+  for number in 0..(count + 1) * gap {
+    _ = register.issue(Order { reference: "r{number}", payee: "Acme", amount: 1 }, stamp("ann", 0))
+    _ = register.settle(number, :printed, stamp("ann", 0))
+  }
+
+  register.close(month("1970-01"), stamp("ann", 0))
+  numbers = List.filled_by(count, index => (index + 1) * gap - 1)
+  for number in numbers {
+    _ = register.settle(number, :voided(:cancelled), stamp("ann", 0))
+  }
+
+  rows = rows_of(download(register, :statement(:open)))
+  expect rows[1..].map(row => row[0]) == numbers.map(number => "{number}")
+}
+
+test "a statement marks its cells as AUDIT does" {
+  name = each("007", "=1+1", "2027-01", `a,"b"`)
+  var register = Register(1)
+  _ = register.issue(Order { reference: name, payee: name, amount: 1 }, stamp(name, 1))
+  expect rows_of(download(register, :statement(:open)))
+    == plain_statement([], rows_of(download(register)))
 }

@@ -6,6 +6,8 @@ import ./refusal { Refusal }
 
 pub data Close { month: YearMonth, stamp: Stamp }
 
+pub type PeriodName = open | month(YearMonth)
+
 // Periods count from 0, so the close at each index ended the period with that number.
 pub type Closes { pub readonly list: PagedList<Frozen<Close>> = PagedList() }
   // The months are in order, and none is closed twice.
@@ -30,6 +32,27 @@ pub fn Closes.period_of(self, month: YearMonth) -> Size? {
   }
 
   none
+}
+
+pub fn Closes.find(self, name: PeriodName) -> Size {
+  claim if succeeds { @is_named(result, name) }
+  claim if fails {
+    fails Refusal.unknown_month
+      and name is :month(month)
+      and every close in @list.items { close.month != month }
+  }
+
+  match name {
+    :open => @open_period()
+    :month(month) => @period_of(month) else fail Refusal.unknown_month
+  }
+}
+
+pub spec fn Closes.is_named(self, period: Int, name: PeriodName) -> Bool {
+  match name {
+    :open => period == @list.size
+    :month(month) => @list.items.get(period) is some(close) and close.month == month
+  }
 }
 
 // Closes the open period as this month. A month that's closed already is left as it is, so a

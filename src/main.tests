@@ -993,6 +993,15 @@ fn in_january(scene: fn()) {
 // Returns each close's month, numbers and terminal.
 fn months() -> List<Text> { download_rows("MONTHS").map(row => row[..4].join(",")) }
 
+// Returns each row's number, its fate and what that was.
+fn statement(period: Str) -> List<Text> {
+  download_rows("STATEMENT {period}").map(row => "{row[0]} {row[1]} {row[12]}")
+}
+
+fn send_all(terminal: Str, requests: [Str]) {
+  for request in requests { expect send(terminal, request).starts_with("OK ") }
+}
+
 fn stop_and_restart(how: Str) {
   match how {
     "kill" => kill()
@@ -1059,8 +1068,81 @@ test "a halt refuses a close, even a repeated one" {
 
     expect send("bob", "CLOSE x") == "ERR bad_month"
     expect months() == ["2026-11,1001,1001,ann"]
+    expect statement("2026-11") == ["1001 pending "]
 
     restart()
     expect send("bob", "CLOSE 2026-12") == "OK 2026-12 closed"
+  })
+}
+
+fn work_october() {
+  send_all("ann", [
+    "ISSUE a 100.00 Acme",
+    "ISSUE b 20.50 Bolt",
+    "ISSUE c 3.00 Cog",
+    "ISSUE d 0.25 Dyn",
+    "ISSUE e 7.00 Eve",
+    "PRINTED 1001",
+    "SPOILED 1002",
+    "PRINTED 1005",
+    "CANCEL 1005",
+  ])
+  expect send("bob", "CLOSE 2026-10") == "OK 2026-10 closed"
+}
+
+fn work_november() {
+  send_all("ann", ["CANCEL 1001"])
+  expect send("ann", "PRINTED 1002") == "ERR already_voided"
+  send_all("ann", ["PRINTED 1003", "CANCEL 1005", "ISSUE f 50.00 Fay", "PRINTED 1006"])
+}
+
+// Returns all that the auditor is sent about a period.
+fn books(period: Str) -> Text { send("auditor", "STATEMENT {period}") }
+
+test "a month's books stay as they were closed, and a later change shows in its own month" {
+  in_january(() => {
+    work_october()
+    expect download_rows("STATEMENT 2026-10") == download_rows().map(row => row + [""])
+    expect statement("2026-10").size == 5
+    october = books("2026-10")
+
+    work_november()
+    expect statement("open") == [
+      "1001 voided printed",
+      "1002 voided voided",
+      "1003 printed pending",
+      "1004 pending pending",
+      "1006 printed ",
+    ]
+    expect download_rows("STATEMENT open")[1][7] == "ann"
+    november = books("open")
+    expect send("ann", "CLOSE 2026-11") == "OK 2026-11 closed"
+    expect books("2026-10") == october and books("2026-11") == november
+
+    for how in ["kill", "shutdown", "power loss"] {
+      stop_and_restart(how)
+      expect books("2026-10") == october and books("2026-11") == november
+    }
+  })
+}
+
+test "a pending cheque is carried from month to month, and its order can still be retried" {
+  in_january(() => {
+    work_october()
+    work_november()
+    send_all("ann", ["CLOSE 2026-11", "CLOSE 2026-10"])
+    for month in ["2026-09", "2027-02"] { expect send("ann", "CLOSE {month}") == "ERR wrong_month" }
+    for request in ["CLOSE 2026-13", "CLOSE 2026-1", "CLOSE open", "STATEMENT x"] {
+      expect send("ann", request) == "ERR bad_month"
+    }
+
+    expect send("auditor", "CLOSE 2026-12") == "ERR forbidden"
+    expect send("auditor", "STATEMENT 2026-12") == "ERR unknown_month"
+    expect send("ann", "CLOSE 2027-01") == "OK 2027-01 closed"
+    expect send("ann", "STATEMENT 2026-12") == "ERR unknown_month"
+    expect statement("2027-01") == ["1004 pending pending"]
+    expect send("cyd", "STATEMENT 2027-01") == send("auditor", "STATEMENT 2027-01")
+    expect months() == ["2026-10,1001,1005,bob", "2026-11,1006,1006,ann", "2027-01,,,ann"]
+    expect send("ann", "ISSUE d 0.25 Dyn") == "OK 1004 Zero dollars and twenty-five cents"
   })
 }

@@ -2,6 +2,7 @@
 import time { YearMonth }
 import unicode
 import ./cheque { Amount, Dollars, Order, Payee, Reference, Report }
+import ./closes { PeriodName }
 import ./halt { Digits }
 import ./refusal { Refusal }
 import ./sheet { Title }
@@ -54,6 +55,7 @@ pub fn parse(line: [u8]) -> Request {
     "CLOSE" => :close(parse_month(rest))
     "AUDIT" if rest.is_empty() => :download(:audit)
     "MONTHS" if rest.is_empty() => :download(:months)
+    "STATEMENT" => :download(:statement(parse_period(rest)))
     else => fail Refusal.bad_request
   }
 }
@@ -67,6 +69,10 @@ fn first_word(text: Str) -> (Str, Str) {
 fn parse_number(text: Str) -> Int { text.parse_digits(10) else fail Refusal.unknown_number }
 
 fn parse_month(text: Str) -> YearMonth { YearMonth.parse(text) else fail Refusal.bad_month }
+
+fn parse_period(text: Str) -> PeriodName {
+  if text == "open" { :open } else { :month(parse_month(text)) }
+}
 
 fn parse_order(text: Str) -> Order {
   (reference, rest) = first_word(text)
@@ -134,6 +140,15 @@ pub spec fn says(line: [u8], request: Request) -> Bool {
     :close(month) => word_at(line, 0) == "CLOSE" and after_words(line, 1) == "{month}"
     :download(:audit) => word_at(line, 0) == "AUDIT" and after_words(line, 1) == ""
     :download(:months) => word_at(line, 0) == "MONTHS" and after_words(line, 1) == ""
+    :download(:statement(name)) =>
+      word_at(line, 0) == "STATEMENT" and names(after_words(line, 1), name)
+  }
+}
+
+spec fn names(text: [u8], period: PeriodName) -> Bool {
+  match period {
+    :open => text == "open"
+    :month(month) => text == "{month}"
   }
 }
 

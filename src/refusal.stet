@@ -19,4 +19,5 @@ pub table Refusal  | ends_connection: Bool {
   register_behind  | false
   bad_month        | false
   wrong_month      | false
+  unknown_month    | false
 }

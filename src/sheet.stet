@@ -1,17 +1,33 @@
 // What each download says: its headings, and the cells of each row.
 import csv
 import ./cheque { Cheque, Stamp }
+import ./closes { PeriodName }
 import ./register { Listing }
+import ./statement { is_listed }
 
 // The download that a request asks for.
-pub type Title = audit | months
+pub type Title = audit | months | statement(PeriodName)
 
-pub type Sheet { pub readonly listing: read Listing, pub readonly title: Title }
+// A sheet goes through its entries in turn, and each has one row or none. A statement's entries are
+// all the cheques, so that even a long one needs no list of its own.
+pub type Sheet {
+  pub readonly listing: read Listing,
+  pub readonly title: Title,
+  pub readonly period: Size,
+}
+  claim @listing.closes.is_named(@period, @title.period_name())
+
+fn Title.period_name(self) -> PeriodName {
+  match self {
+    :audit | :months => :open
+    :statement(name) => name
+  }
+}
 
 pub fn Sheet.new(listing: Listing, title: Title) -> Sheet {
-  claim identical(result.listing, listing) and result.title == title
+  claim if succeeds { identical(result.listing, listing) and result.title == title }
 
-  Sheet { listing, title }
+  Sheet { listing, title, period: listing.closes.find(title.period_name()) }
 }
 
 const cheque_header: List<Text> = [
@@ -23,6 +39,7 @@ pub fn Sheet.header(self) -> List<Text> {
   match @title {
     :audit => cheque_header
     :months => ["month", "first_number", "last_number", "closed_by", "closed_at"]
+    :statement(_) => cheque_header + ["was"]
   }
 }
 
@@ -34,20 +51,39 @@ pub fn Sheet.formats(self) -> List<csv.ColumnFormat> {
   })
 }
 
-pub fn Sheet.row_count(self) -> Size {
+pub fn Sheet.entry_count(self) -> Size {
   match @title {
-    :audit => @listing.cheques.size
+    :audit | :statement(_) => @listing.cheques.size
     :months => @listing.closes.list.size
   }
 }
 
+pub fn Sheet.has_row(self, index: Int) -> Bool {
+  0 <= index < @entry_count()
+    and (@title is not :statement(_) or is_listed(@listing.cheques.at(index).value, @period))
+}
+
+pub fn Sheet.row_count(self) -> Size {
+  claim result == @rows_before(@entry_count())
+
+  var count: Size = 0
+  for index in 0..@entry_count() {
+    invariant count == @rows_before(index)
+
+    if @has_row(index) { count += 1 }
+  }
+
+  count
+}
+
 pub fn Sheet.cells(self, index: Int) -> List<Text> {
-  require 0 <= index < @row_count()
+  require @has_row(index)
   claim @is_row(result, index)
 
   match @title {
     :audit => cells_of(@listing.cheques.at(index).value)
     :months => month_cells(@listing, index)
+    :statement(_) => statement_cells(@listing.cheques.at(index).value, @period)
   }
 }
 
@@ -70,6 +106,15 @@ fn cells_of(cheque: Cheque) -> List<Text> {
   ]
 }
 
+fn statement_cells(cheque: Cheque, period: Size) -> List<Text> {
+  claim is_statement_row(result, cheque, period)
+
+  stood = cheque.as_of(period) else panic("a cheque that's listed had been issued")
+  var cells = cells_of(stood)
+  cells.push(cheque.fate_as_of(period - 1)?.name else "")
+  cells
+}
+
 fn month_cells(listing: Listing, period: Size) -> List<Text> {
   require period < listing.closes.list.size
   claim is_month_row(result, listing, period)
@@ -88,11 +133,34 @@ fn month_cells(listing: Listing, period: Size) -> List<Text> {
 
 // ## What an auditor reads
 
+// How many rows the entries before `end` have. Only a statement leaves any out.
+pub spec fn Sheet.rows_before(self, end: Int) -> Int {
+  decreases end
+  claim 0 <= result <= max(end, 0)
+  claim if @title is not :statement(_) and 0 <= end <= @entry_count() { result == end }
+
+  if end <= 0 {
+    0
+  } else {
+    @rows_before(end - 1) + if @has_row(end - 1) { 1 } else { 0 }
+  }
+}
+
 pub spec fn Sheet.is_row(self, cells: [Text], index: Int) -> Bool {
   match @title {
     :audit => @listing.cheques.items.get(index) is some(cheque) and is_row_of(cells, cheque.value)
     :months => is_month_row(cells, @listing, index)
+    :statement(_) => @listing.cheques.items.get(index) is some(cheque)
+      and is_statement_row(cells, cheque.value, @period)
   }
+}
+
+// The row is the cheque's as it stood at the period's end, and then its fate at the close before.
+spec fn is_statement_row(cells: [Text], cheque: Cheque, period: Size) -> Bool {
+  cells.size == 13
+    and cheque.as_of(period) is some(stood)
+    and is_row_of(cells[..12], stood)
+    and cells[12] == (cheque.as_of(period - 1)?.fate().name else "")
 }
 
 // The row names the close, and its range has just the numbers that were issued in its period.

@@ -1,0 +1,32 @@
+// Builds registers for the tests of several modules.
+import time { YearMonth }
+import ./cheque { Amount, Order, Report, Stamp }
+import ./register { Register }
+
+// There are few references and numbers, so that the steps often meet.
+pub type Small = Int where 0 <= it <= 3
+
+pub type Step = issue(Small, Amount) | settle(Small, Report) | close
+
+// Returns the register after the steps, and a whole copy from the end of each period, the open one
+// included. Each period is closed as January of the year with its number.
+pub fn history(steps: [Step]) -> (Register, List<Register>) {
+  var register = Register(0), copies = List<Register>()
+  for index, step in steps {
+    stamp = Stamp { by: "ann", at: Moment.epoch() + 1m * index }
+    match step {
+      :issue(reference, amount) => {
+        order = Order { reference: "r{reference}", payee: "Acme", amount }
+        _ = register.issue(order, stamp) catch _ { continue }
+      }
+      :settle(number, report) => _ = register.settle(number, report, stamp) catch _ { continue }
+      :close => {
+        copies.push(register)
+        register.close(YearMonth { year: copies.size - 1, month: 1 }, stamp)
+      }
+    }
+  }
+
+  copies.push(register)
+  (register, copies)
+}
