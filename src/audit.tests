@@ -1,5 +1,5 @@
 import time { YearMonth }
-import ./cheque { Amount, Fate, Order, Payee, Report, Stamp, VoidReason }
+import ./cheque { Amount, Dollars, Fate, Order, Payee, Report, Stamp, VoidReason }
 import ./closes { PeriodName }
 import ./helpers { Step, history }
 import ./register { FirstNumber, Register }
@@ -224,4 +224,39 @@ test "a statement marks its cells as AUDIT does" {
   _ = register.issue(Order { reference: name, payee: name, amount: 1 }, stamp(name, 1))
   expect rows_of(download(register, :statement(:open)))
     == plain_statement([], rows_of(download(register)))
+}
+
+// A plain version, which adds up the rows of a statement.
+fn plain_totals(statement: [List<Text>]) -> List<List<Text>> {
+  any_was: List<Text> = ["", "pending", "printed", "voided"]
+  any_fate: List<Text> = ["pending", "printed", "voided"]
+  lines: List<(Text, List<Text>, List<Text>)> = [
+    ("brought_forward", ["pending"], any_fate),
+    ("issued", [""], any_fate),
+    ("printed", ["", "pending"], ["printed"]),
+    ("voided", ["", "pending"], ["voided"]),
+    ("carried_forward", any_was, ["pending"]),
+    ("reversed", ["printed"], ["voided"]),
+  ]
+
+  var totals: List<List<Text>> = [["line", "count", "amount"]]
+  for (name, earlier_fates, fates) in lines {
+    rows = statement[1..].filter(row => earlier_fates.has(row[12]) and fates.has(row[1]))
+    amount = rows.sum(row => Dollars.read(row[2]) else panic("it's an amount"))
+    totals.push([name, "{rows.size}", amount.text()])
+  }
+
+  totals
+}
+
+test "the totals add up their statement, and are what the open ones were at the close" (
+  steps: List<Step>,
+) {
+  (register, at_closes) = history(steps)
+  for period, at_close in at_closes {
+    name = name_of(period, register)
+    totals = download(register, :totals(name))
+    expect totals == download(at_close, :totals(:open))
+    expect rows_of(totals) == plain_totals(rows_of(download(register, :statement(name))))
+  }
 }

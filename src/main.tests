@@ -1,4 +1,5 @@
 // These tests run the real main on a simulated network, disk and clock.
+import codec
 import concurrency_check
 import csv
 import sim
@@ -1069,6 +1070,7 @@ test "a halt refuses a close, even a repeated one" {
     expect send("bob", "CLOSE x") == "ERR bad_month"
     expect months() == ["2026-11,1001,1001,ann"]
     expect statement("2026-11") == ["1001 pending "]
+    expect totals("2026-11")[1] == "issued,1,10.00"
 
     restart()
     expect send("bob", "CLOSE 2026-12") == "OK 2026-12 closed"
@@ -1097,7 +1099,11 @@ fn work_november() {
 }
 
 // Returns all that the auditor is sent about a period.
-fn books(period: Str) -> Text { send("auditor", "STATEMENT {period}") }
+fn books(period: Str) -> List<Text> {
+  [send("auditor", "STATEMENT {period}"), send("auditor", "TOTALS {period}")]
+}
+
+fn totals(period: Str) -> List<Text> { download_rows("TOTALS {period}").map(row => row.join(",")) }
 
 test "a month's books stay as they were closed, and a later change shows in its own month" {
   in_january(() => {
@@ -1105,6 +1111,16 @@ test "a month's books stay as they were closed, and a later change shows in its 
     expect download_rows("STATEMENT 2026-10") == download_rows().map(row => row + [""])
     expect statement("2026-10").size == 5
     october = books("2026-10")
+    expect october[1] == """
+      OK 6
+      line,count,amount
+      brought_forward,0,0.00
+      issued,5,130.75
+      printed,1,100.00
+      voided,2,27.50
+      carried_forward,2,3.25
+      reversed,0,0.00
+      """
 
     work_november()
     expect statement("open") == [
@@ -1115,6 +1131,10 @@ test "a month's books stay as they were closed, and a later change shows in its 
       "1006 printed ",
     ]
     expect download_rows("STATEMENT open")[1][7] == "ann"
+    expect totals("open") == [
+      "brought_forward,2,3.25", "issued,1,50.00", "printed,2,53.00", "voided,0,0.00",
+      "carried_forward,1,0.25", "reversed,1,100.00",
+    ]
     november = books("open")
     expect send("ann", "CLOSE 2026-11") == "OK 2026-11 closed"
     expect books("2026-10") == october and books("2026-11") == november
@@ -1132,17 +1152,66 @@ test "a pending cheque is carried from month to month, and its order can still b
     work_november()
     send_all("ann", ["CLOSE 2026-11", "CLOSE 2026-10"])
     for month in ["2026-09", "2027-02"] { expect send("ann", "CLOSE {month}") == "ERR wrong_month" }
-    for request in ["CLOSE 2026-13", "CLOSE 2026-1", "CLOSE open", "STATEMENT x"] {
+    for request in ["CLOSE 2026-13", "CLOSE 2026-1", "CLOSE open", "STATEMENT x", "TOTALS x"] {
       expect send("ann", request) == "ERR bad_month"
     }
 
     expect send("auditor", "CLOSE 2026-12") == "ERR forbidden"
     expect send("auditor", "STATEMENT 2026-12") == "ERR unknown_month"
     expect send("ann", "CLOSE 2027-01") == "OK 2027-01 closed"
-    expect send("ann", "STATEMENT 2026-12") == "ERR unknown_month"
+    expect send("ann", "TOTALS 2026-12") == "ERR unknown_month"
     expect statement("2027-01") == ["1004 pending pending"]
     expect send("cyd", "STATEMENT 2027-01") == send("auditor", "STATEMENT 2027-01")
     expect months() == ["2026-10,1001,1005,bob", "2026-11,1006,1006,ann", "2027-01,,,ann"]
     expect send("ann", "ISSUE d 0.25 Dyn") == "OK 1004 Zero dollars and twenty-five cents"
+  })
+}
+
+test "an empty month can be closed, and totals may exceed a cheque's maximum" {
+  in_january(() => {
+    expect months().is_empty()
+    expect send("auditor", "STATEMENT open") == "{send("auditor", "AUDIT")},was"
+    expect send("ann", "CLOSE 2026-11") == "OK 2026-11 closed"
+    expect totals("2026-11").count(line => line.ends_with(",0,0.00")) == 6
+
+    for reference in ["a", "b", "c"] { send_all("ann", ["ISSUE {reference} 999999999.99 Acme"]) }
+    expect send("ann", "CLOSE 2026-12") == "OK 2026-12 closed"
+    expect totals("2026-12").has("issued,3,2999999999.97")
+    expect totals("2026-12").has("carried_forward,3,2999999999.97")
+
+    send_all("ann", ["PRINTED 1001", "CANCEL 1001", "SPOILED 1002"])
+    expect totals("open") == [
+      "brought_forward,3,2999999999.97", "issued,0,0.00", "printed,0,0.00",
+      "voided,2,1999999999.98", "carried_forward,1,999999999.99", "reversed,0,0.00",
+    ]
+  })
+}
+
+// The log that the last build without closes left at a clean stop, after two orders and a printing.
+const log_before_closes = """
+  0a0a0a0a0a0a0a0a0a0a0a0a0a0a0a0a0a0a0a0a0a0a0a0a0a0a0a0a0a0a0a0a0a0a0a0a0a0a0a0a0a0a0a0a0a
+  0a31333430303131303537202332203232330a0a3138303034363536353820302052c1b81a19e903c105c585de
+  4abb63766bc38f51e282ad42bf981e1d73067478640643616e6e83cc391ba95ec219e80341614441636d6519e9
+  0382ad42bf981eda66067478640643616e6ee0c105c585de4abb63766bc38f51e2e083cc391ba95ec219d00741
+  6244426f6c7419ea0382ad42bf981e4b7d067478640643616e6ee00a0a323138343231333439362031200a
+  """
+
+test "a register from before there were closes opens with everything in its open period" {
+  in_january(() => {
+    send_sigterm()
+    log = codec.from_hex(log_before_closes.replace("\n", "")) else panic("it's hex")
+    put_back([concat(["\n", "-".repeat(62), "\n"]), log, none])
+    restart()
+
+    expect download_rows().map(row => row.join(",")) == [
+      "1001,printed,10.00,Acme,a,ann,2027-01-07T10:39:25.693658Z,ann,2027-01-07T10:39:25.696797Z,,,",
+      "1002,pending,20.00,Bolt,b,ann,2027-01-07T10:39:25.699403Z,,,,,",
+    ]
+    expect months().is_empty()
+    expect send("ann", "CLOSE 2026-12") == "OK 2026-12 closed"
+    expect totals("2026-12") == [
+      "brought_forward,0,0.00", "issued,2,30.00", "printed,1,10.00", "voided,0,0.00",
+      "carried_forward,1,20.00", "reversed,0,0.00",
+    ]
   })
 }

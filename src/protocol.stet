@@ -56,6 +56,7 @@ pub fn parse(line: [u8]) -> Request {
     "AUDIT" if rest.is_empty() => :download(:audit)
     "MONTHS" if rest.is_empty() => :download(:months)
     "STATEMENT" => :download(:statement(parse_period(rest)))
+    "TOTALS" => :download(:totals(parse_period(rest)))
     else => fail Refusal.bad_request
   }
 }
@@ -142,6 +143,7 @@ pub spec fn says(line: [u8], request: Request) -> Bool {
     :download(:months) => word_at(line, 0) == "MONTHS" and after_words(line, 1) == ""
     :download(:statement(name)) =>
       word_at(line, 0) == "STATEMENT" and names(after_words(line, 1), name)
+    :download(:totals(name)) => word_at(line, 0) == "TOTALS" and names(after_words(line, 1), name)
   }
 }
 

@@ -74,7 +74,9 @@ test "a month is four digits, a hyphen and two digits from 01 to 12" {
     "２０２６-10",
   )
   expect parse("CLOSE {text}") fails :bad_month
-  if text != "open" { expect parse("STATEMENT {text}") fails :bad_month }
+  if text != "open" {
+    expect parse("{each("STATEMENT", "TOTALS")} {text}") fails :bad_month
+  }
 }
 
 expect parse("MONTHS 2026-10") fails :bad_request

@@ -4,9 +4,10 @@ import ./cheque { Cheque, Stamp }
 import ./closes { PeriodName }
 import ./register { Listing }
 import ./statement { is_listed }
+import ./totals { Line, sum_of, total }
 
 // The download that a request asks for.
-pub type Title = audit | months | statement(PeriodName)
+pub type Title = audit | months | statement(PeriodName) | totals(PeriodName)
 
 // A sheet goes through its entries in turn, and each has one row or none. A statement's entries are
 // all the cheques, so that even a long one needs no list of its own.
@@ -20,7 +21,7 @@ pub type Sheet {
 fn Title.period_name(self) -> PeriodName {
   match self {
     :audit | :months => :open
-    :statement(name) => name
+    :statement(name) | :totals(name) => name
   }
 }
 
@@ -40,13 +41,14 @@ pub fn Sheet.header(self) -> List<Text> {
     :audit => cheque_header
     :months => ["month", "first_number", "last_number", "closed_by", "closed_at"]
     :statement(_) => cheque_header + ["was"]
+    :totals(_) => ["line", "count", "amount"]
   }
 }
 
 // A spreadsheet may take a number, an amount or a month as it likes, but nothing else.
 pub fn Sheet.formats(self) -> List<csv.ColumnFormat> {
   @header().map(heading => match heading {
-    "number" | "amount" | "month" | "first_number" | "last_number" => :general
+    "number" | "count" | "amount" | "month" | "first_number" | "last_number" => :general
     else => :words
   })
 }
@@ -55,6 +57,7 @@ pub fn Sheet.entry_count(self) -> Size {
   match @title {
     :audit | :statement(_) => @listing.cheques.size
     :months => @listing.closes.list.size
+    :totals(_) => Line.all.size
   }
 }
 
@@ -84,6 +87,7 @@ pub fn Sheet.cells(self, index: Int) -> List<Text> {
     :audit => cells_of(@listing.cheques.at(index).value)
     :months => month_cells(@listing, index)
     :statement(_) => statement_cells(@listing.cheques.at(index).value, @period)
+    :totals(_) => total_cells(@listing, @period, Line.all[index])
   }
 }
 
@@ -113,6 +117,13 @@ fn statement_cells(cheque: Cheque, period: Size) -> List<Text> {
   var cells = cells_of(stood)
   cells.push(cheque.fate_as_of(period - 1)?.name else "")
   cells
+}
+
+fn total_cells(listing: Listing, period: Size, line: Line) -> List<Text> {
+  claim is_total_row(result, listing, period, line)
+
+  sum = total(listing.cheques, period, line)
+  [line.name, "{sum.count}", "{sum.cents / 100}.{Int(sum.cents % 100).zero_pad(2)}"]
 }
 
 fn month_cells(listing: Listing, period: Size) -> List<Text> {
@@ -150,6 +161,7 @@ pub spec fn Sheet.is_row(self, cells: [Text], index: Int) -> Bool {
   match @title {
     :audit => @listing.cheques.items.get(index) is some(cheque) and is_row_of(cells, cheque.value)
     :months => is_month_row(cells, @listing, index)
+    :totals(_) => Line.all.get(index) is some(line) and is_total_row(cells, @listing, @period, line)
     :statement(_) => @listing.cheques.items.get(index) is some(cheque)
       and is_statement_row(cells, cheque.value, @period)
   }
@@ -161,6 +173,13 @@ spec fn is_statement_row(cells: [Text], cheque: Cheque, period: Size) -> Bool {
     and cheque.as_of(period) is some(stood)
     and is_row_of(cells[..12], stood)
     and cells[12] == (cheque.as_of(period - 1)?.fate().name else "")
+}
+
+spec fn is_total_row(cells: [Text], listing: Listing, period: Size, line: Line) -> Bool {
+  cells.size == 3
+    and cells[0] == line.name
+    and parsed_int(cells[1]) == sum_of(listing.cheques.items, period, line, :count)
+    and cells[2] == fixed_point_text(sum_of(listing.cheques.items, period, line, :cents), 2)
 }
 
 // The row names the close, and its range has just the numbers that were issued in its period.
