@@ -60,8 +60,10 @@ fn send(connection: Str, request: Str) -> Text {
 }
 
 // Returns the cells of each row of a download, which is the whole register unless another is named.
-fn download_rows(request: Str = "AUDIT") -> List<List<Text>> {
-  (status, rest) = send("auditor", request).cut('\n')
+fn download_rows(request: Str = "AUDIT") -> List<List<Text>> { rows_in(send("auditor", request)) }
+
+fn rows_in(download: Str) -> List<List<Text>> {
+  (status, rest) = download.cut('\n')
   rows = csv.rows(rest else panic("there's a header"), ',') catch e { panic("it's CSV: {e}") }
   expect status == "OK {rows.size - 1}"
   rows[1..]
@@ -281,15 +283,33 @@ type Step =
   | issue(terminal: Text, reference: Text)
   | report(terminal: Text, verb: Text, number: Int)
   | seen(terminal: Text, number: Int)
+  | close(terminal: Text, month: Text)
   | download
+  | statement(period: Text)
 
 // The model is the paper register that one clerk would keep, with a line for each number.
 data Line { terminal: Text, reference: Text, fate: Text, printed_by: Text = "" }
 
-data Book { lines: List<Line> = [], is_behind: Bool = false }
+// The clerk copies the whole register at each close.
+data Book { lines: List<Line> = [], closes: List<(Text, List<Line>)> = [], is_behind: Bool = false }
+
+fn model_statement(book: Book, period: Str) -> Text {
+  copies = book.closes + [(Text("open"), book.lines)]
+  at = copies.find_where(((name, _)) => name == period) else return "ERR unknown_month"
+  earlier: List<Line> = if at == 0 { [] } else { copies[at - 1].1 }
+  var rows = List<Text>()
+  for index, line in copies[at].1 {
+    was = earlier.get(index)
+    if was != line or line.fate == "pending" {
+      rows.push("{1001 + index} {line.fate} {line.printed_by} {was?.fate else ""}")
+    }
+  }
+
+  rows.join("\n")
+}
 
 fn model_reply(edit book: Book, step: Step) -> Text {
-  if book.is_behind and step is not :download { return "ERR register_behind" }
+  if book.is_behind and step is not :download | :statement(_) { return "ERR register_behind" }
   edit lines = book.lines
   match step {
     :issue(terminal, reference) => {
@@ -313,6 +333,15 @@ fn model_reply(edit book: Book, step: Step) -> Text {
       book.is_behind = true
       "ERR register_behind"
     }
+    :close(_, month) => {
+      if not book.closes.any(((name, _)) => name == month) {
+        if book.closes.any(((name, _)) => name > month) { return "ERR wrong_month" }
+        book.closes.push((month, book.lines))
+      }
+
+      "OK {month} closed"
+    }
+    :statement(period) => model_statement(book, period)
     :download => {
       rows = List.filled_by(
         lines.size,
@@ -328,6 +357,12 @@ fn real_reply(step: Step) -> Text {
     :issue(terminal, reference) => send(terminal, "ISSUE {reference} 1.00 Acme")
     :report(terminal, verb, number) => send(terminal, "{verb} {number}")
     :seen(terminal, number) => send(terminal, "SEEN {number}")
+    :close(terminal, month) => send(terminal, "CLOSE {month}")
+    :statement(period) => {
+      reply = send("auditor", "STATEMENT {period}")
+      if reply.starts_with("ERR") { return reply }
+      rows_in(reply).map(row => "{row[0]} {row[1]} {row[7]} {row[12]}").join("\n")
+    }
     :download =>
       download_rows().map(row => "{row[0]} {row[1]} {row[5]} {row[4]} {row[7]}").join("\n")
   }
@@ -363,6 +398,18 @@ test "and so it is when one of them says what it has seen" {
     set_disk_fault(:slow(20ms))  // so that requests arrive while others are being saved
     check_concurrent_callers(caller => {
       if caller == "cyd" { :seen(caller, 1000 + Sim.below(4)) } else { random_step(caller) }
+    })
+  })
+}
+
+test "and when one of them closes months, while the auditor reads their statements" {
+  with_server(() => {
+    set_disk_fault(:slow(20ms))
+    check_concurrent_callers(caller => match caller {
+      "auditor" => :statement(["2026-01", "2026-02", "open"][Sim.below(3)])
+      "cyd" if Sim.below(8) == 0 => :seen(caller, 1001 + Sim.below(3))
+      "cyd" => :close(caller, "2026-0{1 + Sim.below(3)}")
+      else => random_step(caller)
     })
   })
 }
@@ -1213,5 +1260,159 @@ test "a register from before there were closes opens with everything in its open
       "brought_forward,0,0.00", "issued,2,30.00", "printed,1,10.00", "voided,0,0.00",
       "carried_forward,1,20.00", "reversed,0,0.00",
     ]
+  })
+}
+
+// Returns a line's count and its amount in cents.
+fn figures(line: Str) -> (Int, Int) {
+  [_, count, amount] = line.split(',').list() else panic("a line has three cells")
+  (
+    count.to_int() else panic("it's a count"),
+    amount.replace(".", "").to_int() else panic("it's an amount"),
+  )
+}
+
+// Checks what must hold of the books as a whole, whatever order the requests were taken in.
+fn check_books() {
+  var latest = Map<Text, List<Text>>(), carried = (0, 0), next_number = 1001
+  closes = download_rows("MONTHS")
+  for index, period in closes.map(row => row[0]) + [Text("open")] {
+    first_number = next_number
+    for row in download_rows("STATEMENT {period}") {
+      expect (row[12] == "") == not latest.has(row[0])
+      if row[12] == "" {
+        expect row[0] == "{next_number}"
+        next_number += 1
+      }
+
+      latest[row[0]] = row[..12]
+    }
+
+    if closes.get(index) is some(row) {
+      expect "{row[1]}-{row[2]}"
+        == if next_number == first_number { "-" } else { "{first_number}-{next_number - 1}" }
+    }
+
+    [brought, issued, printed, voided, left, _] =
+      totals(period).map(line => figures(line)) else panic("there are six lines")
+    expect brought == carried
+    expect brought.0 + issued.0 == printed.0 + voided.0 + left.0
+    expect brought.1 + issued.1 == printed.1 + voided.1 + left.1
+    carried = left
+  }
+
+  expect latest.values() == download_rows()
+}
+
+// Issues three cheques, and reports on each some time later or leaves it pending.
+fn work_at_desk(name: Str, desk: Int) {
+  for index in 0..3 {
+    wait(50ms * desk)
+    reply = send(name, "ISSUE r{index} {desk}.0{index} Acme")
+    ["OK", number, ..] = reply.words().list() else panic("it was refused: {reply}")
+    for verb in ["", "PRINTED", "SPOILED", "PRINTED CANCEL", "CANCEL"][(desk + index) % 5].words() {
+      expect send(name, "{verb} {number}").starts_with("OK {number} ")
+    }
+  }
+}
+
+// Returns each month's statement, as it was right after its close.
+fn close_2026(name: Str) -> List<Text> {
+  List.filled_by(12, index => {
+    month = "2026-{(index + 1).zero_pad(2)}"
+    expect send(name, "CLOSE {month}") == "OK {month} closed"
+    send(name, "STATEMENT {month}")
+  })
+}
+
+test "two terminals close a year while twenty work, and each change falls in one month" {
+  in_january(() => {
+    desks = List.filled_by(20, index => "desk{index}")
+    start(["TERMINAL_TOKENS={token_list(terminals)},{token_list(desks.map(name => name[..]))}"])
+    reconnect_all()
+    for name in desks { expect send(name, "TERMINAL {token(name)}") == "OK" }
+
+    set_disk_fault(:slow(20ms))
+    (_, seen_by_ann, seen_by_bob) = tasks.all(
+      () => tasks.map_index(desks.size, desk => work_at_desk(desks[desk], desk)),
+      () => close_2026("ann"),
+      () => close_2026("bob"),
+    )
+
+    statements = download_rows("MONTHS").map(row => send("auditor", "STATEMENT {row[0]}"))
+    expect statements.size == 12 and statements == seen_by_ann and statements == seen_by_bob
+    expect download_rows("MONTHS").count(row => row[1] != "") >= 6  // The work spans the closes.
+    check_books()
+  })
+}
+
+test "whatever fails, a close that anyone was told of holds, and so does its statement" {
+  in_january(() => {
+    work_october()
+    october = books("2026-10")
+    requests = [
+      ("ann", "CANCEL 1001"),
+      ("bob", "CLOSE 2026-11"),
+      ("cyd", "PRINTED 1003"),
+      ("auditor", "STATEMENT 2026-11"),
+    ]
+    replies = simulate(() => tasks.map(requests, ((name, request)) => send(name, request)))
+
+    stop_and_restart("power loss")
+    if replies[1] is not "" | "ERR unavailable" {
+      expect replies[1] == "OK 2026-11 closed" and months().size == 2
+    }
+
+    for (name, request) in requests[..3] { send_all(name, [request]) }
+    if replies[3] is not "" | "ERR unavailable" | "ERR unknown_month" {
+      // A fault may cut the download short, which its count shows.
+      expect send("auditor", "STATEMENT 2026-11").starts_with(replies[3])
+    }
+
+    expect books("2026-10") == october
+    check_books()
+  })
+}
+
+test "whatever fails during a shutdown's snapshot, the closed books are kept" {
+  in_january(() => {
+    work_october()
+    work_november()
+    before = [books("2026-10"), books("open")]
+    simulate(() => start([]))
+    reconnect_all()
+    expect [books("2026-10"), books("open")] == before
+  })
+}
+
+test "a close that the disk has no room for isn't made" {
+  in_january(() => {
+    work_october()
+    open_books = books("open")
+    set_disk_fault(:full)
+    expect send("ann", "CLOSE 2026-11") == "ERR unavailable"
+    expect months().size == 1 and books("open") == open_books
+  })
+}
+
+test "SEEN misses a lost close, and README.md's steps put each change back in its month" {
+  in_january(() => {
+    send_all("ann", ["ISSUE a 10.00 Acme"])
+    send_sigterm()
+    backup = copy_data()
+    restart()
+    lost: [Str] = ["PRINTED 1001", "CLOSE 2026-11", "CANCEL 1001", "CLOSE 2026-12"]
+    send_all("ann", lost)
+    signed_off = books("2026-11")
+    send_sigterm()
+    put_back(backup)
+    restart()
+    expect send("ann", "SEEN 1001") == "OK" and months().is_empty()
+
+    // The statement has the time of the repair, so only the totals are as they were.
+    send_all("ann", lost)
+    expect books("2026-11")[0] != signed_off[0] and books("2026-11")[1] == signed_off[1]
+    expect statement("2026-11") == ["1001 printed "]
+    expect statement("2026-12") == ["1001 voided printed"]
   })
 }
