@@ -9,6 +9,7 @@ const rows_per_piece = 16
 // `rows` has the cells that they were written from.
 pub type Download {
   pub readonly sheet: Sheet,
+  formats: List<csv.ColumnFormat>,
   position: Size = 0,  // The header is at 0, and the sheet's entries follow.
   pub readonly text: ProofOnly<List<u8>> = proof_only([]),
   pub readonly rows: ProofOnly<List<List<Text>>> = proof_only([]),
@@ -19,7 +20,7 @@ pub type Download {
 pub fn Download.new(sheet: Sheet) -> Download {
   claim identical(result.sheet, sheet) and result.text == []
 
-  Download { sheet }
+  Download { sheet, formats: sheet.formats() }
 }
 
 pub fn Download.next_piece(edit self) -> Text? {
@@ -37,7 +38,7 @@ pub fn Download.next_piece(edit self) -> Text? {
   }
 
   // An auditor will open this in a spreadsheet, which mustn't run a payee's name as a formula.
-  var writer = csv.Writer.for_people(',', @sheet.formats(), line_ending: :lf)
+  var writer = csv.Writer.for_people(',', @formats, line_ending: :lf)
   var position = @position, row_count = 0
   spec var rows: [List<Text>] = @rows
   while position <= @sheet.entry_count() and row_count < rows_per_piece {
