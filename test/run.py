@@ -1,6 +1,6 @@
 #!/usr/bin/env python3
 """Runs the built server with many terminals and the largest requests, through a kill and a shutdown,
-and then with a register that fills its memory.
+then with a register that fills its memory, and then with ten years of closes.
 
 The test runner sets PROGRAM and PORT, and starts this in an empty folder. Set CHEQUES to try a
 larger register.
@@ -37,6 +37,11 @@ ROW_SHAPES = [
     (6, PAYEE, []),
     (255, "A" + '"' * 199, [("PRINTED", "printed"), ("CANCEL", "voided")]),
 ]
+
+TEN_YEARS = [f"{year}-{month:02}" for year in range(2016, 2026) for month in range(1, 13)]
+
+# The server fills 48 MB of this, and check_ten_years's cheques take 39 MB by themselves.
+TEN_YEARS_MEMORY = "64M"
 
 servers = []
 
@@ -84,6 +89,17 @@ class Client:
         self.socket.sendall(f"{request}\r\n".encode())
         return self.lines.readline().rstrip("\n")
 
+    def ask_all(self, requests):
+        self.socket.sendall("".join(f"{request}\n" for request in requests).encode())
+        return [self.lines.readline().rstrip("\n") for _ in requests]
+
+    def download(self, request):
+        status, count = self.ask(request).split()
+        assert status == "OK", count
+        lines = [self.lines.readline() for _ in range(int(count) + 1)]
+        assert lines[-1].endswith("\n"), "the download was cut short"
+        return list(csv.reader(lines[1:]))
+
 
 def print_cheques(name):
     """Returns the number, fate and terminal of each cheque that it was given."""
@@ -112,6 +128,19 @@ def check_audit(told, payee=PAYEE):
     print(f"downloaded in {time.monotonic() - began:.1f} s")
 
 
+def check_books(period, months):
+    """Every cheque was issued in this period, and none has changed since."""
+    auditor = Client("AUDITOR", "auditor")
+    cheques = auditor.download("AUDIT")
+    began = time.monotonic()
+    assert auditor.download(f"STATEMENT {period}") == [row + [""] for row in cheques]
+    cents = len(cheques) * int(AMOUNT.replace(".", ""))
+    issued = ["issued", str(len(cheques)), f"{cents // 100}.{cents % 100:02}"]
+    assert auditor.download(f"TOTALS {period}")[1] == issued
+    assert [row[0] for row in auditor.download("MONTHS")] == months
+    print(f"downloaded the books in {time.monotonic() - began:.1f} s")
+
+
 def check_halt(last_number):
     """The longest SEEN halts the register for every terminal."""
     terminals = [Client("TERMINAL", name) for name in TERMINALS]
@@ -134,16 +163,19 @@ def check_many_terminals():
 
     assert launch(PORT + 1).wait(60) == 3, "a second server started on the same register"
     assert launch(PORT + 1, is_new=True).wait(60) == 2, "a register in use was begun again"
+    assert Client("TERMINAL", TERMINALS[0]).ask("CLOSE 2026-10") == "OK 2026-10 closed"
 
     server.kill()
     server.wait()
     server = start()
     check_audit(told)
+    check_books("2026-10", ["2026-10"])
 
     server.terminate()
     assert server.wait(60) == 0, "the server didn't stop cleanly"
     server = start()
     check_audit(told)
+    check_books("2026-10", ["2026-10"])
     reply = Client("TERMINAL", TERMINALS[0]).ask("ISSUE last 0.00 Acme")
     assert reply == f"OK {next_number} Zero dollars and zero cents", reply
     check_halt(next_number)
@@ -171,8 +203,10 @@ def issue_until_full(name, payee, reports):
 
 
 def check_audits_at_once(told, payee):
-    with ThreadPoolExecutor(3) as pool:
+    with ThreadPoolExecutor(4) as pool:
+        books = pool.submit(check_books, "open", TEN_YEARS)
         list(pool.map(lambda _: check_audit(told, payee), range(3)))
+        books.result()
 
 
 def check_full_memory(name_size, payee, reports):
@@ -184,6 +218,7 @@ def check_full_memory(name_size, payee, reports):
         "TERMINAL_TOKENS": token_list(names),
     }
     server = start(is_new=True, **settings)
+    Client("TERMINAL", names[0]).ask_all([f"CLOSE {month}" for month in TEN_YEARS])
     with ThreadPoolExecutor(len(names)) as pool:
         each_told = pool.map(lambda name: issue_until_full(name, payee, reports), names)
         told = sorted(itertools.chain(*each_told))
@@ -203,10 +238,43 @@ def check_full_memory(name_size, payee, reports):
     server.wait()
 
 
+def check_ten_years():
+    """Most cheques stay pending, so the statements have about sixty times as many rows in all."""
+    settings = {"folder": "ten-years", "STET_MEMORY": TEN_YEARS_MEMORY}
+    server = start(is_new=True, **settings)
+    terminals = [Client("TERMINAL", name) for name in TERMINALS[:84]]
+    auditor = Client("AUDITOR", "auditor")
+    books = {}
+    began = time.monotonic()
+    with ThreadPoolExecutor(len(terminals)) as pool:
+        for index, month in enumerate(TEN_YEARS):
+            orders = [f"ISSUE {month}-{order} 1.00 Acme" for order in range(10)]
+            for replies in pool.map(lambda terminal: terminal.ask_all(orders), terminals):
+                assert all(reply.startswith("OK ") for reply in replies), replies
+            requests = [f"CANCEL {FIRST_NUMBER + 256 * index}", f"CLOSE {month}"]
+            assert terminals[0].ask_all(requests)[1] == f"OK {month} closed"
+            if index in (0, 60, 119):
+                for request in [f"STATEMENT {month}", f"TOTALS {month}"]:
+                    books[request] = auditor.download(request)
+    print(f"closed ten years in {time.monotonic() - began:.1f} s")
+    assert books["TOTALS 2025-12"][4] == ["carried_forward", "100680", "100680.00"]
+
+    for stop_signal in [signal.SIGKILL, signal.SIGTERM]:
+        server.send_signal(stop_signal)
+        server.wait()
+        server = start(**settings)
+        auditor = Client("AUDITOR", "auditor")
+        for request, rows in books.items():
+            assert auditor.download(request) == rows, request
+    server.kill()
+    server.wait()
+
+
 try:
     check_many_terminals()
     for shape in ROW_SHAPES:
         check_full_memory(*shape)
+    check_ten_years()
 finally:
     for each in servers:
         each.kill()
