@@ -15,6 +15,7 @@ pub type Download {
   pub readonly rows: ProofOnly<List<List<Text>>> = proof_only([]),
 }
   claim @position <= @sheet.entry_count() + 1 and starts_sheet(@rows, @sheet, @position)
+  claim every row in @rows { row.size == @sheet.header().size }
   claim csv.is_written_table(@text, @rows, ',', true)
 
 pub fn Download.new(sheet: Sheet) -> Download {
@@ -38,11 +39,12 @@ pub fn Download.next_piece(edit self) -> Text? {
   }
 
   // An auditor will open this in a spreadsheet, which mustn't run a payee's name as a formula.
-  var writer = csv.Writer.for_people(',', @formats, line_ending: :lf)
+  var writer = csv.Writer.for_people(',', copy @formats, line_ending: :lf)
   var position = @position, row_count = 0
   spec var rows: [List<Text>] = @rows
   while position <= @sheet.entry_count() and row_count < rows_per_piece {
     invariant position <= @sheet.entry_count() + 1 and starts_sheet(rows, @sheet, position)
+    invariant every row in rows { row.size == @sheet.header().size }
     invariant row_count >= 0
       and rows.size == @rows.size + row_count
       and (row_count > 0 or rows == @rows)

@@ -8,7 +8,7 @@ import ./cheque { Cheque, Order, Report, Stamp, keeps_trail }
 import ./data_folder
 import ./halt { Digits, Halt, Numbers }
 import ./refusal { Refusal }
-import ./register { FirstNumber, Listing, Register }
+import ./register { FirstNumber, Listing, Register, stood_alike }
 import ./sign_in { Caller }
 import ./turns
 
@@ -61,6 +61,12 @@ fn apply(edit register: Register, command: Command) -> Answer fails Refusal {
     and every index, was in old register.cheques.items {
       keeps_trail(was.value, register.cheques.items[index].value)
     }
+
+  // Nor does one undo a close, or change how the register stood at it.
+  claim (old register.closes.list.items).is_prefix_of(register.closes.list.items)
+  claim every period in 0..(old register.closes.list.size) {
+    stood_alike(old register.cheques.items, register.cheques.items, period)
+  }
 
   match command.action {
     :issue(order) => :cheque(register.issue(order, command.stamp))

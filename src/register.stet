@@ -51,7 +51,8 @@ pub type Register {
   // No command undoes a close or rewrites its record.
   claim every method except [restore] { (old @closes.list.items).is_prefix_of(@closes.list.items) }
 
-  // Nor does one change how the register stood at any close.
+  // Nor does one change how the register stood at any close. `append` is only a step of `issue` or
+  // of `restore`.
   claim every method except [restore, append] {
     every period in 0..(old @closes.list.size) {
       stood_alike(old @cheques.items, @cheques.items, period)
@@ -190,6 +191,10 @@ pub fn Register.settle(edit self, number: Int, report: Report, stamp: Stamp) -> 
 
 // Ends the open period, unless that month is closed already.
 pub fn Register.close(edit self, month: YearMonth, stamp: Stamp) {
+  // The closes are asked once, for just this, and their answer is passed on.
+  claim Closes.close.calls.size == 1 and Closes.close(_, month, stamp) called
+  claim if succeeds { Closes.close returned _ } else { Closes.close failed }
+
   claim @cheques.items == old @cheques.items
   claim if succeeds {
     any close in @closes.list.items { close.month == month }

@@ -2,7 +2,7 @@
 import csv
 import ./cheque { Cheque, Stamp }
 import ./closes { PeriodName }
-import ./register { Listing }
+import ./register { Listing, stood_alike }
 import ./statement { is_listed }
 import ./totals { Line, sum_of, total }
 
@@ -27,6 +27,9 @@ fn Title.period_name(self) -> PeriodName {
 
 pub fn Sheet.new(listing: Listing, title: Title) -> Sheet {
   claim if succeeds { identical(result.listing, listing) and result.title == title }
+  claim if succeeds and title is :statement(name) | :totals(name) {
+    listing.closes.is_named(result.period, name)
+  }
 
   Sheet { listing, title, period: listing.closes.find(title.period_name()) }
 }
@@ -62,6 +65,16 @@ pub fn Sheet.entry_count(self) -> Size {
 }
 
 pub fn Sheet.has_row(self, index: Int) -> Bool {
+  claim result == match @title {
+    :audit => 0 <= index < @listing.cheques.size
+    :months => 0 <= index < @listing.closes.list.size
+    :statement(_) =>
+      @listing.cheques.items.get(index) is some(cheque) and is_listed(cheque.value, @period)
+    :totals(_) => 0 <= index < 6
+  }
+
+  claim if result { index < @entry_count() }
+
   0 <= index < @entry_count()
     and (@title is not :statement(_) or is_listed(@listing.cheques.at(index).value, @period))
 }
@@ -81,7 +94,7 @@ pub fn Sheet.row_count(self) -> Size {
 
 pub fn Sheet.cells(self, index: Int) -> List<Text> {
   require @has_row(index)
-  claim @is_row(result, index)
+  claim @is_row(result, index) and result.size == @header().size
 
   match @title {
     :audit => cells_of(@listing.cheques.at(index).value)
@@ -220,4 +233,28 @@ spec fn is_row_of(cells: [Text], cheque: Cheque) -> Bool {
 
 spec fn shows_stamp(by: Str, at: Str, step: Stamp?) -> Bool {
   if step is some(stamp) { by == stamp.by and at == "{stamp.at}" } else { by == "" and at == "" }
+}
+
+// ## A closed month never changes
+
+// The register claims that every command leaves each closed period's cheques standing alike. Then
+// its statement lists the same numbers with the same cells.
+pub proof fn statement_stays_closed(
+  earlier: [Frozen<Cheque>],
+  later: [Frozen<Cheque>],
+  period: Size,
+) {
+  require stood_alike(earlier, later, period)
+
+  claim every index, cheque in later {
+    is_listed(cheque.value, period)
+      == (index < earlier.size and is_listed(earlier[index].value, period))
+  }
+
+  claim every index, cheque in earlier {
+    every cells: List<Text> {
+      is_statement_row(cells, cheque.value, period)
+        == is_statement_row(cells, later[index].value, period)
+    }
+  }
 }

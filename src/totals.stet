@@ -1,6 +1,6 @@
 // Adds up a period's statement.
 import ./cheque { Cheque, Fate }
-import ./register { Cheques }
+import ./register { Cheques, stood_alike }
 import ./statement { is_listed }
 
 pub type Line = brought_forward | issued | printed | voided | carried_forward | reversed
@@ -71,4 +71,23 @@ pub proof fn totals_balance(cheques: [Frozen<Cheque>], period: Size, measure: Me
 pub proof fn brings_forward(cheques: [Frozen<Cheque>], period: Size, measure: Measure) {
   claim sum_of(cheques, period, :brought_forward, measure)
     == if period == 0 { 0 } else { sum_of(cheques, period - 1, :carried_forward, measure) }
+}
+
+// The register claims that every command leaves each closed period's cheques standing alike.
+pub proof fn totals_stay_closed(
+  earlier: [Frozen<Cheque>],
+  later: [Frozen<Cheque>],
+  period: Size,
+  line: Line,
+  measure: Measure,
+) {
+  require stood_alike(earlier, later, period)
+  decreases later.size
+
+  claim sum_of(earlier, period, line, measure) == sum_of(later, period, line, measure)
+
+  if later.size > 0 {
+    last = later.size - 1
+    totals_stay_closed(earlier[..min(earlier.size, last)], later[..last], period, line, measure)
+  }
 }
