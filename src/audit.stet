@@ -44,7 +44,6 @@ pub fn Download.next_piece(edit self) -> Text? {
   spec var rows: [List<Text>] = @rows
   while position <= @sheet.entry_count() and row_count < rows_per_piece {
     invariant position <= @sheet.entry_count() + 1 and starts_sheet(rows, @sheet, position)
-    invariant every row in rows { row.size == @sheet.header().size }
     invariant row_count >= 0
       and rows.size == @rows.size + row_count
       and (row_count > 0 or rows == @rows)

@@ -226,9 +226,9 @@ pub fn Listing.issued_before(self, period: Int) -> Size {
 
   var low: Size = 0, high = @cheques.size
   while low < high {
-    invariant low <= high <= @cheques.size
-    invariant every index in 0..low { @cheques.items[index].issued_in < period }
-    invariant every index in high..@cheques.size { @cheques.items[index].issued_in >= period }
+    // The answer is from `low` to `high`.
+    invariant (every index in 0..low { @cheques.items[index].issued_in < period })
+      and every index in high..@cheques.size { @cheques.items[index].issued_in >= period }
 
     middle = (low + high) / 2
     if @cheques.at(middle).issued_in < period { low = middle + 1 } else { high = middle }

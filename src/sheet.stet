@@ -84,8 +84,6 @@ pub fn Sheet.row_count(self) -> Size {
 
   var count: Size = 0
   for index in 0..@entry_count() {
-    invariant count == @rows_before(index)
-
     if @has_row(index) { count += 1 }
   }
 

@@ -31,8 +31,9 @@ pub fn total(cheques: Cheques, period: Size, line: Line) -> Total {
 
   var count: Size = 0, cents: i128 = 0
   for index in 0..cheques.size {
+    // Both figures cover the cheques so far.
     invariant count == sum_of(cheques.items[..index], period, line, :count)
-    invariant cents == sum_of(cheques.items[..index], period, line, :cents)
+      and cents == sum_of(cheques.items[..index], period, line, :cents)
 
     cheque = cheques.at(index).value
     if is_counted(cheque, period, line) {
