@@ -119,6 +119,8 @@ fn respond(edit connection: listener.Connection, caller: Caller) {
 
   claim before send_download(_, sheet) {
     last engine.listing returned listing
+      and Sheet.new.calls.size == 1
+      and Sheet.new returned sheet
       and identical(sheet.listing, listing)
       and last listener.Connection.read_line returned line
       and protocol.says(line, :download(sheet.title))
