@@ -1,7 +1,7 @@
 # Notes
 
 ## Open questions
-None.
+- **Is it right that a month closed before `NOTE` existed has no note columns?** The ticket for `NOTE` gives a statement three more columns, and rule 9 says that a closed month's statement never changes by a byte. Rule 9 wins, so those months keep their 13 columns. The open period and every later close have all 16. No note is hidden by this, since none can fall in such a month.
 
 ## Rules that must always hold
 1. Numbers are issued in strict sequence, each exactly once, even when terminals ask at the same moment.
@@ -13,8 +13,10 @@ None.
 7. Once a terminal has been told `register_behind`, no request sent afterwards changes the register until a restart. `SEEN` itself never changes it.
 8. No start begins a register unless `--new-register` asked for one, and none replaces one.
 9. A closed month's statement and totals never change by a byte, whatever is requested later, and through any crash or restart.
-10. Every change to a cheque falls in exactly one period, even when terminals act during a close. So each number's latest row in the statements, the open one included, is its row in `AUDIT`, apart from `was`.
+10. Every change to a cheque falls in exactly one period, even when terminals act during a close. So each number's latest row in the statements, the open one included, is its row in `AUDIT`, apart from `was`, and from the three empty note cells if its month was closed before `NOTE` existed.
 11. In count and amount, brought forward plus issued equals printed plus voided plus carried forward, which the next period brings forward.
+12. A note that a terminal was told is saved is never lost or rewritten.
+13. A note uses no number, and changes no cheque's fate and no total.
 
 ## Other rules
 - The words are in the North American style: a capital first, hyphens as in "forty-two", and "and" only before the cents. One is singular, as in "One dollar and one cent".
@@ -23,14 +25,15 @@ None.
 - Names are compared exactly, so `ann` and `Ann` are two terminals. An auditor's name may be repeated.
 - A pending cheque stays pending until a terminal reports on it, even if its connection closes. Any terminal may settle any cheque, since the one that asked for it may have died.
 - A repeated report keeps the first one's terminal, time and reason. So cancelling a spoiled cheque answers `OK`, and it stays spoiled.
+- A note's text follows the rules for a payee. Two texts are the same only if their bytes are, once the spaces around them are dropped. A repeated note keeps the first one's terminal and time.
 - The first `PRINTED` of a void is the only refused request that changes the register.
 - A download shows the register at one moment, with times in UTC. Terminals may ask for it too.
-- In a download, a payee, a reference or a terminal's name gets a `'` wherever a spreadsheet would run it as a formula or change it, as it would `0017` or `2027-01`. So a terminal retries with its own line, since `'0017` is a new reference and gets a second cheque.
-- A malformed request gets its own refusal, even from an auditor or during a halt. So `CLOSE x` always gets `ERR bad_month`, and `SEEN x` gets `ERR unknown_number`, as does a report whose number is too large for 64 bits.
+- In a download, a payee, a reference, a note or a terminal's name gets a `'` wherever a spreadsheet would run it as a formula or change it, as it would `0017` or `2027-01`. So a terminal retries with its own line, since `'0017` is a new reference and gets a second cheque.
+- A malformed request gets its own refusal, even from an auditor or during a halt. So `CLOSE x` always gets `ERR bad_month`, and `SEEN x` gets `ERR unknown_number`, as does a report or a note whose number is too large for 64 bits. A note with a bad text gets `ERR bad_note` even if its number hasn't been issued.
 - `SEEN` takes any run of digits as a number, however long. Each one that's above the last is logged, even during a halt. It halts the register however far above it is, since a threshold would be a guess.
 - A month's year is any four digits, from `0000` on. A missing month gets `ERR bad_month`, and `MONTHS` with anything after it gets `ERR bad_request`, as `AUDIT` does.
 - A repeated close keeps the first one's terminal and time, and gets `OK` even if the clock has since gone back before that month.
-- A repeated report or a retry doesn't change a cheque's record, so it doesn't put the cheque on a statement. A void's first printing does.
+- A repeated report, a repeated note or a retry doesn't change a cheque's record, so it doesn't put the cheque on a statement. A void's first printing does, and so does its note, in the period that's open when the note is taken.
 - A line has at most 1,024 bytes, and 30 seconds to arrive. A connection that's silent for an hour is closed.
 - A first start that fails after saving the register, as when its port is taken, has still begun it. The next start leaves the flag out.
 - The first number is from 0 to 999,999,999,999. The sequence never skips, so stock that doesn't follow on needs a register of its own.
