@@ -31,6 +31,12 @@ pub type VoidReason = spoiled | cancelled
 
 pub data Void { reason: VoidReason, stamp: Stamp }
 
+// A note has a payee's limits.
+pub type NoteText = Payee
+
+// What a clerk says about a void, and the period in which that was said.
+pub data Note { text: NoteText, stamp: Stamp, period: Size }
+
 pub type Fate = pending | printed | voided
 
 // What a terminal says has become of a cheque.
@@ -49,8 +55,14 @@ pub type Cheque {
   pub readonly issued_in: Size = 0,
   pub readonly printed_in: Size = 0,
   pub readonly voided_in: Size = 0,
+
+  // Few cheques have one, so the rest keep only a pointer's room for it.
+  pub readonly note: Frozen<Note>? = none,
 }
   claim (@printed is not none or @printed_in == 0) and (@voided is not none or @voided_in == 0)
+
+  // Only a void has a note, at any close.
+  claim if @note is some(note) { @voided is not none and @voided_in <= note.period }
 
 pub Cheque is Bytes
 
@@ -73,6 +85,7 @@ pub fn Cheque.as_of(self, period: Int) -> Cheque? {
 
   if @issued_in > period { return none }
   var stood = self
+  if @noted_in() > period { stood.note = none }
   if @printed_in > period { (stood.printed, stood.printed_in) = (none, 0) }
   if @voided_in > period { (stood.voided, stood.voided_in) = (none, 0) }
   stood
@@ -87,7 +100,12 @@ pub fn Cheque.fate_as_of(self, period: Int) -> Fate? {
   if @printed is not none and @printed_in <= period { :printed } else { :pending }
 }
 
-pub fn Cheque.last_changed_in(self) -> Size { max(@issued_in, max(@printed_in, @voided_in)) }
+// Like the other steps' periods, this is 0 if the step hasn't been taken.
+pub fn Cheque.noted_in(self) -> Size { @note?.period else 0 }
+
+pub fn Cheque.last_changed_in(self) -> Size {
+  max(max(@issued_in, @printed_in), max(@voided_in, @noted_in()))
+}
 
 // Returns the cheque with the report on its record. A report that's repeated changes nothing, so a
 // terminal that lost the reply can send it again.
@@ -117,6 +135,17 @@ pub fn Cheque.after(self, report: Report, stamp: Stamp, period: Size) -> Cheque 
       voided_in: period,
     }
   }
+}
+
+// Returns the void with the note on its record. The same text again changes nothing, so a terminal
+// that lost the reply can send it again.
+pub fn Cheque.with_note(self, note: Note) -> Cheque {
+  proved require @last_changed_in() <= note.period
+
+  if @voided is none { fail Refusal.not_voided }
+  earlier = @note else return Cheque { ..self, note: Frozen.of(note) }
+  if earlier.text != note.text { fail Refusal.already_noted }
+  self
 }
 
 // A printing always goes on the record. A cheque that printed well can be cancelled but not

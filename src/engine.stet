@@ -4,7 +4,7 @@ import error
 import time { YearMonth }
 import server/config
 import server/state_machine
-import ./cheque { Cheque, Order, Report, Stamp, keeps_trail }
+import ./cheque { Cheque, NoteText, Order, Report, Stamp, keeps_trail }
 import ./data_folder
 import ./halt { Digits, Halt, Numbers }
 import ./refusal { Refusal }
@@ -12,13 +12,17 @@ import ./register { FirstNumber, Listing, Register, stood_alike }
 import ./sign_in { Caller }
 import ./turns
 
-pub type Action = issue(Order) | settle(number: Int, report: Report) | close(YearMonth)
+pub type Action =
+  | issue(Order)
+  | settle(number: Int, report: Report)
+  | note(number: Int, text: NoteText)
+  | close(YearMonth)
 
 pub data Command { action: Action, stamp: Stamp }
 
 pub Command is Bytes
 
-// An order or a report is answered with its cheque, as the command left it.
+// An order, a report or a note is answered with its cheque, as the command left it.
 pub type Answer = cheque(Cheque) | closed
 
 pub data WholeRegister {}
@@ -28,7 +32,12 @@ pub shared port Engine =
 
 fn apply(edit register: Register, command: Command) -> Answer fails Refusal {
   // The register is asked once, for just what the command says, and its answer is passed on.
-  claim Register.issue.calls.size + Register.settle.calls.size + Register.close.calls.size == 1
+  claim Register.issue.calls.size
+      + Register.settle.calls.size
+      + Register.note.calls.size
+      + Register.close.calls.size
+    == 1
+
   claim before Register.issue(_, order, stamp) {
     command.action == :issue(order) and stamp == command.stamp
   }
@@ -37,17 +46,26 @@ fn apply(edit register: Register, command: Command) -> Answer fails Refusal {
     command.action == :settle(number, report) and stamp == command.stamp
   }
 
+  claim before Register.note(_, number, text, stamp) {
+    command.action == :note(number, text) and stamp == command.stamp
+  }
+
   claim before Register.close(_, month, stamp) {
     command.action == :close(month) and stamp == command.stamp
   }
 
   claim if succeeds {
     match result {
-      :cheque(cheque) => Register.issue returned cheque or Register.settle returned cheque
+      :cheque(cheque) => Register.issue returned cheque
+        or Register.settle returned cheque
+        or Register.note returned cheque
       :closed => Register.close returned _
     }
   } else {
-    (Register.issue failed or Register.settle failed or Register.close failed)
+    (Register.issue failed
+        or Register.settle failed
+        or Register.note failed
+        or Register.close failed)
       and identical(register, old register)
   }
 
@@ -71,6 +89,7 @@ fn apply(edit register: Register, command: Command) -> Answer fails Refusal {
   match command.action {
     :issue(order) => :cheque(register.issue(order, command.stamp))
     :settle(number, report) => :cheque(register.settle(number, report, command.stamp))
+    :note(number, text) => :cheque(register.note(number, text, command.stamp))
     :close(month) => {
       register.close(month, command.stamp)
       :closed

@@ -6,7 +6,7 @@ import ./register { Register }
 // There are few references and numbers, so that the steps often meet.
 pub type Small = Int where 0 <= it <= 3
 
-pub type Step = issue(Small, Amount) | settle(Small, Report) | close
+pub type Step = issue(Small, Amount) | settle(Small, Report) | note(Small, Small) | close
 
 // Returns the register after the steps, and a whole copy from the end of each period, the open one
 // included. Each period is closed as January of the year with its number.
@@ -20,6 +20,7 @@ pub fn history(steps: [Step]) -> (Register, List<Register>) {
         _ = register.issue(order, stamp) catch _ { continue }
       }
       :settle(number, report) => _ = register.settle(number, report, stamp) catch _ { continue }
+      :note(number, text) => _ = register.note(number, "Jam {text}", stamp) catch _ { continue }
       :close => {
         copies.push(register)
         register.close(YearMonth { year: copies.size - 1, month: 1 }, stamp)

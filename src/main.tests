@@ -1416,3 +1416,68 @@ test "SEEN misses a lost close, and README.md's steps put each change back in it
     expect statement("2026-12") == ["1001 voided printed"]
   })
 }
+
+// ## Notes on voids
+
+const lost_note = "Lost in the post, replaced by 1002"
+
+// Cancels 1001 after it was printed, replaces it with 1002, and has bob say why.
+fn replace_lost_cheque() {
+  send_all("ann", ["ISSUE a 100.00 Acme", "PRINTED 1001", "CANCEL 1001", "ISSUE b 100.00 Acme"])
+  wait(5m)
+  expect send("bob", "NOTE 1001 {lost_note}") == "OK 1001 noted"
+}
+
+test "a void takes one note, which any terminal can repeat after any stop" {
+  with_server(() => {
+    replace_lost_cheque()
+    download = send("auditor", "AUDIT")
+    stop_and_restart(each("kill", "power loss", "shutdown"))
+    wait(5m)
+    for text in ["Torn", lost_note.lower_ascii(), "{lost_note}."] {
+      expect send("ann", "NOTE 1001 {text}") == "ERR already_noted"
+    }
+
+    expect send("ann", "NOTE 1001   {lost_note}  ") == "OK 1001 noted"
+    expect send("ann", "CANCEL 1001") == "OK 1001 voided"
+    expect send("auditor", "AUDIT") == download
+  })
+}
+
+test "a refused note changes nothing, uses no number and leaves the connection open" {
+  with_server(() => {
+    replace_lost_cheque()
+    expect send("ann", "NOTE 1002 Torn") == "ERR not_voided"
+    send_all("ann", ["PRINTED 1002"])
+    download = send("auditor", "AUDIT")
+    expect send("ann", "NOTE 1002 Torn") == "ERR not_voided"
+    for rest in ["1003 Torn", "1000 Torn", "x Torn", "x"] {
+      expect send("ann", "NOTE {rest}") == "ERR unknown_number"
+    }
+
+    for rest in ["1001", "1001 ...", "1001 {"a".repeat(201)}", "1003"] {
+      for caller in ["ann", "auditor"] { expect send(caller, "NOTE {rest}") == "ERR bad_note" }
+    }
+
+    for text in ["Torn", lost_note] {
+      expect send("auditor", "NOTE 1001 {text}") == "ERR forbidden"
+    }
+
+    expect send("auditor", "AUDIT") == download
+    expect send("ann", "ISSUE c 1.00 Cog") == "OK 1003 One dollar and zero cents"
+  })
+}
+
+test "a halt refuses a note" {
+  with_server(() => {
+    send_all("ann", ["ISSUE a 5.00 Acme", "SPOILED 1001"])
+    download = send("auditor", "AUDIT")
+    expect send("ann", "SEEN 1002") == "ERR register_behind"
+    expect send("bob", "NOTE 1001 Jam") == "ERR register_behind"
+    expect send("bob", "NOTE 1001") == "ERR bad_note"
+
+    restart()
+    expect send("auditor", "AUDIT") == download
+    expect send("bob", "NOTE 1001 Jam") == "OK 1001 noted"
+  })
+}

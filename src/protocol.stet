@@ -1,7 +1,7 @@
 // Parses a line into a request. README.md lists the commands.
 import time { YearMonth }
 import unicode
-import ./cheque { Amount, Dollars, Order, Payee, Reference, Report }
+import ./cheque { Amount, Dollars, NoteText, Order, Payee, Reference, Report }
 import ./closes { PeriodName }
 import ./halt { Digits }
 import ./refusal { Refusal }
@@ -11,6 +11,7 @@ import ./sign_in { Role }
 pub type Request =
   | issue(Order)
   | settle(number: Int, report: Report)
+  | note(number: Int, text: NoteText)
   | seen(Digits)
   | close(YearMonth)
   | download(Title)
@@ -28,10 +29,12 @@ pub fn parse_sign_in(line: [u8]) -> (Role, Text) {
 pub fn parse(line: [u8]) -> Request {
   claim if succeeds { says(line, result) }
 
-  // A line that says a request is accepted, unless it has a payee that can't be seen.
+  // A line that says a request is accepted, unless it has a payee or a note that can't be seen.
   claim every request: Request {
     if line.utf8() is not none and says(line, request) {
-      succeeds or (request is :issue(order) and not is_visible(order.payee))
+      succeeds
+        or (request is :issue(order) and not is_visible(order.payee))
+        or (request is :note(_, text) and not is_visible(text))
     }
   }
 
@@ -51,6 +54,7 @@ pub fn parse(line: [u8]) -> Request {
     "PRINTED" => :settle(parse_number(rest), :printed)
     "SPOILED" => :settle(parse_number(rest), :voided(:spoiled))
     "CANCEL" => :settle(parse_number(rest), :voided(:cancelled))
+    "NOTE" => parse_note(rest)
     "SEEN" => :seen(Digits.of(rest) else fail Refusal.unknown_number)
     "CLOSE" => :close(parse_month(rest))
     "AUDIT" if rest.is_empty() => :download(:audit)
@@ -81,14 +85,19 @@ fn parse_order(text: Str) -> Order {
   Order {
     reference: Reference.of(reference) else fail Refusal.bad_reference,
     amount: parse_amount(amount),
-    payee: parse_payee(unicode.trim(payee)),
+    payee: parse_payee(payee) else fail Refusal.bad_payee,
   }
 }
 
+fn parse_note(text: Str) -> Request {
+  (number, note) = first_word(text)
+  :note(parse_number(number), parse_payee(note) else fail Refusal.bad_note)
+}
+
 // A name that prints as nothing would leave the payee's line open for anyone to fill in.
-fn parse_payee(text: Str) -> Payee {
-  if not is_visible(text) { fail Refusal.bad_payee }
-  Payee.of(text) else fail Refusal.bad_payee
+fn parse_payee(text: Str) -> Payee? {
+  name = unicode.trim(text)
+  if is_visible(name) { Payee.of(name) } else { none }
 }
 
 fn is_visible(text: Str) -> Bool {
@@ -137,6 +146,10 @@ pub spec fn says(line: [u8], request: Request) -> Bool {
       and unicode.trim(payee) == order.payee
     :settle(number, report) =>
       word_at(line, 0) == verb_for(report) and number_typed(after_words(line, 1)) == number
+    :note(number, text) => word_at(line, 0) == "NOTE"
+      and number_typed(word_at(line, 1)) == number
+      and after_words(line, 2).utf8() is some(typed)
+      and unicode.trim(typed) == text
     :seen(digits) => word_at(line, 0) == "SEEN" and after_words(line, 1) == digits
     :close(month) => word_at(line, 0) == "CLOSE" and after_words(line, 1) == "{month}"
     :download(:audit) => word_at(line, 0) == "AUDIT" and after_words(line, 1) == ""

@@ -51,6 +51,33 @@ test "a reference is a word of up to 64 printable ASCII characters" {
   expect parse_order("{each("", "é", "a\tb", "r".repeat(65))} 1.00 Acme") fails :bad_reference
 }
 
+test "a note's text is taken or refused just as a payee is" (any_text: Text) {
+  text = each(
+    any_text,
+    "",
+    "...",
+    "\u{3164}",
+    "a\tb",
+    "a\u{202e}b",
+    "\u{a0} Lost,  see 1002\u{3000}",
+    " {"é".repeat(100)} ",
+    "a".repeat(201),
+  )
+  order = parse_order("r1 1.00 {text}") catch _ {
+    expect parse("NOTE 7 {text}") fails :bad_note
+    return
+  }
+
+  expect parse("NOTE 7 {text}") == :note(7, order.payee)
+}
+
+test "a note's number is read before its text" {
+  number = each("", "x", "-7", "+7", "7x", " 7", "7\u{a0}", "9223372036854775808")
+  expect parse("NOTE {number}{each("", " Torn", " ...")}") fails :unknown_number
+}
+
+expect parse("NOTE 007 1002") == :note(7, "1002")
+
 test "any month is read as it's written" (month: YearMonth) {
   expect parse("CLOSE {month.year.zero_pad(4)}-{month.month.zero_pad(2)}") == :close(month)
 }

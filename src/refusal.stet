@@ -20,4 +20,7 @@ pub table Refusal  | ends_connection: Bool {
   bad_month        | false
   wrong_month      | false
   unknown_month    | false
+  bad_note         | false
+  not_voided       | false
+  already_noted    | false
 }

@@ -2,7 +2,9 @@
 import bytes { Bytes }
 import time { YearMonth }
 import server/state_machine
-import ./cheque { Cheque, Order, Reference, Report, Stamp, accepts, keeps_trail, records, shows }
+import ./cheque {
+  Cheque, Note, NoteText, Order, Reference, Report, Stamp, accepts, keeps_trail, records, shows,
+}
 import ./closes { Close, Closes }
 import ./paged_list { PagedList }
 import ./refusal { Refusal }
@@ -182,11 +184,23 @@ pub fn Register.settle(edit self, number: Int, report: Report, stamp: Stamp) -> 
 
   claim if fails { identical(self, old self) }
 
-  if not (@first_number <= number < @next_number()) { fail Refusal.unknown_number }
-  index = number - @first_number
+  index = @index_of_number(number)
   cheque = @cheques.at(index).after(report, stamp, @closes.open_period())
   @cheques.set(index, Frozen.of(cheque))
   cheque
+}
+
+// Puts a note on a void, and returns it.
+pub fn Register.note(edit self, number: Int, text: NoteText, stamp: Stamp) -> Cheque {
+  index = @index_of_number(number)
+  cheque = @cheques.at(index).with_note(Note { text, stamp, period: @closes.open_period() })
+  @cheques.set(index, Frozen.of(cheque))
+  cheque
+}
+
+fn Register.index_of_number(self, number: Int) -> Size {
+  if not (@first_number <= number < @next_number()) { fail Refusal.unknown_number }
+  number - @first_number
 }
 
 // Ends the open period, unless that month is closed already.

@@ -73,6 +73,7 @@ fn respond(edit connection: listener.Connection, caller: Caller) {
     who == caller and last listener.Connection.read_line returned line and match action {
       :issue(order) => protocol.says(line, :issue(order))
       :settle(number, report) => protocol.says(line, :settle(number, report))
+      :note(number, text) => protocol.says(line, :note(number, text))
       :close(month) => protocol.says(line, :close(month))
     }
   }
@@ -97,6 +98,7 @@ fn respond(edit connection: listener.Connection, caller: Caller) {
           (:settle(_, :printed), :cheque(cheque)) if cheque.voided is not none =>
             reply == "ERR already_voided\n"
           (:settle(_, _), :cheque(cheque)) => reply == "OK {cheque.number} {cheque.fate().name}\n"
+          (:note(_, _), :cheque(cheque)) => reply == "OK {cheque.number} noted\n"
           (:close(month), _) => reply == "OK {month} closed\n"
           else => false
         }
@@ -142,6 +144,11 @@ fn respond(edit connection: listener.Connection, caller: Caller) {
       }
 
       connection.send("OK {cheque.number} {cheque.fate().name}\n")
+    }
+    :note(number, text) => {
+      :cheque(cheque) =
+        engine.execute(caller, :note(number, text)) else panic("a note has a cheque")
+      connection.send("OK {cheque.number} noted\n")
     }
     :seen(number) => {
       engine.check_seen(caller, number)
