@@ -1,5 +1,5 @@
 import time { YearMonth }
-import ./cheque { Amount, Dollars, Fate, Order, Payee, Report, Stamp, VoidReason }
+import ./cheque { Amount, Dollars, Fate, NoteText, Order, Payee, Report, Stamp, VoidReason }
 import ./closes { PeriodName }
 import ./helpers { Step, history }
 import ./register { FirstNumber, Register }
@@ -18,6 +18,9 @@ data Row {
   void_reason: VoidReason?,
   voided_by: Text?,
   voided_at: Moment?,
+  note: Text?,
+  noted_by: Text?,
+  noted_at: Moment?,
 }
 
 Row is csv.Csv
@@ -47,12 +50,15 @@ test "each number is listed with its fate, and with who did what when" {
   _ = register.settle(8, :printed, stamp("cyd", 6))
   _ = register.settle(9, :voided(:cancelled), stamp("cyd", 7))
 
+  _ = register.note(10, "Lost, see 11", stamp("ann", 8))
+  _ = register.note(10, "Lost, see 11", stamp("bob", 9))
+
   expect download(register) == """
-    number,fate,amount,payee,reference,issued_by,issued_at,printed_by,printed_at,void_reason,voided_by,voided_at
-    7,pending,1250.50,Acme,r0,ann,1970-01-01T00:01:00.000Z,,,,,
-    8,printed,1250.50,"Smith, ""Bo""\",r1,ann,1970-01-01T00:01:00.000Z,ann,1970-01-01T00:02:00.000Z,,,
-    "9","voided","1250.50","'=1+1","r2","ann","1970-01-01T00:01:00.000Z","","","spoiled","bob","1970-01-01T00:03:00.000Z"
-    10,voided,1250.50,Müller,r3,ann,1970-01-01T00:01:00.000Z,bob,1970-01-01T00:04:00.000Z,cancelled,cyd,1970-01-01T00:05:00.000Z
+    number,fate,amount,payee,reference,issued_by,issued_at,printed_by,printed_at,void_reason,voided_by,voided_at,note,noted_by,noted_at
+    7,pending,1250.50,Acme,r0,ann,1970-01-01T00:01:00.000Z,,,,,,,,
+    8,printed,1250.50,"Smith, ""Bo""\",r1,ann,1970-01-01T00:01:00.000Z,ann,1970-01-01T00:02:00.000Z,,,,,,
+    "9","voided","1250.50","'=1+1","r2","ann","1970-01-01T00:01:00.000Z","","","spoiled","bob","1970-01-01T00:03:00.000Z","","",""
+    10,voided,1250.50,Müller,r3,ann,1970-01-01T00:01:00.000Z,bob,1970-01-01T00:04:00.000Z,cancelled,cyd,1970-01-01T00:05:00.000Z,"Lost, see 11",ann,1970-01-01T00:08:00.000Z
 
     """
 }
@@ -97,6 +103,9 @@ fn plain_download(register: Register) -> Text {
       void_reason: cheque.voided?.reason,
       voided_by: cheque.voided?.stamp.by,
       voided_at: cheque.voided?.stamp.at,
+      note: cheque.note?.text,
+      noted_by: cheque.note?.stamp.by,
+      noted_at: cheque.note?.stamp.at,
     })
   }
 
@@ -108,6 +117,7 @@ test "any cheque is written as the plain version writes it" (
   order: Order,
   issued: Stamp,
   reports: List<(Report, Stamp)>,
+  notes: List<(NoteText, Stamp)>,
 ) {
   var register = Register(first_number)
   _ = register.issue(order, issued)
@@ -115,17 +125,22 @@ test "any cheque is written as the plain version writes it" (
     _ = register.settle(first_number, report, reported) catch _ { continue }
   }
 
+  for (text, noted) in notes {
+    _ = register.note(first_number, text, noted) catch _ { continue }
+  }
+
   expect download(register) == plain_download(register)
 }
 
-test "a spreadsheet won't take a name or a reference for a number" {
+test "a spreadsheet won't take a name, a reference or a note for a number" {
   name = each("007", "1E5", "3-4", "true")
   var register = Register(999_999_999_999)
   order = Order { reference: name, payee: name, amount: 999_999_999.99 }
   _ = register.issue(order, stamp(name, 1))
   _ = register.settle(999_999_999_999, :printed, stamp(name, 2))
   _ = register.settle(999_999_999_999, :voided(:cancelled), stamp(name, 3))
-  expect download(register).count("'{name}") == 5
+  _ = register.note(999_999_999_999, name, stamp(name, 4))
+  expect download(register).count("'{name}") == 7
   expect download(register) == plain_download(register)
 }
 
@@ -144,11 +159,11 @@ test "each close is listed with its period's numbers, and only its name is marke
       _ = register.issue(Order { reference: "r{index}", payee: "Acme", amount: 1 }, stamp(by, 0))
     }
 
-    register.close(month(name), stamp(by, 30_000_000))
+    register.close(month(name), stamp(by, 30_000_000), :with_notes)
   }
 
   _ = register.issue(Order { reference: "r", payee: "Acme", amount: 1 }, stamp("ann", 0))
-  register.close(month("2026-10"), stamp("cyd", 30_000_001))
+  register.close(month("2026-10"), stamp("cyd", 30_000_001), :with_notes)
   expect download(register, :months) == """
     month,first_number,last_number,closed_by,closed_at
     0000-01,,,ann,2027-01-15T08:00:00.000Z
@@ -208,7 +223,7 @@ test "no row is lost between two pieces of a statement, however far apart they a
     _ = register.settle(number, :printed, stamp("ann", 0))
   }
 
-  register.close(month("1970-01"), stamp("ann", 0))
+  register.close(month("1970-01"), stamp("ann", 0), :with_notes)
   numbers = List.filled_by(count, index => (index + 1) * gap - 1)
   for number in numbers {
     _ = register.settle(number, :voided(:cancelled), stamp("ann", 0))
@@ -222,6 +237,11 @@ test "a statement marks its cells as AUDIT does" {
   name = each("007", "=1+1", "2027-01", `a,"b"`)
   var register = Register(1)
   _ = register.issue(Order { reference: name, payee: name, amount: 1 }, stamp(name, 1))
+  if each(false, true) {
+    _ = register.settle(1, :voided(:spoiled), stamp(name, 2))
+    _ = register.note(1, name, stamp(name, 3))
+  }
+
   expect rows_of(download(register, :statement(:open)))
     == plain_statement([], rows_of(download(register)))
 }
@@ -241,7 +261,7 @@ fn plain_totals(statement: [List<Text>]) -> List<List<Text>> {
 
   var totals: List<List<Text>> = [["line", "count", "amount"]]
   for (name, earlier_fates, fates) in lines {
-    rows = statement[1..].filter(row => earlier_fates.has(row[12]) and fates.has(row[1]))
+    rows = statement[1..].filter(row => earlier_fates.has(row[15]) and fates.has(row[1]))
     amount = rows.sum(row => Dollars.read(row[2]) else panic("it's an amount"))
     totals.push([name, "{rows.size}", amount.text()])
   }
@@ -258,5 +278,16 @@ test "the totals add up their statement, and are what the open ones were at the 
     totals = download(register, :totals(name))
     expect totals == download(at_close, :totals(:open))
     expect rows_of(totals) == plain_totals(rows_of(download(register, :statement(name))))
+  }
+}
+
+test "notes change no fate and no total" (steps: List<Step>) {
+  (register, at_closes) = history(steps)
+  (unnoted, _) = history(steps.filter(step => step is not :note(_, _)))
+  expect rows_of(download(register)).map(row => row[..5].join(","))
+    == rows_of(download(unnoted)).map(row => row[..5].join(","))
+  for period in 0..at_closes.size {
+    title = Title.totals(name_of(period, register))
+    expect download(register, title) == download(unnoted, title)
   }
 }

@@ -4,7 +4,11 @@ import ./cheque { Stamp }
 import ./paged_list { PagedList }
 import ./refusal { Refusal }
 
-pub data Close { month: YearMonth, stamp: Stamp }
+// Which columns a statement has. A month keeps the ones that it was closed with, since its
+// statement mustn't change by a byte.
+pub type Layout = before_notes | with_notes
+
+pub data Close { month: YearMonth, stamp: Stamp, layout: Layout = :before_notes }
 
 pub type PeriodName = open | month(YearMonth)
 
@@ -18,6 +22,12 @@ pub type Closes { pub readonly list: PagedList<Frozen<Close>> = PagedList() }
 pub fn Closes.new() -> Closes { Closes {} }
 
 pub fn Closes.open_period(self) -> Size { @list.size }
+
+pub fn Closes.layout_of(self, period: Size) -> Layout {
+  claim result == (@list.items.get(period)?.layout else Layout.with_notes)
+
+  if period < @list.size { @list.at(period).layout } else { :with_notes }
+}
 
 // Returns the period that was closed as this month, if one was.
 pub fn Closes.period_of(self, month: YearMonth) -> Size? {
@@ -57,7 +67,7 @@ pub spec fn Closes.is_named(self, period: Int, name: PeriodName) -> Bool {
 
 // Closes the open period as this month. A month that's closed already is left as it is, so a
 // terminal that lost the reply can send it again.
-pub fn Closes.close(edit self, month: YearMonth, stamp: Stamp) {
+pub fn Closes.close(edit self, month: YearMonth, stamp: Stamp, layout: Layout) {
   spec is_repeat = any close in old @list.items { close.month == month }
   spec is_latest = every close in old @list.items { close.month < month }
   spec today = time.date(stamp.at)
@@ -66,7 +76,7 @@ pub fn Closes.close(edit self, month: YearMonth, stamp: Stamp) {
   claim if is_repeat {
     succeeds and identical(self, old self)
   } else if is_latest and has_begun {
-    succeeds and @list.items == old @list.items + [Frozen.of(Close { month, stamp })]
+    succeeds and @list.items == old @list.items + [Frozen.of(Close { month, stamp, layout })]
   } else {
     fails Refusal.wrong_month and identical(self, old self)
   }
@@ -76,7 +86,7 @@ pub fn Closes.close(edit self, month: YearMonth, stamp: Stamp) {
     fail Refusal.wrong_month
   }
 
-  @list.push(Frozen.of(Close { month, stamp }))
+  @list.push(Frozen.of(Close { month, stamp, layout }))
 }
 
 // Adds a close from a snapshot.

@@ -5,6 +5,7 @@ import time { YearMonth }
 import server/config
 import server/state_machine
 import ./cheque { Cheque, NoteText, Order, Report, Stamp, keeps_trail }
+import ./closes { Layout }
 import ./data_folder
 import ./halt { Digits, Halt, Numbers }
 import ./refusal { Refusal }
@@ -18,7 +19,9 @@ pub type Action =
   | note(number: Int, text: NoteText)
   | close(YearMonth)
 
-pub data Command { action: Action, stamp: Stamp }
+// `layout` is that of the build which took the command, so that a close from an older build's log
+// gives the same statement if it's run again.
+pub data Command { action: Action, stamp: Stamp, layout: Layout = :before_notes }
 
 pub Command is Bytes
 
@@ -50,8 +53,8 @@ fn apply(edit register: Register, command: Command) -> Answer fails Refusal {
     command.action == :note(number, text) and stamp == command.stamp
   }
 
-  claim before Register.close(_, month, stamp) {
-    command.action == :close(month) and stamp == command.stamp
+  claim before Register.close(_, month, stamp, layout) {
+    command.action == :close(month) and stamp == command.stamp and layout == command.layout
   }
 
   claim if succeeds {
@@ -91,7 +94,7 @@ fn apply(edit register: Register, command: Command) -> Answer fails Refusal {
     :settle(number, report) => :cheque(register.settle(number, report, command.stamp))
     :note(number, text) => :cheque(register.note(number, text, command.stamp))
     :close(month) => {
-      register.close(month, command.stamp)
+      register.close(month, command.stamp, command.layout)
       :closed
     }
   }
@@ -141,6 +144,11 @@ pub fn execute(caller: Caller, action: Action) -> Answer {
     command.action == action and caller.role is :terminal and command.stamp.by == caller.name
   }
 
+  // No month is closed now without the columns for its notes.
+  claim before state_machine.execute<Register, Command>(_, command) {
+    command.layout is :with_notes
+  }
+
   // Nothing is run once the register has been halted.
   claim before state_machine.execute(_, _) { last Halt.numbers returned none }
   claim if Halt.numbers returned some(_) { fails }
@@ -155,7 +163,7 @@ pub fn execute(caller: Caller, action: Action) -> Answer {
   // Commands wait together, so that they can share a write to the disk.
   turns.together(() => {
     if Halt.numbers() is not none { fail Refusal.register_behind }
-    state_machine.execute(Engine, Command { action, stamp })
+    state_machine.execute(Engine, Command { action, stamp, layout: :with_notes })
   })
 }
 

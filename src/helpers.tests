@@ -23,7 +23,7 @@ pub fn history(steps: [Step]) -> (Register, List<Register>) {
       :note(number, text) => _ = register.note(number, "Jam {text}", stamp) catch _ { continue }
       :close => {
         copies.push(register)
-        register.close(YearMonth { year: copies.size - 1, month: 1 }, stamp)
+        register.close(YearMonth { year: copies.size - 1, month: 1 }, stamp, :with_notes)
       }
     }
   }

@@ -361,7 +361,7 @@ fn real_reply(step: Step) -> Text {
     :statement(period) => {
       reply = send("auditor", "STATEMENT {period}")
       if reply.starts_with("ERR") { return reply }
-      rows_in(reply).map(row => "{row[0]} {row[1]} {row[7]} {row[12]}").join("\n")
+      rows_in(reply).map(row => "{row[0]} {row[1]} {row[7]} {row[15]}").join("\n")
     }
     :download =>
       download_rows().map(row => "{row[0]} {row[1]} {row[5]} {row[4]} {row[7]}").join("\n")
@@ -1043,7 +1043,7 @@ fn months() -> List<Text> { download_rows("MONTHS").map(row => row[..4].join(","
 
 // Returns each row's number, its fate and what that was.
 fn statement(period: Str) -> List<Text> {
-  download_rows("STATEMENT {period}").map(row => "{row[0]} {row[1]} {row[12]}")
+  download_rows("STATEMENT {period}").map(row => "{row[0]} {row[1]} {row[15]}")
 }
 
 fn send_all(terminal: Str, requests: [Str]) {
@@ -1234,6 +1234,13 @@ test "an empty month can be closed, and totals may exceed a cheque's maximum" {
   })
 }
 
+fn from_hex(lines: Str) -> List<u8> {
+  codec.from_hex(lines.replace("\n", "")) else panic("it's hex")
+}
+
+// The library writes to one of two files at a time, and leaves this in the other.
+fn unused_log() -> List<u8> { concat(["\n", "-".repeat(62), "\n"]) }
+
 // The log that the last build without closes left at a clean stop, after two orders and a printing.
 const log_before_closes = """
   0a0a0a0a0a0a0a0a0a0a0a0a0a0a0a0a0a0a0a0a0a0a0a0a0a0a0a0a0a0a0a0a0a0a0a0a0a0a0a0a0a0a0a0a0a
@@ -1246,13 +1253,12 @@ const log_before_closes = """
 test "a register from before there were closes opens with everything in its open period" {
   in_january(() => {
     send_sigterm()
-    log = codec.from_hex(log_before_closes.replace("\n", "")) else panic("it's hex")
-    put_back([concat(["\n", "-".repeat(62), "\n"]), log, none])
+    put_back([unused_log(), from_hex(log_before_closes), none])
     restart()
 
     expect download_rows().map(row => row.join(",")) == [
-      "1001,printed,10.00,Acme,a,ann,2027-01-07T10:39:25.693658Z,ann,2027-01-07T10:39:25.696797Z,,,",
-      "1002,pending,20.00,Bolt,b,ann,2027-01-07T10:39:25.699403Z,,,,,",
+      "1001,printed,10.00,Acme,a,ann,2027-01-07T10:39:25.693658Z,ann,2027-01-07T10:39:25.696797Z,,,,,,",
+      "1002,pending,20.00,Bolt,b,ann,2027-01-07T10:39:25.699403Z,,,,,,,,",
     ]
     expect months().is_empty()
     expect send("ann", "CLOSE 2026-12") == "OK 2026-12 closed"
@@ -1279,13 +1285,13 @@ fn check_books() {
   for index, period in closes.map(row => row[0]) + [Text("open")] {
     first_number = next_number
     for row in download_rows("STATEMENT {period}") {
-      expect (row[12] == "") == not latest.has(row[0])
-      if row[12] == "" {
+      expect (row[15] == "") == not latest.has(row[0])
+      if row[15] == "" {
         expect row[0] == "{next_number}"
         next_number += 1
       }
 
-      latest[row[0]] = row[..12]
+      latest[row[0]] = row[..15]
     }
 
     if closes.get(index) is some(row) {
@@ -1477,7 +1483,112 @@ test "a halt refuses a note" {
     expect send("bob", "NOTE 1001") == "ERR bad_note"
 
     restart()
-    expect send("auditor", "AUDIT") == download
+    expect send("auditor", "AUDIT") == download and download.ends_with("Z,,,")
     expect send("bob", "NOTE 1001 Jam") == "OK 1001 noted"
+  })
+}
+
+test "the auditor finds a note at the end of its void's row, and the same after any stop" {
+  with_server(() => {
+    replace_lost_cheque()
+    download = send("auditor", "AUDIT")
+    ["OK 2", header, void, replacement] = download.lines() else panic("there are two rows")
+    expect header.ends_with(",voided_at,note,noted_by,noted_at")
+    expect replacement.starts_with("1002,pending,") and replacement.ends_with("Z,,,,,,,,")
+
+    row = rows_in(download)[0]
+    expect row[1] == "voided" and row[9] == "cancelled" and row[10] == "ann"
+    expect row[14].starts_with("2027-03-01T09:05:")
+    expect void.ends_with(",\"{lost_note}\",bob,{row[14]}")
+    for how in ["kill", "shutdown", "power loss"] {
+      stop_and_restart(how)
+      expect send("auditor", "AUDIT") == download
+    }
+  })
+}
+
+test "a statement has a note that's safe for a spreadsheet, and a late printing keeps it" {
+  with_server(() => {
+    send_all("ann", ["ISSUE a 5.00 Acme", "SPOILED 1001"])
+    expect send("ann", "NOTE 1001 =1+1") == "OK 1001 noted"
+    expect send("bob", "PRINTED 1001") == "ERR already_voided"
+
+    download = send("auditor", "STATEMENT open")
+    expect download.lines()[1].ends_with(",voided_at,note,noted_by,noted_at,was")
+    expect rows_in(download).map(row => [1, 9, 7, 12, 13, 15].map(column => row[column]).join(","))
+      == ["voided,spoiled,bob,'=1+1,ann,"]
+    expect totals("open") == [
+      "brought_forward,0,0.00", "issued,1,5.00", "printed,0,0.00", "voided,1,5.00",
+      "carried_forward,0,0.00", "reversed,0,0.00",
+    ]
+  })
+}
+
+test "a note on a closed month's void shows in its own month, and a repeat in none" {
+  in_january(() => {
+    work_october()
+    october = books("2026-10")
+    open_totals = totals("open")
+    send_all("bob", ["NOTE 1005 =Lost"])
+    expect statement("open")
+      == ["1003 pending pending", "1004 pending pending", "1005 voided voided"]
+    expect download_rows("STATEMENT open")[2][12] == "'=Lost" and totals("open") == open_totals
+
+    november = books("open")
+    send_all("ann", ["CLOSE 2026-11", "NOTE 1005 =Lost"])
+    stop_and_restart(each("kill", "shutdown"))
+    expect books("2026-10") == october and books("2026-11") == november
+    expect statement("open") == ["1003 pending pending", "1004 pending pending"]
+    check_books()
+  })
+}
+
+// What the last build without notes left after `ISSUE a 10.00 Acme`, `SPOILED 1001` and
+// `CLOSE 2026-10`: at a clean stop, and at a kill. Then the statement that it gave.
+const snapshot_before_notes = """
+  0a0a0a0a0a0a0a0a0a0a0a0a0a0a0a0a0a0a0a0a0a0a0a0a0a0a0a0a0a0a0a0a0a0a0a0a0a0a0a0a0a0a0a0a0a
+  0a31353532383130343337202332203232300a0a38313131333237323520302052c1b81a19e903c1e81c82c60d
+  7fd082ad42bf981e0dab92107a640643616e6e47323032362d3130c105c588ad03de4abb63766b4d82c38f51e2
+  c9ef00e083cc391ba95ec219e80341614441636d6519e9030082ad42bf981eaba692107a640643616e6e82c60d
+  baa682ad42bf981eafa992107a640643616e6ec0fb4aaf000a0a323138343231333439362031200a
+  """
+
+const commands_before_notes = """
+  0a323138343231333439362031200a0a313535313937333339382031352052c1b81a19e9030a0a313433383732
+  3435323020333820546275696c64c60264423bde8ae00a0a33373533303832393636203338204382c60d9bea82
+  ad42bf981eaba692107a640643616e6ec10d9e83cc391ba95ec219e80341614441636d650a0a32373134353632
+  33383720313237204382c60d9bea82ad42bf981eafa992107a640643616e6ec236e119e903c151e2c0fb4aaf0a
+  0a3232333932373630303420313830204382c60d9bea82ad42bf981e0dab92107a640643616e6ec1e81c473230
+  32362d31300a
+  """
+
+const statement_before_notes = """
+  OK 1
+  number,fate,amount,payee,reference,issued_by,issued_at,printed_by,printed_at,void_reason,voided_by,voided_at,was
+  1001,voided,10.00,Acme,a,ann,2027-01-07T12:34:47.098027Z,,,spoiled,ann,2027-01-07T12:34:47.098799Z,
+  """
+
+test "a month that was closed before there were notes keeps its statement to the byte" {
+  in_january(() => {
+    send_sigterm()
+    if each(false, true) {
+      put_back([unused_log(), from_hex(snapshot_before_notes), none])
+    } else {
+      put_back([from_hex(commands_before_notes), unused_log(), none])
+      start(["DATA_NEW_RULES=1"])
+    }
+
+    restart()
+    expect send("auditor", "STATEMENT 2026-10") == statement_before_notes
+    expect download_rows()[0][12..] == ["", "", ""]
+
+    // A close that's repeated gains no columns, and a new one has them even with no note in it.
+    send_all("bob", ["CLOSE 2026-10", "CLOSE 2026-11", "NOTE 1001 =Jam", "CLOSE 2026-12"])
+    for how in ["kill", "shutdown"] {
+      stop_and_restart(how)
+      expect send("auditor", "STATEMENT 2026-10") == statement_before_notes
+      expect send("auditor", "STATEMENT 2026-11").ends_with(",note,noted_by,noted_at,was")
+      expect download_rows("STATEMENT 2026-12") == [download_rows()[0] + ["voided"]]
+    }
   })
 }

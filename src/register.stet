@@ -5,7 +5,7 @@ import server/state_machine
 import ./cheque {
   Cheque, Note, NoteText, Order, Reference, Report, Stamp, accepts, keeps_trail, records, shows,
 }
-import ./closes { Close, Closes }
+import ./closes { Close, Closes, Layout }
 import ./paged_list { PagedList }
 import ./refusal { Refusal }
 
@@ -204,9 +204,9 @@ fn Register.index_of_number(self, number: Int) -> Size {
 }
 
 // Ends the open period, unless that month is closed already.
-pub fn Register.close(edit self, month: YearMonth, stamp: Stamp) {
+pub fn Register.close(edit self, month: YearMonth, stamp: Stamp, layout: Layout) {
   // The closes are asked once, for just this, and their answer is passed on.
-  claim Closes.close.calls.size == 1 and Closes.close(_, month, stamp) called
+  claim Closes.close.calls.size == 1 and Closes.close(_, month, stamp, layout) called
   claim if succeeds { Closes.close returned _ } else { Closes.close failed }
 
   claim @cheques.items == old @cheques.items
@@ -216,7 +216,7 @@ pub fn Register.close(edit self, month: YearMonth, stamp: Stamp) {
 
   claim if fails { identical(self, old self) }
 
-  @closes.close(month, stamp)
+  @closes.close(month, stamp, layout)
 }
 
 // The register as it was at one moment.

@@ -1,7 +1,7 @@
 // What each download says: its headings, and the cells of each row.
 import csv
 import ./cheque { Cheque, Stamp }
-import ./closes { PeriodName }
+import ./closes { Layout, PeriodName }
 import ./register { Listing, stood_alike }
 import ./statement { is_listed }
 import ./totals { Line, sum_of, total }
@@ -36,14 +36,22 @@ pub fn Sheet.new(listing: Listing, title: Title) -> Sheet {
 
 const cheque_header: List<Text> = [
   "number", "fate", "amount", "payee", "reference", "issued_by", "issued_at", "printed_by",
-  "printed_at", "void_reason", "voided_by", "voided_at",
+  "printed_at", "void_reason", "voided_by", "voided_at", "note", "noted_by", "noted_at",
 ]
+
+// How many of AUDIT's columns a statement has.
+table width_of(layout: Layout) -> Size {
+  :before_notes => 12
+  :with_notes   => 15
+}
+
+fn Sheet.layout(self) -> Layout { @listing.closes.layout_of(@period) }
 
 pub fn Sheet.header(self) -> List<Text> {
   match @title {
     :audit => cheque_header
     :months => ["month", "first_number", "last_number", "closed_by", "closed_at"]
-    :statement(_) => cheque_header + ["was"]
+    :statement(_) => cheque_header[..width_of(@layout())] + ["was"]
     :totals(_) => ["line", "count", "amount"]
   }
 }
@@ -97,7 +105,7 @@ pub fn Sheet.cells(self, index: Int) -> List<Text> {
   match @title {
     :audit => cells_of(@listing.cheques.at(index).value)
     :months => month_cells(@listing, index)
-    :statement(_) => statement_cells(@listing.cheques.at(index).value, @period)
+    :statement(_) => statement_cells(@listing.cheques.at(index).value, @period, @layout())
     :totals(_) => total_cells(@listing, @period, Line.all[index])
   }
 }
@@ -118,14 +126,18 @@ fn cells_of(cheque: Cheque) -> List<Text> {
     cheque.voided?.reason.name else "",
     cheque.voided?.stamp.by else "",
     cheque.voided.map(void => "{void.stamp.at}") else "",
+    cheque.note?.text else "",
+    cheque.note?.stamp.by else "",
+    cheque.note.map(note => "{note.stamp.at}") else "",
   ]
 }
 
-fn statement_cells(cheque: Cheque, period: Size) -> List<Text> {
-  claim is_statement_row(result, cheque, period)
+fn statement_cells(cheque: Cheque, period: Size, layout: Layout) -> List<Text> {
+  claim is_statement_row(result, cheque, period, layout)
 
   stood = cheque.as_of(period) else panic("a cheque that's listed had been issued")
   var cells = cells_of(stood)
+  cells.truncate(width_of(layout))
   cells.push(cheque.fate_as_of(period - 1)?.name else "")
   cells
 }
@@ -174,16 +186,19 @@ pub spec fn Sheet.is_row(self, cells: [Text], index: Int) -> Bool {
     :months => is_month_row(cells, @listing, index)
     :totals(_) => Line.all.get(index) is some(line) and is_total_row(cells, @listing, @period, line)
     :statement(_) => @listing.cheques.items.get(index) is some(cheque)
-      and is_statement_row(cells, cheque.value, @period)
+      and is_statement_row(cells, cheque.value, @period, @layout())
   }
 }
 
 // The row is the cheque's as it stood at the period's end, and then its fate at the close before.
-spec fn is_statement_row(cells: [Text], cheque: Cheque, period: Size) -> Bool {
-  cells.size == 13
-    and cheque.as_of(period) is some(stood)
-    and is_row_of(cells[..12], stood)
-    and cells[12] == (cheque.as_of(period - 1)?.fate().name else "")
+spec fn is_statement_row(cells: [Text], cheque: Cheque, period: Size, layout: Layout) -> Bool {
+  stood = cheque.as_of(period) else return false
+  was = cheque.as_of(period - 1)?.fate().name else ""
+  match layout {
+    :before_notes =>
+      cells.size == 13 and is_row_before_notes(cells[..12], stood) and cells[12] == was
+    :with_notes => cells.size == 16 and is_row_of(cells[..15], stood) and cells[15] == was
+  }
 }
 
 spec fn is_total_row(cells: [Text], listing: Listing, period: Size, line: Line) -> Bool {
@@ -211,6 +226,13 @@ spec fn is_month_row(cells: [Text], listing: Listing, period: Int) -> Bool {
 }
 
 spec fn is_row_of(cells: [Text], cheque: Cheque) -> Bool {
+  cells.size == 15
+    and is_row_before_notes(cells[..12], cheque)
+    and cells[12] == (cheque.note?.text else "")
+    and shows_stamp(cells[13], cells[14], cheque.note?.stamp)
+}
+
+spec fn is_row_before_notes(cells: [Text], cheque: Cheque) -> Bool {
   fate = match (cheque.printed, cheque.voided) {
     (_, some(_)) => "voided"
     (some(_), none) => "printed"
@@ -235,12 +257,13 @@ spec fn shows_stamp(by: Str, at: Str, step: Stamp?) -> Bool {
 
 // ## A closed month never changes
 
-// The register claims that every command leaves each closed period's cheques standing alike. Then
-// its statement lists the same numbers with the same cells.
+// The register claims that every command leaves each closed period's cheques standing alike, and
+// its close's layout as it was. Then its statement lists the same numbers with the same cells.
 pub proof fn statement_stays_closed(
   earlier: [Frozen<Cheque>],
   later: [Frozen<Cheque>],
   period: Size,
+  layout: Layout,
 ) {
   require stood_alike(earlier, later, period)
 
@@ -251,8 +274,8 @@ pub proof fn statement_stays_closed(
 
   claim every index, cheque in earlier {
     every cells: List<Text> {
-      is_statement_row(cells, cheque.value, period)
-        == is_statement_row(cells, later[index].value, period)
+      is_statement_row(cells, cheque.value, period, layout)
+        == is_statement_row(cells, later[index].value, period, layout)
     }
   }
 }

@@ -13,6 +13,7 @@ pub fn is_listed(cheque: Cheque, period: Size) -> Bool {
     or period == cheque.issued_in
     or period == cheque.printed_in
     or period == cheque.voided_in
+    or period == cheque.noted_in()
 }
 
 // No change is left off the statements: the last one to list a cheque has its whole record.
