@@ -282,13 +282,21 @@ test "a retry that races its original gets the same number" {
 type Step =
   | issue(terminal: Text, reference: Text)
   | report(terminal: Text, verb: Text, number: Int)
+  | note(terminal: Text, number: Int, text: Text)
   | seen(terminal: Text, number: Int)
   | close(terminal: Text, month: Text)
   | download
   | statement(period: Text)
 
 // The model is the paper register that one clerk would keep, with a line for each number.
-data Line { terminal: Text, reference: Text, fate: Text, printed_by: Text = "" }
+data Line {
+  terminal: Text,
+  reference: Text,
+  fate: Text,
+  printed_by: Text = "",
+  note: Text = "",
+  noted_by: Text = "",
+}
 
 // The clerk copies the whole register at each close.
 data Book { lines: List<Line> = [], closes: List<(Text, List<Line>)> = [], is_behind: Bool = false }
@@ -301,7 +309,9 @@ fn model_statement(book: Book, period: Str) -> Text {
   for index, line in copies[at].1 {
     was = earlier.get(index)
     if was != line or line.fate == "pending" {
-      rows.push("{1001 + index} {line.fate} {line.printed_by} {was?.fate else ""}")
+      rows.push(
+        "{1001 + index} {line.fate} {line.printed_by} {line.note} {line.noted_by} {was?.fate else ""}"
+      )
     }
   }
 
@@ -327,6 +337,12 @@ fn model_reply(edit book: Book, step: Step) -> Text {
       line.fate = if verb == "PRINTED" { "printed" } else { "voided" }
       "OK {number} {line.fate}"
     }
+    :note(terminal, number, text) => {
+      edit line = lines.get(number - 1001) else return "ERR unknown_number"
+      if line.fate != "voided" { return "ERR not_voided" }
+      if line.note == "" { (line.note, line.noted_by) = (text, terminal) }
+      if line.note == text { "OK {number} noted" } else { "ERR already_noted" }
+    }
     :seen(_, number) => {
       if number < 1001 { return "ERR unknown_number" }
       if lines.get(number - 1001) is not none { return "OK" }
@@ -345,7 +361,7 @@ fn model_reply(edit book: Book, step: Step) -> Text {
     :download => {
       rows = List.filled_by(
         lines.size,
-        i => "{1001 + i} {lines[i].fate} {lines[i].terminal} {lines[i].reference} {lines[i].printed_by}",
+        i => "{1001 + i} {lines[i].fate} {lines[i].terminal} {lines[i].reference} {lines[i].printed_by} {lines[i].note} {lines[i].noted_by}",
       )
       rows.join("\n")
     }
@@ -356,15 +372,19 @@ fn real_reply(step: Step) -> Text {
   match step {
     :issue(terminal, reference) => send(terminal, "ISSUE {reference} 1.00 Acme")
     :report(terminal, verb, number) => send(terminal, "{verb} {number}")
+    :note(terminal, number, text) => send(terminal, "NOTE {number} {text}")
     :seen(terminal, number) => send(terminal, "SEEN {number}")
     :close(terminal, month) => send(terminal, "CLOSE {month}")
     :statement(period) => {
       reply = send("auditor", "STATEMENT {period}")
       if reply.starts_with("ERR") { return reply }
-      rows_in(reply).map(row => "{row[0]} {row[1]} {row[7]} {row[15]}").join("\n")
+      rows_in(reply)
+        .map(row => "{row[0]} {row[1]} {row[7]} {row[12]} {row[13]} {row[15]}")
+        .join("\n")
     }
-    :download =>
-      download_rows().map(row => "{row[0]} {row[1]} {row[5]} {row[4]} {row[7]}").join("\n")
+    :download => download_rows()
+      .map(row => "{row[0]} {row[1]} {row[5]} {row[4]} {row[7]} {row[12]} {row[13]}")
+      .join("\n")
   }
 }
 
@@ -375,16 +395,16 @@ fn random_step(caller: Str) -> Step {
   :report(caller, ["PRINTED", "SPOILED", "CANCEL"][Sim.below(3)], 1001 + Sim.below(3))
 }
 
-fn check_concurrent_callers(next_step: concurrent fn(Str) -> Step) {
+fn check_concurrent_callers(next_step: concurrent fn(Str) -> Step, book: Book = Book {}) {
   pace = concurrency_check.Timing { gaps: [0s, 0s, 1ms, 150ms] }
   histories = simulate(only: [], () => tasks.map(["ann", "bob", "cyd", "auditor"], caller => {
     List.filled_by(5, _ => concurrency_check.call(next_step(caller), pace, real_reply))
   }))
 
   violation = concurrency_check.find_violation(
-    Book {},
+    book,
     concurrency_check.merge(histories),
-    (book, call) => call.result == model_reply(edit book, call.request),
+    (state, call) => call.result == model_reply(edit state, call.request),
   )
   expect violation is none
 }
@@ -411,6 +431,28 @@ test "and when one of them closes months, while the auditor reads their statemen
       "cyd" => :close(caller, "2026-0{1 + Sim.below(3)}")
       else => random_step(caller)
     })
+  })
+}
+
+test "and when they put notes on voids, among reports, closes and halts" {
+  with_server(() => {
+    var book = Book {}
+    for step in [Step.issue("ann", "r0"), :issue("ann", "r1"), :report("ann", "SPOILED", 1001)] {
+      expect real_reply(step) == model_reply(edit book, step)
+    }
+
+    set_disk_fault(:slow(20ms))
+    check_concurrent_callers(
+      caller => match caller {
+        "auditor" if Sim.below(3) > 0 => :statement(["2026-01", "open"][Sim.below(2)])
+        "cyd" if Sim.below(12) == 0 => :seen(caller, 1003)
+        "cyd" if Sim.below(2) == 0 => :close(caller, "2026-0{1 + Sim.below(2)}")
+        "ann" | "bob" if Sim.below(3) > 0 =>
+          :note(caller, 1001 + Sim.below(3), ["Jam", "Torn"][Sim.below(2)])
+        else => random_step(caller)
+      },
+      book,
+    )
   })
 }
 
@@ -1331,13 +1373,18 @@ fn close_2026(name: Str) -> List<Text> {
   })
 }
 
+// Restarts the server with twenty more terminals, signs them in and returns their names.
+fn connect_twenty_desks() -> List<Text> {
+  desks = List.filled_by(20, index => "desk{index}")
+  start(["TERMINAL_TOKENS={token_list(terminals)},{token_list(desks.map(name => name[..]))}"])
+  reconnect_all()
+  for name in desks { expect send(name, "TERMINAL {token(name)}") == "OK" }
+  desks
+}
+
 test "two terminals close a year while twenty work, and each change falls in one month" {
   in_january(() => {
-    desks = List.filled_by(20, index => "desk{index}")
-    start(["TERMINAL_TOKENS={token_list(terminals)},{token_list(desks.map(name => name[..]))}"])
-    reconnect_all()
-    for name in desks { expect send(name, "TERMINAL {token(name)}") == "OK" }
-
+    desks = connect_twenty_desks()
     set_disk_fault(:slow(20ms))
     (_, seen_by_ann, seen_by_bob) = tasks.all(
       () => tasks.map_index(desks.size, desk => work_at_desk(desks[desk], desk)),
@@ -1590,5 +1637,61 @@ test "a month that was closed before there were notes keeps its statement to the
       expect send("auditor", "STATEMENT 2026-11").ends_with(",note,noted_by,noted_at,was")
       expect download_rows("STATEMENT 2026-12") == [download_rows()[0] + ["voided"]]
     }
+  })
+}
+
+test "of twenty notes at once on one void, just the one that's told OK is kept" {
+  with_server(() => {
+    desks = connect_twenty_desks()
+    send_all("ann", ["ISSUE a 5.00 Acme", "SPOILED 1001"])
+    replies =
+      simulate(only: [], () => tasks.map(desks, name => send(name, "NOTE 1001 Jam at {name}")))
+
+    expect replies.count(reply => reply == "ERR already_noted") == 19
+    winner = desks[replies.find("OK 1001 noted") else panic("one is taken")]
+    expect download_rows()[0][12..14] == ["Jam at {winner}", winner]
+  })
+}
+
+test "whatever fails, what terminals were told of a note holds" {
+  with_server(() => {
+    send_all("ann", ["ISSUE a 5.00 Acme", "SPOILED 1001"])
+    requests = [("ann", "NOTE 1001 By ann"), ("bob", "NOTE 1001 By bob"), ("cyd", "PRINTED 1001")]
+    replies = simulate(() => tasks.map(requests, ((name, request)) => send(name, request)))
+
+    stop_and_restart("power loss")
+    row = download_rows()[0]
+    expect row[1] == "voided"
+    for index, (name, request) in requests[..2] {
+      if replies[index] is "" | "ERR unavailable" { continue }
+      expect row[12] == "By {row[13]}"
+      expect replies[index] == if row[13] == name { "OK 1001 noted" } else { "ERR already_noted" }
+      expect send(name, request) == replies[index]
+    }
+
+    expect download_rows() == [row]
+  })
+}
+
+test "whatever fails during a shutdown's snapshot, a note is kept" {
+  with_server(() => {
+    replace_lost_cheque()
+    download = send("auditor", "AUDIT")
+    simulate(() => start([]))
+    reconnect_all()
+    expect send("auditor", "AUDIT") == download
+  })
+}
+
+test "a note that the disk has no room for isn't taken" {
+  with_server(() => {
+    send_all("ann", ["ISSUE a 5.00 Acme", "SPOILED 1001"])
+    set_disk_fault(:full)
+    expect send("ann", "NOTE 1001 Jam") == "ERR unavailable"
+    expect download_rows()[0][12..] == ["", "", ""]
+
+    set_disk_fault(:ok)
+    wait(10s)
+    expect send("bob", "NOTE 1001 Torn") == "OK 1001 noted"
   })
 }
