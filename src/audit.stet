@@ -3,7 +3,7 @@ import csv
 import ./sheet { Sheet }
 
 // Even the longest rows then take about 20 KB, which is what the listener allows for a connection.
-const rows_per_piece = 16
+const rows_per_piece = 10
 
 // Gives the text in pieces, so that it's never all in memory. `text` is all the pieces so far, and
 // `rows` has the cells that they were written from.

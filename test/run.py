@@ -20,6 +20,7 @@ CHEQUES_EACH = int(os.environ.get("CHEQUES", 10_000)) // len(TERMINALS)
 FIRST_NUMBER = 999_999_999_999
 MAX_LINE_SIZE = 1024
 PAYEE = "é" * 100
+NOTE = "N" + '"' * 199
 AMOUNT = "999999999.99"
 WORDS = (
     "Nine hundred ninety-nine million nine hundred ninety-nine thousand nine hundred ninety-nine"
@@ -31,7 +32,7 @@ REPORTS = [("PRINTED", "printed"), ("SPOILED", "voided"), ("CANCEL", "voided"), 
 SMALL_MEMORY = "32M"
 
 # The size of a terminal's name, the payee, and the reports on each cheque. The first makes the most
-# rows for the memory, and the last makes the longest.
+# rows for the memory, and the last makes the longest, since each void is given a note.
 ROW_SHAPES = [
     (2, "A", []),
     (6, PAYEE, []),
@@ -111,19 +112,25 @@ def print_cheques(name):
         verb, fate = REPORTS[index % len(REPORTS)]
         if verb:
             assert terminal.ask(f"{verb} {number}") == f"OK {number} {fate}"
+        if fate == "voided":
+            assert terminal.ask(f"NOTE {number} {NOTE}") == f"OK {number} noted"
         if index % 25 == 2:
             assert terminal.ask(f"SEEN {number}") == "OK"
         told.append((int(number), fate, name))
     return told
 
 
-def check_audit(told, payee=PAYEE):
+def check_audit(told, payee=PAYEE, unnoted=()):
+    """Each void has its own terminal's note, unless its number is in `unnoted`."""
     began = time.monotonic()
     auditor = Client("AUDITOR", "auditor")
     assert auditor.ask("AUDIT") == f"OK {len(told)}"
     for expected, row in zip(told, csv.DictReader(auditor.lines)):
         assert (int(row["number"]), row["fate"], row["issued_by"]) == expected, row
         assert (row["amount"], row["payee"]) == (AMOUNT, payee), row
+        number, fate, name = expected
+        has_note = fate == "voided" and number not in unnoted
+        assert (row["note"], row["noted_by"]) == ((NOTE, name) if has_note else ("", "")), row
     assert int(row["number"]) == told[-1][0], "the download was cut short"
     print(f"downloaded in {time.monotonic() - began:.1f} s")
 
@@ -183,8 +190,11 @@ def check_many_terminals():
     server.wait()
 
 
-def issue_until_full(name, payee, reports):
-    """Returns the number, fate and terminal of each cheque that it was given."""
+def issue_until_full(name, payee, reports, unnoted):
+    """Returns the number, fate and terminal of each cheque that it was given.
+
+    If there's no room for a void's note, it adds that number to `unnoted`.
+    """
     terminal = Client("TERMINAL", name)
     told = []
     for index in itertools.count():
@@ -200,12 +210,18 @@ def issue_until_full(name, payee, reports):
                 return told
             assert reply == f"OK {number} {fate}", reply
             told[-1] = (number, fate, name)
+            if fate == "voided":
+                reply = terminal.ask(f"NOTE {number} {NOTE}")
+                if reply == "ERR unavailable":
+                    unnoted.add(number)
+                    return told
+                assert reply == f"OK {number} noted", reply
 
 
-def check_audits_at_once(told, payee):
+def check_audits_at_once(told, payee, unnoted):
     with ThreadPoolExecutor(4) as pool:
         books = pool.submit(check_books, "open", TEN_YEARS)
-        list(pool.map(lambda _: check_audit(told, payee), range(3)))
+        list(pool.map(lambda _: check_audit(told, payee, unnoted), range(3)))
         books.result()
 
 
@@ -219,17 +235,18 @@ def check_full_memory(name_size, payee, reports):
     }
     server = start(is_new=True, **settings)
     Client("TERMINAL", names[0]).ask_all([f"CLOSE {month}" for month in TEN_YEARS])
+    unnoted = set()
     with ThreadPoolExecutor(len(names)) as pool:
-        each_told = pool.map(lambda name: issue_until_full(name, payee, reports), names)
+        each_told = pool.map(lambda name: issue_until_full(name, payee, reports, unnoted), names)
         told = sorted(itertools.chain(*each_told))
     print(f"{len(told)} cheques filled {SMALL_MEMORY}")
 
-    check_audits_at_once(told, payee)
+    check_audits_at_once(told, payee, unnoted)
     for stop_signal in [signal.SIGKILL, signal.SIGTERM]:
         server.send_signal(stop_signal)
         server.wait()
         server = start(**settings)
-        check_audits_at_once(told, payee)
+        check_audits_at_once(told, payee, unnoted)
 
     terminal = Client("TERMINAL", names[0])
     assert terminal.ask(f"SEEN {told[-1][0]}") == "OK"
