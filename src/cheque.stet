@@ -83,6 +83,11 @@ pub fn Cheque.as_of(self, period: Int) -> Cheque? {
   claim (result is none) == (period < @issued_in)
   claim if period >= @last_changed_in() { result == self }
 
+  // A note shows from its own period on.
+  claim if result is some(stood) {
+    stood.note == if @note is some(note) and note.period <= period { @note } else { none }
+  }
+
   if @issued_in > period { return none }
   var stood = self
   if @noted_in() > period { stood.note = none }
@@ -112,7 +117,10 @@ pub fn Cheque.last_changed_in(self) -> Size {
 pub fn Cheque.after(self, report: Report, stamp: Stamp, period: Size) -> Cheque {
   claim succeeds == accepts(self, report)
   claim if succeeds { shows(result, report) and keeps_trail(self, result) }
-  claim if succeeds { records(self, result, report, stamp) }
+  claim if succeeds {
+    records(self, result, report, stamp) and result.note == @note
+  }
+
   claim if fails Refusal(reason) { reason == Refusal.already_printed }
 
   // The change falls in this period, and shows in no earlier one.
@@ -141,6 +149,21 @@ pub fn Cheque.after(self, report: Report, stamp: Stamp, period: Size) -> Cheque 
 // that lost the reply can send it again.
 pub fn Cheque.with_note(self, note: Note) -> Cheque {
   proved require @last_changed_in() <= note.period
+
+  claim if @voided is none {
+    fails Refusal.not_voided
+  } else if @note is some(first) and first.text != note.text {
+    fails Refusal.already_noted
+  } else {
+    succeeds and records_note(self, result, note)
+  }
+
+  // The change falls in the note's period, and shows in no earlier one.
+  claim if succeeds {
+    every period in 0..note.period { result.as_of(period) == @as_of(period) }
+  }
+
+  claim if succeeds and result != self { result.last_changed_in() == note.period }
 
   if @voided is none { fail Refusal.not_voided }
   earlier = @note else return Cheque { ..self, note: Frozen.of(note) }
@@ -172,6 +195,11 @@ pub spec fn records(was: Cheque, now: Cheque, report: Report, stamp: Stamp) -> B
   }
 }
 
+// The first note goes on the record with its own terminal and time, and nothing else changes.
+pub spec fn records_note(was: Cheque, now: Cheque, note: Note) -> Bool {
+  now == Cheque { ..was, note: was.note else Frozen.of(note) }
+}
+
 // Nothing on a cheque's record is rewritten, and a void is final.
 pub spec fn keeps_trail(was: Cheque, now: Cheque) -> Bool {
   now.number == was.number
@@ -179,4 +207,5 @@ pub spec fn keeps_trail(was: Cheque, now: Cheque) -> Bool {
     and (now.issued == was.issued and now.issued_in == was.issued_in)
     and (was.printed is none or (now.printed == was.printed and now.printed_in == was.printed_in))
     and (was.voided is none or (now.voided == was.voided and now.voided_in == was.voided_in))
+    and (was.note is none or now.note == was.note)
 }

@@ -3,7 +3,8 @@ import bytes { Bytes }
 import time { YearMonth }
 import server/state_machine
 import ./cheque {
-  Cheque, Note, NoteText, Order, Reference, Report, Stamp, accepts, keeps_trail, records, shows,
+  Cheque, Note, NoteText, Order, Reference, Report, Stamp, accepts, keeps_trail, records,
+  records_note, shows,
 }
 import ./closes { Close, Closes, Layout }
 import ./paged_list { PagedList }
@@ -75,6 +76,15 @@ pub spec fn stood_alike(earlier: [Frozen<Cheque>], later: [Frozen<Cheque>], peri
     } else {
       cheque.as_of(period) is none
     }
+  }
+}
+
+// Both lists have the same orders, each with the same fate at the end of every period.
+pub spec fn fares_alike(earlier: [Frozen<Cheque>], later: [Frozen<Cheque>]) -> Bool {
+  earlier.size == later.size and every index, was in earlier {
+    later[index].order == was.order
+      and later[index].fate() == was.fate()
+      and every period: Int { later[index].fate_as_of(period) == was.fate_as_of(period) }
   }
 }
 
@@ -192,6 +202,27 @@ pub fn Register.settle(edit self, number: Int, report: Report, stamp: Stamp) -> 
 
 // Puts a note on a void, and returns it.
 pub fn Register.note(edit self, number: Int, text: NoteText, stamp: Stamp) -> Cheque {
+  spec place = number - (old @first_number)
+  claim match (old @cheques.items).get(place) {
+    none => fails Refusal.unknown_number
+    some(was) if was.voided is none => fails Refusal.not_voided
+    some(was) if was.note is some(first) and first.text != text => fails Refusal.already_noted
+    some(was) => succeeds
+      and records_note(was.value, result, Note { text, stamp, period: @closes.open_period() })
+  }
+
+  // A terminal is only told of a note that's on that number's record, with its own text.
+  claim if succeeds {
+    result.number == number and result.note?.text == text and @cheques.items[place].value == result
+  }
+
+  // Only that cheque changes, and none does if the note is refused.
+  claim every index, was in old @cheques.items { index == place or @cheques.items[index] == was }
+  claim if fails { identical(self, old self) }
+
+  // A note uses no number, and changes no cheque's fate or amount in any period.
+  claim fares_alike(old @cheques.items, @cheques.items)
+
   index = @index_of_number(number)
   cheque = @cheques.at(index).with_note(Note { text, stamp, period: @closes.open_period() })
   @cheques.set(index, Frozen.of(cheque))
@@ -297,6 +328,15 @@ pub fn through_snapshot(register: Register, given: FirstNumber) -> Register {
         and loaded.closes.list.items
           == register.closes.list.items[..min(row_count - 1, close_count)]
         and loaded.cheques.items == register.cheques.items[..max(row_count - 1 - close_count, 0)])
+
+    // A cheque's row comes after every close, and is the next one of the register's.
+    prove if row is :cheque(cheque) {
+      loaded.first_number == register.first_number
+        and loaded.closes.list.size == close_count
+        and loaded.cheques.size < register.cheques.size
+        and loaded.cheques.items == register.cheques.items[..loaded.cheques.size]
+        and cheque == register.cheques.items[loaded.cheques.size].value
+    }
 
     loaded.restore(row)
     spec row_count += 1

@@ -1,6 +1,6 @@
 // Adds up a period's statement.
 import ./cheque { Cheque, Fate }
-import ./register { Cheques, stood_alike }
+import ./register { Cheques, fares_alike, stood_alike }
 import ./statement { is_listed }
 
 pub type Line = brought_forward | issued | printed | voided | carried_forward | reversed
@@ -90,5 +90,25 @@ pub proof fn totals_stay_closed(
   if later.size > 0 {
     last = later.size - 1
     totals_stay_closed(earlier[..min(earlier.size, last)], later[..last], period, line, measure)
+  }
+}
+
+// The register claims that a note leaves the cheques faring alike. It may add a row to a statement,
+// but no line counts that row.
+pub proof fn notes_change_no_total(
+  earlier: [Frozen<Cheque>],
+  later: [Frozen<Cheque>],
+  period: Size,
+  line: Line,
+  measure: Measure,
+) {
+  require fares_alike(earlier, later)
+  decreases later.size
+
+  claim sum_of(earlier, period, line, measure) == sum_of(later, period, line, measure)
+
+  if later.size > 0 {
+    last = later.size - 1
+    notes_change_no_total(earlier[..last], later[..last], period, line, measure)
   }
 }
