@@ -11,23 +11,23 @@ A TCP server for clerks who print cheques on pre-numbered stock. It issues the n
 - `--first-number` is the number on the stock's first sheet, and has to be the same at every start.
 - Give `--new-register` at the first start only. Without it, a folder that's missing or has no register stops the start (exit code 2), and nothing is made. With it, a folder that has a register does, even one that's damaged or has no cheques yet.
 - `DATA_THERE=1` refuses a missing or empty folder even with `--new-register`.
-- Stop it with SIGTERM before an upgrade. After a crash or a kill, a new build refuses to start (exit code 2) until the old one has been started and stopped that way. A register from before `CLOSE` existed opens with everything in its open period. Back it up first, since that older build refuses (exit code 4) what this one saves.
-- The register is kept in memory, at about 700 bytes a cheque, however many statements list it. The limit is `STET_MEMORY`, or else the container's or the machine's, and should be at least `32M`. When that's nearly full, orders, reports and closes get `ERR unavailable` until you restart with more, and downloads still work.
+- Stop it with SIGTERM before an upgrade. After a crash or a kill, a new build refuses to start (exit code 2) until the old one has been started and stopped that way. A register from before `NOTE` existed opens with no notes, and one from before `CLOSE` with everything in its open period. Back it up first, since those older builds refuse (exit code 4) what this one saves.
+- The register is kept in memory, at about 700 bytes a cheque, however many statements list it, and up to about 350 more for a note. The limit is `STET_MEMORY`, or else the container's or the machine's, and should be at least `32M`. When that's nearly full, orders, reports, notes and closes get `ERR unavailable` until you restart with more, and downloads still work.
 
 ## Month end
 A *period* has all that the register took since the previous close, or since it began. The cut-off is the close itself, never the clock, so a cheque that's issued on 1 November before October is closed belongs to October.
 
 **A close can't be undone,** and nor can its name be changed. Months only go forward, so one that you skip can never be closed.
 
-1. From a terminal, send `STATEMENT open` to find what's pending, and report on each cheque whose fate you know. The rest don't stop a close, and are carried forward.
+1. From a terminal, send `STATEMENT open` to find what's pending, and report on each cheque whose fate you know. The rest don't stop a close, and are carried forward. Put a `NOTE` on each void that needs one, since a later note goes on a later statement.
 2. Check `TOTALS open`. Both give what a close at this moment would, so have the other desks pause if you want just those figures.
 3. Check the month's name against `MONTHS`, and send `CLOSE 2026-10`. The reply is `OK 2026-10 closed`. If it's lost, send the same line again, which changes nothing.
 4. The auditor downloads `STATEMENT 2026-10`, `TOTALS 2026-10` and `MONTHS`, and keeps them away from the server. That statement and those totals never change.
 5. Take a backup, as below.
 
-Orders, retries and reports work as before on cheques of any period. If an October cheque is cancelled in November, October's statement still has it as it was, and November's has the void.
+Orders, retries, reports and notes work as before on cheques of any period. If an October cheque is cancelled in November, October's statement still has it as it was, and November's has the void.
 
-A statement lists, once each and in order, every number that was issued in the period, had its record changed in it, or was pending at its end. Its columns are `AUDIT`'s as they stood at the close, and then `was`: the fate at the previous close, or empty if it was issued in this period. The totals count and add up its rows:
+A statement lists, once each and in order, every number that was issued in the period, had its record changed in it, or was pending at its end. Its columns are `AUDIT`'s as they stood at the close, and then `was`: the fate at the previous close, or empty if it was issued in this period. A month that was closed before `NOTE` existed keeps the statement that it had, without `note`, `noted_by` and `noted_at`, so find `was` by its heading. The totals count and add up its rows:
 
 | line | was | fate |
 |-|-|-|
@@ -45,10 +45,10 @@ What a terminal was told survives a crash, a power failure, a full disk and a fa
 - An older copy of the data folder.
 - A log whose end was lost or damaged after a crash or a kill. That looks like a write that the crash interrupted. The server may log that it removed some bytes, and may not.
 
-It then starts without the later commands. **Unless a terminal stops it, it will issue the lost numbers again, a cheque whose void was lost is no longer void, and a month whose close was lost is open again.**
+It then starts without the later commands. **Unless a terminal stops it, it will issue the lost numbers again, a cheque whose void was lost is no longer void, a lost note can be replaced by another, and a month whose close was lost is open again.**
 
-So after each sign-in, a terminal should send `SEEN` with the highest number that it has been given. If the register hasn't reached that number, the server logs the terminal's name, that number and its own next one, and halts. Until it's restarted, every well-formed order, report, close and `SEEN` from any terminal gets `ERR register_behind`, and changes nothing. Connections stay open, and signing in and the downloads still work. `SEEN` has limits:
-- It can't notice a lost report, since the register still has that cheque's number.
+So after each sign-in, a terminal should send `SEEN` with the highest number that it has been given. If the register hasn't reached that number, the server logs the terminal's name, that number and its own next one, and halts. Until it's restarted, every well-formed order, report, note, close and `SEEN` from any terminal gets `ERR register_behind`, and changes nothing. Connections stay open, and signing in and the downloads still work. `SEEN` has limits:
+- It can't notice a lost report or note, since the register still has that cheque's number.
 - **It can't notice a lost close, and one that's made again may give a different statement.**
 - It can't notice a number that was issued again before any terminal spoke up, such as when a desk with a lower number signs in first and sends an order.
 - A restart ends the halt, whether or not anything was mended.
@@ -57,12 +57,12 @@ So after each sign-in, a terminal should send `SEEN` with the highest number tha
 To back up, stop the server with SIGTERM and copy the whole folder. Keep the auditor's downloads somewhere else. After a restore or an `ERR register_behind`, or whenever the disk is in doubt, do this before any clerk carries on:
 1. Stop the server, and set aside any folder that you're replacing. Start the server with `--listen` on an address that the terminals don't use.
 2. Send `AUDIT` and `MONTHS`. Find the highest number that was ever handed out, from the stock, the terminals, the latest download and any `SEEN` in the log. A terminal may hold a number whose sheet is still blank. Don't send `SEEN` yet, since a halt would refuse the repairs until you restart.
-   Compare the months with the auditor's latest downloads and the clerks' own records. If a close is missing, do steps 3 to 5 for one period at a time, oldest first and the open one last, with just that period's numbers and reports.
+   Compare the months with the auditor's latest downloads and the clerks' own records. If a close is missing, do steps 3 to 5 for one period at a time, oldest first and the open one last, with just that period's numbers, reports and notes.
 3. Issue each missing number up to that one, in order, and check the number in each reply. If you have its `ISSUE` line, send that with the same terminal's token, so that a late retry gets the same number. If you rebuild the line from a download, take off each `'` that the download added. If you have neither, send one such as `ISSUE lost-1003 0.00 Lost in a restore`, cancel it, stop any cheque with that number, and make sure that no terminal is still retrying its request.
-4. Send each lost `PRINTED`, `SPOILED` and `CANCEL` again, in the order they were made, including those for numbers that the register still had. A `PRINTED` that got `ERR already_voided` gets it again, and is recorded.
+4. Send each lost `PRINTED`, `SPOILED`, `CANCEL` and `NOTE` again, in the order they were made, including those for numbers that the register still had. A `PRINTED` that got `ERR already_voided` gets it again, and is recorded. If you copy a note from a download, take off any `'` that the download added.
 5. If the period's close was lost, send its `CLOSE` again before you repair anything later. This can't be undone either, so first compare `STATEMENT open` and `TOTALS open` with the auditor's copies of that month.
 6. Send `SEEN` with each terminal's highest number. Each has to get `OK`. If one doesn't, restart and go back to step 2.
-7. Check a new download against the paper, and restart on the usual address. Tell the auditor, since these steps are on the trail with the time of the repair. A month that was closed again has those times in its statement, and may have other terminals or rows, so the auditor should keep the copy that was signed off beside the new one.
+7. Check a new download against the paper, and restart on the usual address. Tell the auditor, since these steps are on the trail with the time of the repair. A month that was closed again has those times in its statement, and may have other terminals, rows or columns, so the auditor should keep the copy that was signed off beside the new one.
 
 ## The protocol
 A request is one line of UTF-8, and the reply is `OK …` or `ERR reason`. Here `>` marks what the terminal sends.
@@ -77,6 +77,8 @@ A request is one line of UTF-8, and the reply is `OK …` or `ERR reason`. Here 
     OK 1002 Three thousand dollars and zero cents
     > PRINTED 1002
     OK 1002 printed
+    > NOTE 1001 Jammed in the printer, replaced by 1002
+    OK 1001 noted
 
 | Request | What it does | Its refusals |
 |-|-|-|
@@ -85,8 +87,9 @@ A request is one line of UTF-8, and the reply is `OK …` or `ERR reason`. Here 
 | `PRINTED number` | Confirms a pending cheque. For a void, it records the printing and is refused, so don't mail that sheet | `unknown_number`, `already_voided` |
 | `SPOILED number` | Voids a pending cheque | `unknown_number`, `already_printed` |
 | `CANCEL number` | Voids a pending or printed cheque | `unknown_number` |
+| `NOTE number text` | Says why a cheque was voided. **A note can't be corrected** | `unknown_number`, `bad_note`, `not_voided`, `already_noted` |
 | `SEEN number` | Answers `OK` if the register has that number, whatever its fate, and halts the register if it's above the last | `unknown_number`, `register_behind` |
-| `AUDIT` | Sends `OK count`, a CSV header, and that many rows: every number with its fate, and who did what when | |
+| `AUDIT` | Sends `OK count`, a CSV header, and that many rows: every number with its fate, and who did what when. The last three columns are `note`, `noted_by` and `noted_at` | |
 | `CLOSE month` | Ends the open period, names it and begins the next | `bad_month`, `wrong_month` |
 | `STATEMENT month`, `STATEMENT open` | Sends that period's statement, in the same way as `AUDIT` | `bad_month`, `unknown_month` |
 | `TOTALS month`, `TOTALS open` | Sends its six totals, as `line,count,amount` | `bad_month`, `unknown_month` |
@@ -94,8 +97,9 @@ A request is one line of UTF-8, and the reply is `OK …` or `ERR reason`. Here 
 
 - An amount is from `0.00` to `999999999.99`, always with both places. A payee has up to 200 bytes.
 - A reference is up to 64 ASCII characters with no space, and the terminal makes up a new one for each cheque. If a reply is lost, send the same line again. It gets the same number while that's pending, and never a second one. The three reports are safe to repeat too.
+- A note has a payee's limits, and any terminal may send it. A void takes one note, which can't be changed or removed, so check the number and the text first. The same text again gets the same `OK`, and any other gets `ERR already_noted`.
 - A month is `YYYY-MM`. To be closed, it has to be after the last one closed, and not after the server's current month in UTC. Repeating any closed month gets the same `OK`.
-- While the register is halted, orders, reports and closes get `ERR register_behind` too.
+- While the register is halted, orders, reports, notes and closes get `ERR register_behind` too.
 - An auditor can only ask for the four downloads, and gets `ERR forbidden` for the rest.
 - Any other line gets `ERR bad_request`. `ERR unavailable` means that the request may or may not have been saved, so send it again later. The connection closes after either, and after a failed sign-in.
 
@@ -107,24 +111,28 @@ A request is one line of UTF-8, and the reply is `OK …` or `ERR reason`. Here 
 - A report is taken exactly when the number was issued, unless it would spoil a good printed cheque. It changes that cheque alone, and one that isn't taken changes nothing.
 - The first printing that's reported is recorded even for a void, which keeps its own reason, terminal and time.
 - The first report of each kind is recorded with its own reason, terminal and time. Voiding a cheque never marks it as printed.
+- A note is taken exactly when the cheque is void and has no note with another text. The first is recorded with its own text, terminal and time, and no command removes or rewrites it.
+- A note changes nothing else on that cheque or any other, and uses no number. One that's refused changes nothing.
 - A snapshot's rows load as the same register, with its closes. Turning them into bytes and back is only tested.
 
 **Closes and the books** (src/closes.stet, src/register.stet, src/statement.stet, src/totals.stet, src/sheet.stet)
 - A new month is closed exactly when it's after every earlier close, and not after the month of the request's time. A repeated or refused close changes nothing, and no command undoes or rewrites one.
 - No command changes which numbers a closed month's statement lists, what its rows say or its totals. That the CSV is then the same to the byte is only tested.
-- A statement lists just the numbers that were issued or changed in its period, or were pending at its end. Each number is new in exactly one, and its latest row, the open period's included, has its whole record.
+- A statement lists just the numbers that were issued or changed in its period, or were pending at its end. Each number is new in exactly one, and its latest row, the open period's included, is of its whole record.
+- A note shows from the period in which it was taken, and changes no period's totals.
+- A month keeps the columns that it was closed with, and every new close has those for notes. That an older build's closes are read as having none is only tested.
 - In count and amount, brought forward plus issued equals printed plus voided plus carried forward, which the next period brings forward. Each line is an exact sum over the statement. That it takes the rows which the table above gives it is only tested, against a second version.
 
 **Requests** (src/protocol.stet, src/talk.stet, src/engine.stet)
-- The register is given just what the line says: its reference, its payee and its amount to the cent, its number and report, or its month. Nothing else sends it a command.
+- The register is given just what the line says: its reference, its payee and its amount to the cent, its number and its report or note, or its month. Nothing else sends it a command.
 - An amount above 999,999,999.99 is refused before it reaches the register, and no other is called too large.
-- A well-formed request is always read, unless its payee can't be seen. Which payees and references are allowed is only tested.
-- Once the register takes an order or a report, the reply gives the number of the cheque that it answered with, and that cheque's words or fate. But `PRINTED` for a void always gets `ERR already_voided`, once it's saved. A close is only confirmed once the register has taken it. What's sent for any other refusal is only tested.
+- A well-formed request is always read, unless its payee or its note can't be seen. Which payees, notes and references are allowed is only tested.
+- Once the register takes an order or a report, the reply gives the number of the cheque that it answered with, and that cheque's words or fate. But `PRINTED` for a void always gets `ERR already_voided`, once it's saved. A note or a close is only confirmed once the register has taken it. What's sent for any other refusal is only tested.
 
 **`SEEN` and halts** (src/engine.stet, src/halt.stet)
 - `SEEN` never sends the register a command. It only gets `OK` for a number that the register has, and not if it finds a halt.
 - Once a terminal's `SEEN` has read the register, a number above the last one issued begins a halt, however large it is. Nothing else does.
-- The halt has begun before a `SEEN` is refused as behind, and nothing ends it. Each order, report and close looks for a halt first, and if it finds one, it isn't run.
+- The halt has begun before a `SEEN` is refused as behind, and nothing ends it. Each order, report, note and close looks for a halt first, and if it finds one, it isn't run.
 
 **The words** (src/words.stet)
 - For every amount from zero to the maximum, the text reads back as exactly that amount, with "dollars" and "cents" and no word out of place.
@@ -132,8 +140,8 @@ A request is one line of UTF-8, and the reply is `OK …` or `ERR reason`. Here 
 - The proof's reader ignores capitals and hyphens, and uses the code's own table of words. So those, and each word's spelling and value, are only tested, against a second version.
 
 **The downloads** (src/audit.stet, src/sheet.stet)
-- An `AUDIT` that finishes is the count, a header, and then every number once, in order. Read as CSV, each row has its own cheque's fate, amount, payee and reference, and who did what when.
-- So is a statement, with just the numbers that it lists, each as it stood at the end of the period that was asked for, and with its fate at the close before. The totals are that period's.
+- An `AUDIT` that finishes is the count, a header, and then every number once, in order. Read as CSV, each row has its own cheque's fate, amount, payee, reference and note, and who did what when.
+- So is a statement, with just the numbers that it lists, each as it stood at the end of the period that was asked for, and with its fate at the close before. A month that was closed before `NOTE` existed has no cells for a note. The totals are that period's.
 - `MONTHS` has each close once, in order, with its terminal, its time and just the numbers that were issued in its period.
 - That's once each `'` that was added for a spreadsheet is taken off. Where those marks go, the headings and the format of a time are only tested.
 
@@ -148,18 +156,19 @@ A request is one line of UTF-8, and the reply is `OK …` or `ERR reason`. Here 
 
 ## What's only tested
 - That the library is started with these rules, that each list of tokens goes to its own role, and that a signed-in terminal isn't turned away.
-- That terminals which act at once get replies that fit some order of their requests, closes and statements included.
+- That terminals which act at once get replies that fit some order of their requests, notes, closes and statements included.
 - That an order can't get ahead of a `SEEN` that's being answered, that a `SEEN` isn't refused without cause, what a halt logs, and that a halt lasts until a restart and no longer.
 - That what a terminal was told survives a crash, a power failure, a full disk or a failed write, within the limits under "Backups".
-- That damaged or missing data stops a start where that section says so, and that its steps bring back lost numbers, voids and closes.
+- That damaged or missing data stops a start where that section says so, and that its steps bring back lost numbers, voids, notes and closes.
 - That a register from before `CLOSE` existed opens, with everything in its open period.
-- That the time of a cheque or a close is the time of its request.
+- That a register from before `NOTE` existed opens with no notes, and gives its closed months' statements as it did, to the byte.
+- That the time of a cheque, a note or a close is the time of its request.
 - That a terminal's name can't be listed twice.
 - Reading the sign-in line, comparing tokens, and that no token reaches the log, the disk or a download.
 - That a register which fills the memory can still be downloaded, and loads again after a restart.
-- Size: 500,000 cheques with the longest payees and references took 350 MB, and about a second each to load and to download. `TOTALS` took 0.15 s, during which other requests wait. 100,000 short cheques with ten years of closes took 39 MB.
+- Size: 500,000 cheques with the longest payees and references took 350 MB, or 520 MB with the longest note on each, and about a second each to load and to download. `TOTALS` took 0.15 s, during which other requests wait. 100,000 short cheques with ten years of closes took 39 MB.
 
 ## What's checked as it runs
 - A snapshot's cheques have to be in sequence, with one for each request, and their periods have to fit its closes, whose months have to be in order.
-- Each amount, payee and reference that's read from disk has to be within its limits.
+- Each amount, payee, reference and note that's read from disk has to be within its limits, and only a void may have a note.
 - `--first-number` has to be the register's own.

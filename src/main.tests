@@ -1695,3 +1695,23 @@ test "a note that the disk has no room for isn't taken" {
     expect send("bob", "NOTE 1001 Torn") == "OK 1001 noted"
   })
 }
+
+test "SEEN misses a lost note, and README.md's steps put it back" {
+  with_server(() => {
+    send_all("ann", ["ISSUE a 5.00 Acme", "SPOILED 1001"])
+    send_sigterm()
+    backup = copy_data()
+    restart()
+    send_all("bob", ["NOTE 1001 =Jam"])
+    noted = download_rows()[0]
+    send_sigterm()
+    put_back(backup)
+    restart()
+    expect send("bob", "SEEN 1001") == "OK" and download_rows()[0][12] == ""
+
+    // The trail has the time of the repair.
+    send_all("bob", ["NOTE 1001 {noted[12].trim_prefix("'")}"])
+    expect download_rows()[0][..14] == noted[..14]
+    expect send("bob", "NOTE 1001 =Jam") == "OK 1001 noted"
+  })
+}
