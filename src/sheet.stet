@@ -186,7 +186,7 @@ pub spec fn Sheet.is_row(self, cells: [Text], index: Int) -> Bool {
     :months => is_month_row(cells, @listing, index)
     :totals(_) => Line.all.get(index) is some(line) and is_total_row(cells, @listing, @period, line)
     :statement(_) => @listing.cheques.items.get(index) is some(cheque)
-      and is_statement_row(cells, cheque.value, @period, @layout())
+      and is_statement_row(cells, cheque.value, @period, @listing.closes.layout_of(@period))
   }
 }
 
