@@ -105,34 +105,38 @@ A request is one line of UTF-8, and the reply is `OK …` or `ERR reason`. Here 
 
 ## What's proved
 **The register** (src/register.stet, src/cheque.stet)
-- The numbers run on from the first, with no gap and no repeat. A new order always gets the next one, and a repeated reference uses none.
+- The numbers run on from the first, with no gap and no repeat. A new order always gets the next one. An order with a reference that the same terminal has used before never uses a number.
 - A retry of a pending order gets the same cheque. An order is never answered with a number that's void, printed or another terminal's.
 - No command drops a cheque or rewrites its record, and a void stays void.
-- A report is taken exactly when the number was issued, unless it would spoil a good printed cheque. It changes that cheque alone, and one that isn't taken changes nothing.
-- The first printing that's reported is recorded even for a void, which keeps its own reason, terminal and time.
-- The first report of each kind is recorded with its own reason, terminal and time. Voiding a cheque never marks it as printed.
+- A report (`PRINTED`, `SPOILED` or `CANCEL`) is taken exactly when the number was issued, unless it would spoil a good printed cheque. It changes no other cheque, and one that isn't taken changes nothing.
+- A cheque's first `PRINTED` is recorded with its terminal and time, even if the cheque is void.
+- The report that voids a cheque is recorded with its reason, terminal and time, and no later report replaces those. Voiding a cheque never marks it as printed.
 - A note is taken exactly when the cheque is void and has no note with another text. The first is recorded with its own text, terminal and time, and no command removes or rewrites it.
 - A note changes nothing else on that cheque or any other, and uses no number. One that's refused changes nothing.
 - A snapshot's rows load as the same register, with its closes. Turning them into bytes and back is only tested.
 
 **Closes and the books** (src/closes.stet, src/register.stet, src/statement.stet, src/totals.stet, src/sheet.stet)
-- A new month is closed exactly when it's after every earlier close, and not after the month of the request's time. A repeated or refused close changes nothing, and no command undoes or rewrites one.
+- `CLOSE` takes a new month exactly when it's after every closed month, and isn't in the future. That no other request closes a month is only tested.
+- A repeated or refused close changes nothing, and no command undoes or rewrites a close.
 - No command changes which numbers a closed month's statement lists, what its rows say or its totals. That the CSV is then the same to the byte is only tested.
-- A statement lists just the numbers that were issued or changed in its period, or were pending at its end. Each number is new in exactly one, and its latest row, the open period's included, is of its whole record.
+- A statement lists just the numbers that were issued or changed in its period, or were pending at its end. Each number has an empty `was` in exactly one statement. The last statement to list it, counting the open one, shows every change that it has had.
 - A note shows from the period in which it was taken, and changes no period's totals.
 - A month keeps the columns that it was closed with, and every new close has those for notes. That an older build's closes are read as having none is only tested.
-- In count and amount, brought forward plus issued equals printed plus voided plus carried forward, which the next period brings forward. Each line is an exact sum over the statement. That it takes the rows which the table above gives it is only tested, against a second version.
+- In count and amount, brought forward plus issued equals printed plus voided plus carried forward, which the next period brings forward. Each total is an exact sum of rows of the statement. That those are the rows in the table under "Month end" is only tested.
 
 **Requests** (src/protocol.stet, src/talk.stet, src/engine.stet)
 - The register is given just what the line says: its reference, its payee and its amount to the cent, its number and its report or note, or its month. Nothing else sends it a command.
 - An amount above 999,999,999.99 is refused before it reaches the register, and no other is called too large.
-- A well-formed request is always read, unless its payee or its note can't be seen. Which payees, notes and references are allowed is only tested.
-- Once the register takes an order or a report, the reply gives the number of the cheque that it answered with, and that cheque's words or fate. But `PRINTED` for a void always gets `ERR already_voided`, once it's saved. A note or a close is only confirmed once the register has taken it. What's sent for any other refusal is only tested.
+- A well-formed request is never refused as malformed, unless its payee or its note has no visible letter or digit. Which payees, notes and references are allowed, and how long a line may be, are only tested.
+- Once the register takes an order or a report, the reply gives the number of the cheque that it answered with, and that cheque's words or fate. But `PRINTED` for a void always gets `ERR already_voided`, once it's saved.
+- Once the register takes a note or a close, the reply confirms that number or month.
+- That a request which is refused, or can't be saved, gets its `ERR` and never an `OK` is only tested.
 
 **`SEEN` and halts** (src/engine.stet, src/halt.stet)
-- `SEEN` never sends the register a command. It only gets `OK` for a number that the register has, and not if it finds a halt.
-- Once a terminal's `SEEN` has read the register, a number above the last one issued begins a halt, however large it is. Nothing else does.
-- The halt has begun before a `SEEN` is refused as behind, and nothing ends it. Each order, report, note and close looks for a halt first, and if it finds one, it isn't run.
+- `SEEN` never sends the register a command. It's only accepted for a number that the register has, and not if it finds a halt.
+- A terminal's `SEEN` of any number above the last one issued begins a halt, provided that the register can be read. Nothing else begins one.
+- The halt has begun by the time that the terminal is told. An order, a report, a note or a close that finds a halt isn't run.
+- That one halt stops every terminal, and lasts until a restart and no longer, is only tested.
 
 **The words** (src/words.stet)
 - For every amount from zero to the maximum, the text reads back as exactly that amount, with "dollars" and "cents" and no word out of place.
@@ -141,12 +145,14 @@ A request is one line of UTF-8, and the reply is `OK …` or `ERR reason`. Here 
 
 **The downloads** (src/audit.stet, src/sheet.stet)
 - An `AUDIT` that finishes is the count, a header, and then every number once, in order. Read as CSV, each row has its own cheque's fate, amount, payee, reference and note, and who did what when.
-- So is a statement, with just the numbers that it lists, each as it stood at the end of the period that was asked for, and with its fate at the close before. A month that was closed before `NOTE` existed has no cells for a note. The totals are that period's.
+- A statement has the same form, with just its own numbers. Each row shows the cheque as it stood at the end of the period that was asked for, and its fate at the close before. A month that was closed before `NOTE` existed has no cells for a note.
+- `TOTALS` gives the totals of the period that was asked for.
 - `MONTHS` has each close once, in order, with its terminal, its time and just the numbers that were issued in its period.
-- That's once each `'` that was added for a spreadsheet is taken off. Where those marks go, the headings and the format of a time are only tested.
+- In all of these, a cell has its exact text once any `'` that was added for a spreadsheet is taken off. Which cells get a `'`, the headings and the format of a time are only tested.
 
 **Starting** (src/main.stet, src/data_folder.stet)
-- Without `--new-register`, the folder is only opened if a register was found there. With it, only if none was. Finding one is only tested, and nothing stops the folder from being changed in between.
+- Without `--new-register`, the folder is only opened if a register was found there. With it, only if none was. Nothing stops the folder from being changed after that check.
+- Finding a register is only tested, and misses one that has lost either of its two files (see REVIEWS.md).
 
 **Signing in** (src/sign_in.stet, src/talk.stet)
 - A caller reaches the register only after the library has accepted its token for that role. Until then, the connection's handler sends it nothing but one of three fixed `ERR` lines.
@@ -157,7 +163,7 @@ A request is one line of UTF-8, and the reply is `OK …` or `ERR reason`. Here 
 ## What's only tested
 - That the library is started with these rules, that each list of tokens goes to its own role, and that a signed-in terminal isn't turned away.
 - That terminals which act at once get replies that fit some order of their requests, notes, closes and statements included.
-- That an order can't get ahead of a `SEEN` that's being answered, that a `SEEN` isn't refused without cause, what a halt logs, and that a halt lasts until a restart and no longer.
+- That an order can't get ahead of a `SEEN` that's being answered, that a `SEEN` isn't refused without cause, and what a halt logs.
 - That what a terminal was told survives a crash, a power failure, a full disk or a failed write, within the limits under "Backups".
 - That damaged or missing data stops a start where that section says so, and that its steps bring back lost numbers, voids, notes and closes.
 - That a register from before `CLOSE` existed opens, with everything in its open period.
