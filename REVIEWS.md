@@ -33,3 +33,29 @@ All of it was on the built server.
 - Each data file removed, emptied, zeroed, cut short and changed along its length, after kills and clean stops. A folder reached through a link, a second server on it, and a file that couldn't grow.
 - Memory filled with cheques or notes at limits from `32M` to `128M`, and then downloaded and restarted.
 - A million of the longest cheques with 120 closes. A download took under 3 s and a start 2 s, and a download that stalled during cancels and a close still showed one moment.
+
+## 2027-01-07, of 39d3763
+One small bug, which lost no data. The code is the same as in the review above, so its two bugs are still open. This one looked where that one didn't.
+
+### Bug
+**A download is cut off, and the server goes far over its memory limit, if an order is undone meanwhile for lack of memory or disk.**
+- *Input.* Begin a register with `STET_MEMORY=64M`. From 40 terminals, issue 131,072 cheques such as `ISSUE r000123 1.00 Acme Paper Ltd`, all of which get `OK`. The auditor sends `AUDIT`, and while its rows are arriving, a terminal sends one more order.
+- *The right answer.* The order gets `ERR unavailable`, the auditor gets all 131,072 rows, and the server stays within 64 MB. README.md says that when memory is nearly full, "downloads still work". With no download under way, the same order left the peak at 56 MB.
+- *What it did.* The order got `ERR unavailable`, and the auditor's connection was reset, in all six runs. That was after about 40,000 rows for a reader at full speed, and 4,000 for one that read 20,000 rows a second. The log said "task stopped: Memory". The process peaked at 67 MB with the fast reader and 92 MB with the slow one.
+- *A full disk does the same,* with memory well short of full. With `128M` and 130,000 cheques of the longest payee, the process used 93 MB and still took orders. Writes were made to fail with `ENOSPC` during an `AUDIT`, and one order was sent. The download was reset, and the peak was 152 MB with a slow reader and 160 MB with a stalled one. At `64M`, it happened with 56,000 such cheques and not with 40,000.
+- A second `AUDIT` worked each time. README.md lets the limit be a container's, and one that enforces it would presumably kill the server. That wasn't tried.
+
+### For the owner to decide
+- **Should a `SEEN` that can't be answered still hold up orders?** README.md names the gap, as "provided that the register can be read". The register ended at 1002, and the disk's syncs were failing. bob's order and ann's `SEEN 1003` both got `ERR unavailable`, and nothing halted. When the disk came back, bob's retry was given 1003, and ann's retry then got `OK`. The log never had her number. A full disk or a failed write didn't do this: `SEEN` halted as it should.
+- **Should a start be refused when the register is larger than the memory limit?** One that needs 50 MB was started with `48M`, `40M` and `32M`. Each logged both sizes and said "listening on", and then left a sign-in unanswered for the whole minute that it was given. Nothing was lost.
+- **Will the auditor open the downloads straight in Excel?** They have no byte-order mark, and amounts are bare. `stet doc csv.Writer.for_people` says that Excel then shows a payee such as `Müller` wrongly, and shows and saves `123456789.12` as `123456789.1`. The bytes are right, and no spreadsheet was at hand.
+
+### What was tried, and held
+All of it was on the built server.
+- 520 runs with a kill, an I/O error or a full disk at each write, sync and truncation in turn. They covered a first start, a start after a kill or a clean stop, orders, a void, a note and the shutdown. Each folder then started, with all that a terminal had been told, and with its closed month the same to the byte.
+- A start on a full disk, and a halt through a full or failing one.
+- Going back to the builds before `NOTE` and before `CLOSE`, also with `DATA_NEW_RULES=1`. They refused, and left the register whole.
+- Three first starts at once on one folder, 60 times. A second register on the same port, one inside another's folder, linked data files, one stale file of the two, and wrong or odd first numbers.
+- 26,657 payees made of quotes, signs, separators, digits and a letter. No two came out as the same cell.
+- Payees that look like requests, HTTP or a CSV header, a download sent back as requests, an order after a bad line, and a line cut short or left unfinished for 30 s. Fifteen odd token lists.
+- Orders during floods of `AUDIT`, `STATEMENT`, `TOTALS` and `SEEN` on 500,000 cheques. None waited half a second. A shutdown during a download, and 24,324 closes through a kill.
