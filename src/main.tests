@@ -809,6 +809,50 @@ test "an order that arrives while a SEEN waits for the disk doesn't get ahead of
   })
 }
 
+// The register ends at 1002, and can't be read, since bob's report is waiting for the disk.
+fn fail_syncs_after_two_orders() {
+  send_all("bob", ["ISSUE a 1.00 A", "ISSUE b 1.00 B"])
+  set_disk_fault(:error)
+  expect send("bob", "PRINTED 1001") == "ERR unavailable"
+}
+
+fn mend_disk() {
+  set_disk_fault(:ok)
+  wait(1m)
+  reconnect_all()
+}
+
+test "a SEEN that can't be answered still halts the register, until it's restarted" {
+  with_server(() => {
+    since = checkpoint()
+    fail_syncs_after_two_orders()
+    expect send("ann", "SEEN 1003") == "ERR unavailable"
+
+    mend_disk()
+    expect send("bob", "ISSUE c 9.00 Zed") == "ERR register_behind"
+    expect since.was_logged("terminal ann has seen 1003, and the next number is 1003")
+    expect audit().size == 2
+
+    restart()
+    expect send("bob", "ISSUE c 9.00 Zed") == "OK 1003 Nine dollars and zero cents"
+  })
+}
+
+test "one that the register has, or an auditor's, holds nothing up" {
+  with_server(() => {
+    (name, number, reply) = each(
+      ("ann", 1002, "ERR unavailable"),
+      ("ann", 1000, "ERR unavailable"),
+      ("auditor", 1003, "ERR forbidden"),
+    )
+    fail_syncs_after_two_orders()
+    expect send(name, "SEEN {number}") == reply
+
+    mend_disk()
+    expect send("bob", "ISSUE c 9.00 Zed") == "OK 1003 Nine dollars and zero cents"
+  })
+}
+
 // ## Beginning a register
 
 // Starts the stopped server with these settings, and returns its exit code if it doesn't serve.
