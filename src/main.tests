@@ -853,6 +853,110 @@ test "one that the register has, or an auditor's, holds nothing up" {
   })
 }
 
+type DiskState = working | failing | full
+
+type Change = order | report | note | close
+
+// `seen` is of the number that's this far past any which the register could have.
+type BadDay = disk(DiskState) | change(Clerk, Change) | seen(Clerk, Lead?) | crash
+
+type Lead = Int where 0 <= it <= 2
+
+type BadDays = List<BadDay> where it.size <= 8
+
+// Sends one request on a new connection, and hangs up.
+fn call_once(clerk: Clerk, request: Str) -> Text {
+  expect send("visit", "TERMINAL {token(clerk.name)}") == "OK"
+  reply = send("visit", request)
+  close("visit")
+  reply
+}
+
+test "whatever the disk does, a SEEN above the last stops all later changes, and no other does" (
+  events: BadDays,
+) {
+  with_server(() => {
+    send_all("ann", ["ISSUE a 1.00 Acme", "SPOILED 1001"])
+    set_disk_fault(:error)
+    expect send("bob", "CANCEL 1001") == "ERR unavailable"
+
+    var since = checkpoint(), disk = DiskState.failing, unissued = 1002
+    var warnings = List<Text>(), stopped_orders = List<Text>()
+    for index, event in events + [:disk(:working), :change(:bob, :order)] {
+      match event {
+        :disk(state) => {
+          disk = state
+          match state {
+            :working => set_disk_fault(:ok)
+            :failing => set_disk_fault(:error, optional: true)
+            :full => set_disk_fault(:full, optional: true)
+          }
+
+          wait(10s)
+        }
+        :seen(clerk, lead) => {
+          number = lead.map(past => unissued + past) else 1001
+          if lead is not none { warnings.push("terminal {clerk.name} has seen {number},") }
+          reply = call_once(clerk, "SEEN {number}")
+          if disk is not :working and reply == "ERR unavailable" { continue }
+          expect reply == if warnings.is_empty() { "OK" } else { "ERR register_behind" }
+        }
+        :change(clerk, change) => {
+          reply = call_once(clerk, match change {
+            :order => "ISSUE r{index} 1.00 Acme"
+            :report => "CANCEL 1001"
+            :note => "NOTE 1001 Jam"
+            :close => "CLOSE 2026-12"
+          })
+
+          if change is :order {
+            if warnings.is_empty() { unissued += 1 } else { stopped_orders.push("r{index}") }
+          }
+
+          if disk is not :working and reply == "ERR unavailable" { continue }
+          expect if warnings.is_empty() {
+            reply.starts_with("OK ")
+          } else {
+            reply == "ERR register_behind" and warnings.all(line => since.was_logged(line))
+          }
+        }
+        :crash => {
+          kill()
+          set_disk_fault(:ok)
+          start([])
+          (since, disk, warnings) = (checkpoint(), :working, [])
+        }
+      }
+    }
+
+    // An order that got ERR unavailable may have been saved, unless it should have been stopped.
+    reconnect_all()
+    expect not download_rows().any(row => stopped_orders.has(row[4]))
+  })
+}
+
+test "orders that are waiting behind a SEEN don't take its number, whenever the disk comes back" {
+  with_server(() => {
+    fail_syncs_after_two_orders()
+    reconnect_all()
+    mended_after = 100ms * each(0..6)
+    requests = [("ann", "SEEN 1003"), ("bob", "ISSUE c 9.00 Zed"), ("cyd", "ISSUE c 9.00 Zed")]
+    _ = tasks.all(
+      () => tasks.map_index(requests.size, index => {
+        wait(150ms * index)
+        send(requests[index].0, requests[index].1)
+      }),
+      () => {
+        wait(mended_after)
+        set_disk_fault(:ok)
+      },
+    )
+
+    mend_disk()
+    expect send("cyd", "ISSUE c 9.00 Zed") == "ERR register_behind" and audit().size == 2
+  })
+}
+
 // ## Beginning a register
 
 // Starts the stopped server with these settings, and returns its exit code if it doesn't serve.
