@@ -47,11 +47,17 @@ What a terminal was told survives a crash, a power failure, a full disk and a fa
 
 It then starts without the later commands. **Unless a terminal stops it, it will issue the lost numbers again, a cheque whose void was lost is no longer void, a lost note can be replaced by another, and a month whose close was lost is open again.**
 
-So after each sign-in, a terminal should send `SEEN` with the highest number that it has been given. If the register hasn't reached that number, the server logs the terminal's name, that number and its own next one, and halts. Until it's restarted, every well-formed order, report, note, close and `SEEN` from any terminal gets `ERR register_behind`, and changes nothing. Connections stay open, and signing in and the downloads still work. `SEEN` has limits:
+So after each sign-in, a terminal should send `SEEN` with the highest number that it has been given. If the register hasn't reached that number, the server logs the terminal's name, that number and its own next one, and halts. Until it's restarted, every well-formed order, report, note, close and `SEEN` from any terminal gets `ERR register_behind`, and changes nothing. Connections stay open, and signing in and the downloads still work.
+
+A `SEEN` that gets `ERR unavailable`, as it may while the disk is failing, still counts and needn't be repeated. Its number is checked before any later request changes the register. One that's above the last is then logged and halts it, and any other holds nothing up.
+
+`SEEN` has limits:
 - It can't notice a lost report or note, since the register still has that cheque's number.
 - **It can't notice a lost close, and one that's made again may give a different statement.**
 - It can't notice a number that was issued again before any terminal spoke up, such as when a desk with a lower number signs in first and sends an order.
-- A restart ends the halt, whether or not anything was mended.
+- **An order that was sent before the `SEEN` may still take its number,** even one that got `ERR unavailable`, since that may yet be saved. The `SEEN` then finds nothing wrong.
+- It counts from when the server reads it, so send it straight after the sign-in. It waits behind an earlier request on its connection, and is never read if that one closes the connection.
+- A restart ends the halt, whether or not anything was mended, and forgets a `SEEN` that hasn't been checked.
 - The server takes a terminal's word. A mistyped number, or one from another register, halts it too.
 
 To back up, stop the server with SIGTERM and copy the whole folder. Keep the auditor's downloads somewhere else. After a restore or an `ERR register_behind`, or whenever the disk is in doubt, do this before any clerk carries on:
@@ -134,9 +140,9 @@ A request is one line of UTF-8, and the reply is `OK …` or `ERR reason`. Here 
 
 **`SEEN` and halts** (src/engine.stet, src/halt.stet)
 - `SEEN` never sends the register a command. It's only accepted for a number that the register has, and not if it finds a halt.
-- A terminal's `SEEN` of any number above the last one issued begins a halt, provided that the register can be read. Nothing else begins one.
-- The halt has begun by the time that the terminal is told. An order, a report, a note or a close that finds a halt isn't run.
-- That one halt stops every terminal, and lasts until a restart and no longer, is only tested.
+- A terminal's `SEEN` is kept until it has been checked, whatever its answer. The check begins a halt exactly when one of those that are kept is above the last number issued. Nothing else begins one.
+- The halt has begun by the time that the terminal is told. An order, a report, a note or a close isn't run if it finds a halt, nor while a `SEEN` that it finds is unchecked.
+- That every terminal finds the same halt and the same unchecked `SEEN`s, until a restart and no longer, is only tested.
 
 **The words** (src/words.stet)
 - For every amount from zero to the maximum, the text reads back as exactly that amount, with "dollars" and "cents" and no word out of place.
@@ -163,7 +169,7 @@ A request is one line of UTF-8, and the reply is `OK …` or `ERR reason`. Here 
 ## What's only tested
 - That the library is started with these rules, that each list of tokens goes to its own role, and that a signed-in terminal isn't turned away.
 - That terminals which act at once get replies that fit some order of their requests, notes, closes and statements included.
-- That an order can't get ahead of a `SEEN` that's being answered, that a `SEEN` isn't refused without cause, and what a halt logs.
+- That an order can't get ahead of a `SEEN` that's being answered or couldn't be, that a `SEEN` isn't refused without cause, and what a halt logs.
 - That what a terminal was told survives a crash, a power failure, a full disk or a failed write, within the limits under "Backups".
 - That damaged or missing data stops a start where that section says so, and that its steps bring back lost numbers, voids, notes and closes.
 - That a register from before `CLOSE` existed opens, with everything in its open period.

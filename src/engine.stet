@@ -7,7 +7,7 @@ import server/state_machine
 import ./cheque { Cheque, NoteText, Order, Report, Stamp, keeps_trail }
 import ./closes { Layout }
 import ./data_folder
-import ./halt { Digits, Halt, Numbers }
+import ./halt { Digits, Halt, Numbers, Sighting }
 import ./refusal { Refusal }
 import ./register { FirstNumber, Listing, Register, stood_alike }
 import ./sign_in { Caller }
@@ -153,12 +153,20 @@ pub fn execute(caller: Caller, action: Action) -> Answer {
   claim before state_machine.execute(_, _) { last Halt.numbers returned none }
   claim if Halt.numbers returned some(_) { fails }
 
+  // Nor until each SEEN that came before it has been checked.
+  claim before state_machine.execute(_, _) {
+    Halt.has_unchecked returned false or check_sightings returned _
+  }
+
   claim if succeeds {
     last state_machine.execute<Register, Command, WholeRegister, Answer> returned saved
       and result == saved
   }
 
   stamp = Stamp { by: caller.terminal_name(), at: Clock.now() }
+  if Halt.has_unchecked() {
+    turns.alone(() => if Halt.has_unchecked() { _ = check_sightings() })
+  }
 
   // Commands wait together, so that they can share a write to the disk.
   turns.together(() => {
@@ -168,6 +176,7 @@ pub fn execute(caller: Caller, action: Action) -> Answer {
 }
 
 // Checks that the register has a number which a terminal was given, and halts it if it's behind.
+// If the register can't be read, the number is checked before its next change.
 pub fn check_seen(caller: Caller, seen: Digits) {
   spec number = value_of_digits(seen, 10)
 
@@ -178,36 +187,46 @@ pub fn check_seen(caller: Caller, seen: Digits) {
       and issued.first <= number < issued.next
   }
 
-  // A number above the last always halts the register, and nothing else does.
-  claim after issued_numbers() returned issued { number < issued.next or Halt.begin called }
-  claim before Halt.begin(_) {
-    caller.role is :terminal
-      and (Halt.numbers returned some(_)
-        or (last issued_numbers returned issued and number >= issued.next))
+  // A terminal's number counts whatever the answer, and no other number does.
+  claim if caller.role is :terminal { Halt.report called }
+  claim before check_sightings() { Halt.report called }
+  claim before Halt.report(sighting) {
+    caller.role is :terminal and sighting.terminal == caller.name and sighting.number == seen
   }
 
   // The halt has begun by the time that a terminal is told of it.
-  claim if fails Refusal.register_behind { Halt.begin called or Halt.numbers returned some(_) }
+  claim if fails Refusal.register_behind {
+    Halt.numbers returned some(_) or (last Halt.check returned ahead and ahead.size > 0)
+  }
 
-  terminal = caller.terminal_name()
-
-  // No order may take this very number between the look at the register and the halt.
-  turns.alone(() => {
-    halted_at = Halt.numbers()
-    numbers = halted_at else issued_numbers()
-    match numbers.standing_of(seen) {
-      :ahead => {
-        Halt.begin(numbers)
-        Log.line(
-          "the register is behind: terminal {terminal} has seen {seen}, and the next number is {numbers.next}"
-        )
-        fail Refusal.register_behind
-      }
-      _ if halted_at is not none => fail Refusal.register_behind
-      :below => fail Refusal.unknown_number
-      :issued => {}
-    }
+  Halt.report(Sighting { terminal: caller.terminal_name(), number: seen })
+  turns.alone(() => match check_sightings().standing_of(seen) {
+    :issued => {}
+    :below => fail Refusal.unknown_number
+    :ahead => panic("a number above the last has halted the register")
   })
+}
+
+// Halts the register if a terminal has seen a number above the last. Returns its numbers, unless
+// it's halted. Run this alone, or an order could take that number between the look and the halt.
+fn check_sightings() -> Numbers {
+  claim if succeeds { last Halt.check(result) returned ahead and ahead.size == 0 }
+  claim after issued_numbers() returned issued { Halt.check(issued) called }
+  claim before Halt.check(numbers) {
+    last Halt.numbers returned some(numbers) or last issued_numbers returned numbers
+  }
+
+  halted_at = Halt.numbers()
+  numbers = halted_at else issued_numbers()
+  ahead = Halt.check(numbers)
+  for sighting in ahead {
+    Log.line(
+      "the register is behind: terminal {sighting.terminal} has seen {sighting.number}, and the next number is {numbers.next}"
+    )
+  }
+
+  if halted_at is not none or not ahead.is_empty() { fail Refusal.register_behind }
+  numbers
 }
 
 fn issued_numbers() -> Numbers {

@@ -19,18 +19,53 @@ pub fn Numbers.standing_of(self, seen: Digits) -> Standing {
   if number >= @next { :ahead } else if number >= @first { :issued } else { :below }
 }
 
-pub shared port Halt = Latch { begin, numbers }
+// A terminal's word that it was given this number.
+pub data Sighting { terminal: Text, number: Digits }
 
-pub type Latch { halted_at: Numbers? = none }
-  // Nothing ends a halt.
+pub shared port Halt = Latch { report, has_unchecked, check, numbers }
+
+// A sighting is kept until it has been checked, since the register can't always be read.
+pub type Latch { halted_at: Numbers? = none, unchecked: Set<Sighting> = Set() }
+  // Nothing ends a halt, and only a check begins one or drops a sighting.
   claim every method { old @halted_at is none or @halted_at is not none }
+  claim every method except [check] {
+    @halted_at == old @halted_at and every sighting in old @unchecked { @unchecked.has(sighting) }
+  }
 
 pub fn Latch.new() -> Latch { Latch {} }
 
-fn Latch.begin(edit self, numbers: Numbers) {
-  claim @halted_at == numbers
+fn Latch.report(edit self, sighting: Sighting) {
+  claim every kept: Sighting {
+    @unchecked.has(kept) == (kept == sighting or (old @unchecked).has(kept))
+  }
 
-  @halted_at = numbers
+  @unchecked.add(sighting)
+}
+
+fn Latch.has_unchecked(self) -> Bool {
+  claim result == (@unchecked.size > 0)
+
+  not @unchecked.is_empty()
+}
+
+// Checks every sighting against the register's numbers, and returns those that are above the last.
+fn Latch.check(edit self, numbers: Numbers) -> List<Sighting> {
+  // A number above the last always halts the register, and nothing else does.
+  claim every sighting in old @unchecked {
+    if value_of_digits(sighting.number, 10) >= numbers.next { result.has(sighting) }
+  }
+
+  claim every sighting in result {
+    (old @unchecked).has(sighting) and value_of_digits(sighting.number, 10) >= numbers.next
+  }
+
+  claim if result.is_empty() { @halted_at == old @halted_at } else { @halted_at == numbers }
+  claim @unchecked.size == 0
+
+  ahead = @unchecked.keys().filter(sighting => numbers.standing_of(sighting.number) is :ahead)
+  if not ahead.is_empty() { @halted_at = numbers }
+  @unchecked = Set()
+  ahead
 }
 
 // Returns the numbers that the register was halted with, or none if it hasn't been.

@@ -19,7 +19,10 @@ import ./turns { Running, Steps, Turns }
 // The claims on `respond` and `execute` cover every change, since there's no other way to make one.
 claim never uses state_machine.call_all except [engine.execute]
 claim never uses engine.execute except [talk.respond]
-claim never uses Halt.begin except [engine.check_seen]
+
+// Likewise, only a SEEN can lead to a halt.
+claim never uses Halt.report except [engine.check_seen]
+claim never uses Halt.check except [engine.check_sightings]
 
 // A folder is only opened if it has a register and no new one was asked for, or the other way
 // round.
