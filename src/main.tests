@@ -1055,6 +1055,27 @@ test "a damaged register isn't begun again" {
   })
 }
 
+test "a register that lacks one of its files is neither opened nor begun again" {
+  with_server(() => {
+    send_all("ann", ["ISSUE a 5.00 Acme", "SPOILED 1001", "NOTE 1001 Jam"])
+    if each(false, true) { kill() } else { send_sigterm() }
+    whole = copy_data()
+    remove_file(data_files[each(0, 1)])
+    part = copy_data()
+
+    since = checkpoint()
+    expect try_start(flags("1001")) == 4 and not since.was_logged("no register")
+    expect since.was_logged("part of the register is missing")
+      and since.was_logged("Keep the folder")
+    expect try_start(new_register_flags()) == 2 and copy_data() == part
+
+    put_back(whole)
+    expect try_start(flags("1001")) is none
+    reconnect_all()
+    expect download_rows().map(row => "{row[0]} {row[1]} {row[12]}") == ["1001 voided Jam"]
+  })
+}
+
 test "DATA_THERE=1 refuses an empty folder, even when a register is asked for" {
   with_server(() => {
     remove_data()
