@@ -991,11 +991,13 @@ test "a folder without a register only gets one when that's asked for" {
       "no files",
       "other files",
       "empty files",
+      "one empty file",
       "a log that ends before its first record",
     ) {
       "no files" => {}
       "other files" => write_file("data/notes.txt", "not a register")
       "empty files" => for path in data_files[..2] { write_file(path, "") }
+      "one empty file" => write_file(data_files[each(0, 1)], "")
       else => {
         start(new_register_flags())
         kill()
@@ -1073,6 +1075,41 @@ test "a register that lacks one of its files is neither opened nor begun again" 
     expect try_start(flags("1001")) is none
     reconnect_all()
     expect download_rows().map(row => "{row[0]} {row[1]} {row[12]}") == ["1001 voided Jam"]
+  })
+}
+
+type Harm = kept | removed | renamed | emptied | zeroed
+
+fn harm_file(path: Str, harm: Harm) {
+  contents = read_file_bytes(path) else panic("a register has both files")
+  match harm {
+    :kept => {}
+    :removed => remove_file(path)
+    :renamed => {
+      remove_file(path)
+      write_file("{path}.old", contents)
+    }
+    :emptied => write_file(path, "")
+    :zeroed => write_file(path, List.filled(contents.size, u8(0)))
+  }
+}
+
+test "whatever became of each file, a folder with anything left of a register isn't called empty" {
+  with_server(() => {
+    send_all("ann", ["ISSUE a 5.00 Acme"])
+    if each(false, true) { kill() } else { send_sigterm() }
+    harms = [each(Harm.all), each(Harm.all)]
+    if harms.all(harm => harm is :removed | :emptied) { return }
+    for index, harm in harms { harm_file(data_files[index], harm) }
+
+    left = copy_data()
+    expect try_start(new_register_flags()) == 2 and copy_data() == left
+    if try_start(flags("1001")) is some(exit_code) {
+      expect exit_code == 4 and copy_data() == left
+    } else {
+      reconnect_all()
+      expect audit() == ["1001 pending ann a"]
+    }
   })
 }
 
