@@ -18,6 +18,7 @@
 12. A note that a terminal was told is saved is never lost or rewritten.
 13. A note uses no number, and changes no cheque's fate and no total.
 14. Once a terminal has sent `SEEN` with a number above the last, no later order is given that number until a restart, even if the `SEEN` couldn't be answered.
+15. A start never calls a folder empty that holds part of a register.
 
 ## Other rules
 - The words are in the North American style: a capital first, hyphens as in "forty-two", and "and" only before the cents. One is singular, as in "One dollar and one cent".
@@ -37,4 +38,5 @@
 - A repeated report, a repeated note or a retry doesn't change a cheque's record, so it doesn't put the cheque on a statement. A void's first printing does, and so does its note, in the period that's open when the note is taken.
 - A line has at most 1,024 bytes, and 30 seconds to arrive. A connection that's silent for an hour is closed.
 - A first start that fails after saving the register, as when its port is taken, has still begun it. The next start leaves the flag out.
+- If either of a register's files is missing, any file in the folder that isn't empty and whose name begins `state_machine.` counts as part of it, so a renamed one does too. Empty ones don't, since a first start that's cut off leaves those.
 - The first number is from 0 to 999,999,999,999. The sequence never skips, so stock that doesn't follow on needs a register of its own.

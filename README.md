@@ -10,6 +10,7 @@ A TCP server for clerks who print cheques on pre-numbered stock. It issues the n
 - A name that's repeated in `TERMINAL_TOKENS` stops the start (exit code 2). **Two desks that share one token still can't be told apart,** so the same `ISSUE` line from both gets the same number.
 - `--first-number` is the number on the stock's first sheet, and has to be the same at every start.
 - Give `--new-register` at the first start only. Without it, a folder that's missing or has no register stops the start (exit code 2), and nothing is made. With it, a folder that has a register does, even one that's damaged or has no cheques yet.
+- A register is two files, `state_machine.0` and `state_machine.1`, and either may be the one with the cheques. If one is missing, a start says so and stops (exit code 4, or 2 with `--new-register`), and changes nothing. **Keep that folder,** and put back the other file from the same copy.
 - `DATA_THERE=1` refuses a missing or empty folder even with `--new-register`.
 - Stop it with SIGTERM before an upgrade. After a crash or a kill, a new build refuses to start (exit code 2) until the old one has been started and stopped that way. A register from before `NOTE` existed opens with no notes, and one from before `CLOSE` with everything in its open period. Back it up first, since those older builds refuse (exit code 4) what this one saves.
 - The register is kept in memory, at about 700 bytes a cheque, however many statements list it, and up to about 350 more for a note. The limit is `STET_MEMORY`, or else the container's or the machine's, and should be at least `32M`. When that's nearly full, orders, reports, notes and closes get `ERR unavailable` until you restart with more, and downloads still work.
@@ -157,8 +158,8 @@ A request is one line of UTF-8, and the reply is `OK …` or `ERR reason`. Here 
 - In all of these, a cell has its exact text once any `'` that was added for a spreadsheet is taken off. Which cells get a `'`, the headings and the format of a time are only tested.
 
 **Starting** (src/main.stet, src/data_folder.stet)
-- Without `--new-register`, the folder is only opened if a register was found there. With it, only if none was. Nothing stops the folder from being changed after that check.
-- Finding a register is only tested, and misses one that has lost either of its two files (see REVIEWS.md).
+- Without `--new-register`, the folder is only opened if a register was found there. With it, only if no part of one was. Nothing stops the folder from being changed after that check.
+- Finding a register, or part of one, is only tested.
 
 **Signing in** (src/sign_in.stet, src/talk.stet)
 - A caller reaches the register only after the library has accepted its token for that role. Until then, the connection's handler sends it nothing but one of three fixed `ERR` lines.

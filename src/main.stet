@@ -24,11 +24,12 @@ claim never uses engine.execute except [talk.respond]
 claim never uses Halt.report except [engine.check_seen]
 claim never uses Halt.check except [engine.check_sightings]
 
-// A folder is only opened if it has a register and no new one was asked for, or the other way
-// round.
+// A folder is only opened if it has a register and no new one was asked for, or if one was and it
+// has no part of one.
 claim before state_machine.run(_, folder) {
   any cli.read<Options>(_, _, _, _, _) returned options {
-    last data_folder.has_register(folder) returned found and found != options.new_register
+    last data_folder.contents_of(folder) returned found
+      and data_folder.may_start(found, options.new_register)
   }
 }
 
