@@ -2,22 +2,18 @@
 """Runs the built server with many terminals and the largest requests, through a kill and a shutdown,
 then with a register that fills its memory, and then with ten years of closes.
 
-The test runner sets PROGRAM and PORT, and starts this in an empty folder. Set CHEQUES to try a
-larger register.
+Set CHEQUES to try a larger register.
 """
 import csv
 import itertools
 import os
 import signal
-import socket
-import subprocess
 import time
 from concurrent.futures import ThreadPoolExecutor
 
-PORT = int(os.environ["PORT"])
-TERMINALS = [f"desk{index}" for index in range(100)]
+from harness import FIRST_NUMBER, PORT, TERMINALS, Client, launch, start, token_list
+
 CHEQUES_EACH = int(os.environ.get("CHEQUES", 10_000)) // len(TERMINALS)
-FIRST_NUMBER = 999_999_999_999
 MAX_LINE_SIZE = 1024
 PAYEE = "é" * 100
 NOTE = "N" + '"' * 199
@@ -43,63 +39,6 @@ TEN_YEARS = [f"{year}-{month:02}" for year in range(2016, 2026) for month in ran
 
 # The server fills 48 MB of this, and check_ten_years's cheques take 39 MB by themselves.
 TEN_YEARS_MEMORY = "64M"
-
-servers = []
-
-
-def token(name):
-    return f"{name}-0123456789abcdef"
-
-
-def token_list(names):
-    return ",".join(f"{name}:{token(name)}" for name in names)
-
-
-def launch(port, folder="data", is_new=False, **settings):
-    flags = ["--listen", f"127.0.0.1:{port}", "--data", folder, "--first-number", str(FIRST_NUMBER)]
-    if is_new:
-        flags.append("--new-register")
-    tokens = {
-        "TERMINAL_TOKENS": token_list(TERMINALS),
-        "AUDITOR_TOKENS": f"auditor:{token('auditor')}",
-    }
-    server = subprocess.Popen(
-        [os.environ["PROGRAM"], *flags],
-        env={**os.environ, **tokens, **settings},
-        stdout=subprocess.PIPE,
-    )
-    servers.append(server)
-    return server
-
-
-def start(**settings):
-    began = time.monotonic()
-    server = launch(PORT, **settings)
-    assert server.stdout.readline().startswith(b"listening on"), "the server didn't start"
-    print(f"started in {time.monotonic() - began:.1f} s")
-    return server
-
-
-class Client:
-    def __init__(self, role, name):
-        self.socket = socket.create_connection(("127.0.0.1", PORT), timeout=60)
-        self.lines = self.socket.makefile(encoding="utf-8")
-        assert self.ask(f"{role} {token(name)}") == "OK"
-
-    def ask(self, request):
-        self.socket.sendall(f"{request}\r\n".encode())
-        return self.lines.readline().rstrip("\n")
-
-    def ask_all(self, requests):
-        self.socket.sendall("".join(f"{request}\n" for request in requests).encode())
-        return [self.lines.readline().rstrip("\n") for _ in requests]
-
-    def download(self, request):
-        status, count = self.ask(request).split()
-        assert status == "OK", count
-        lines = [self.lines.readline() for _ in range(int(count) + 1)]
-        assert lines[-1].endswith("\n"), "the download was cut short"
-        return list(csv.reader(lines[1:]))
 
 
 def print_cheques(name):
@@ -287,12 +226,7 @@ def check_ten_years():
     server.wait()
 
 
-try:
-    check_many_terminals()
-    for shape in ROW_SHAPES:
-        check_full_memory(*shape)
-    check_ten_years()
-finally:
-    for each in servers:
-        each.kill()
-        each.wait()
+check_many_terminals()
+for shape in ROW_SHAPES:
+    check_full_memory(*shape)
+check_ten_years()
