@@ -31,7 +31,7 @@ def token_list(names):
     return ",".join(f"{name}:{token(name)}" for name in names)
 
 
-def launch(port, folder="data", is_new=False, **settings):
+def launch(port, folder="data", is_new=False, stderr=None, **settings):
     flags = ["--listen", f"127.0.0.1:{port}", "--data", folder, "--first-number", str(FIRST_NUMBER)]
     if is_new:
         flags.append("--new-register")
@@ -43,6 +43,7 @@ def launch(port, folder="data", is_new=False, **settings):
         [os.environ["PROGRAM"], *flags],
         env={**os.environ, **tokens, **settings},
         stdout=subprocess.PIPE,
+        stderr=stderr,
     )
     servers.append(server)
     return server

@@ -1,0 +1,85 @@
+#!/usr/bin/env python3
+"""Runs the built server at the edge of its memory limit, and with a disk that fills."""
+import itertools
+import resource
+import subprocess
+from concurrent.futures import ThreadPoolExecutor
+
+from harness import FIRST_NUMBER, TERMINALS, Client, start
+
+SHORT_PAYEE = "Acme Paper Ltd"
+LONGEST_PAYEE = "P" * 200
+
+
+def start_within(megabytes, **settings):
+    # Its log goes to a pipe, so that a full disk doesn't refuse that too.
+    return start(STET_MEMORY=f"{megabytes}M", stderr=subprocess.PIPE, **settings)
+
+
+def stop_within(server, megabytes):
+    with open(f"/proc/{server.pid}/status") as status:
+        peak = next(int(line.split()[1]) for line in status if line.startswith("VmHWM:"))
+    server.kill()
+    server.wait()
+    assert peak <= megabytes * 1024, f"it peaked at {peak // 1024} MB under {megabytes}M"
+    print(f"peaked at {peak // 1024} MB under {megabytes}M")
+
+
+def fill_disk(server):
+    """From now on, the system refuses every write that the server makes to a file."""
+    resource.prlimit(server.pid, resource.RLIMIT_FSIZE, (0, 0))
+
+
+def issue(count, payee, desks=16):
+    def issue_share(desk):
+        terminal = Client("TERMINAL", TERMINALS[desk])
+        orders = [f"ISSUE r{index:06} 1.00 {payee}" for index in range(desk, count, desks)]
+        for at in range(0, len(orders), 100):
+            replies = terminal.ask_all(orders[at : at + 100])
+            assert all(reply.startswith("OK ") for reply in replies), replies
+
+    with ThreadPoolExecutor(desks) as pool:
+        list(pool.map(issue_share, range(desks)))
+
+
+def order_until_refused():
+    terminal = Client("TERMINAL", TERMINALS[-1])
+    for index in itertools.count():
+        reply = terminal.ask(f"ISSUE more-{index} 1.00 {LONGEST_PAYEE}")
+        if reply == "ERR unavailable":
+            return
+        assert reply.startswith("OK ") and index < 100_000, reply
+
+
+class PausedDownload:
+    """Reads the first thousand rows, and the rest when it's told to."""
+
+    def __init__(self, request):
+        self.auditor = Client("AUDITOR", "auditor")
+        self.count = int(self.auditor.ask(request).removeprefix("OK "))
+        self.lines = list(itertools.islice(self.auditor.lines, min(self.count, 1_000) + 1))
+
+    def finish(self):
+        self.lines += itertools.islice(self.auditor.lines, self.count + 1 - len(self.lines))
+        assert len(self.lines) == self.count + 1, "the download was cut short"
+        return self.lines[1:]
+
+
+def check_numbers(rows, count):
+    numbers = [int(row.split(",")[0]) for row in rows]
+    assert numbers == list(range(FIRST_NUMBER, FIRST_NUMBER + count))
+
+
+def check_refused_order(folder, megabytes, count, payee, is_disk_full):
+    server = start_within(megabytes, folder=folder, is_new=True)
+    issue(count, payee)
+    download = PausedDownload("AUDIT")
+    if is_disk_full:
+        fill_disk(server)
+    order_until_refused()
+    check_numbers(download.finish(), count)
+    stop_within(server, megabytes)
+
+
+check_refused_order("short", 64, 131_072, SHORT_PAYEE, is_disk_full=False)
+check_refused_order("long", 128, 130_000, LONGEST_PAYEE, is_disk_full=True)
