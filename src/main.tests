@@ -7,7 +7,7 @@ import tasks
 import time
 import server/scenarios {
   checkpoint, close, kill, move_clock, power_loss, read_file_bytes, remove_file, send_sigterm,
-  set_disk_fault, start, wait, write_bytes, write_file,
+  set_disk_fault, start, wait, write_bytes, write_bytes_until, write_file,
 }
 
 with scenarios
@@ -535,6 +535,44 @@ test "a request that's cut off isn't run" {
     close("ann")
     wait(1s)
     expect audit().is_empty()
+  })
+}
+
+// ## A download that's under way
+
+// Their rows come to more than the 64 KB that a connection holds unread.
+const long_download_size = 160
+
+fn issue_long_download() {
+  orders = List.filled_by(long_download_size, index => "ISSUE r{index} 1.00 A{"\"".repeat(199)}")
+  _ = write_bytes("ann", "{orders.join("\n")}\n", 10s)
+}
+
+// The auditor asks for a download, and reads none of it until `meanwhile` has ended.
+fn paused_download(request: Str, meanwhile: fn()) -> Text {
+  expect write_bytes_until("auditor", "{request}\n", 0s, _ => true).bytes().is_empty()
+  wait(1s)
+  meanwhile()
+  write_bytes("auditor", "", 1m).bytes().utf8_lossy().trim_end()
+}
+
+test "a download shows one moment, whatever is changed meanwhile and whatever the disk does" {
+  in_january(() => {
+    issue_long_download()
+    send_all("ann", ["SPOILED 1158", "CLOSE 2026-10", "PRINTED 1159"])
+    request = each("AUDIT", "STATEMENT open", "STATEMENT 2026-10")
+    before = send("auditor", request)
+    fault = each(scenarios.DiskFault.ok, :full, :error)
+    download = paused_download(request, () => {
+      send_all("ann", ["NOTE 1158 Jam", "CANCEL 1159", "CLOSE 2026-11", "PRINTED 1160"])
+      send_all("ann", ["ISSUE a 1.00 Acme"])
+      if fault is not :ok {
+        set_disk_fault(fault)
+        expect send("bob", "ISSUE b 1.00 Bolt") == "ERR unavailable"
+      }
+    })
+
+    expect download == before
   })
 }
 

@@ -2,6 +2,7 @@
 """Runs the built server at the edge of its memory limit, and with a disk that fills."""
 import itertools
 import resource
+import shutil
 import subprocess
 from concurrent.futures import ThreadPoolExecutor
 
@@ -9,6 +10,7 @@ from harness import FIRST_NUMBER, TERMINALS, Client, start
 
 SHORT_PAYEE = "Acme Paper Ltd"
 LONGEST_PAYEE = "P" * 200
+DOWNLOADS = ["AUDIT", "STATEMENT 2026-10", "STATEMENT open", "TOTALS open", "MONTHS"]
 
 
 def start_within(megabytes, **settings):
@@ -42,13 +44,17 @@ def issue(count, payee, desks=16):
         list(pool.map(issue_share, range(desks)))
 
 
-def order_until_refused():
-    terminal = Client("TERMINAL", TERMINALS[-1])
-    for index in itertools.count():
-        reply = terminal.ask(f"ISSUE more-{index} 1.00 {LONGEST_PAYEE}")
-        if reply == "ERR unavailable":
-            return
-        assert reply.startswith("OK ") and index < 100_000, reply
+def order_until_refused(desks=16):
+    def order(desk):
+        terminal = Client("TERMINAL", TERMINALS[desk])
+        for index in itertools.count():
+            reply = terminal.ask(f"ISSUE more-{index} 1.00 {LONGEST_PAYEE}")
+            if reply == "ERR unavailable":
+                return
+            assert reply.startswith("OK ") and index < 100_000, reply
+
+    with ThreadPoolExecutor(desks) as pool:
+        list(pool.map(order, range(desks)))
 
 
 class PausedDownload:
@@ -81,5 +87,44 @@ def check_refused_order(folder, megabytes, count, payee, is_disk_full):
     stop_within(server, megabytes)
 
 
+def save_register(folder, count, payee):
+    """Makes a register with one closed month, and returns the rows of each of its downloads."""
+    server = start(folder=folder, is_new=True)
+    issue(count, payee)
+    assert Client("TERMINAL", TERMINALS[0]).ask("CLOSE 2026-10") == "OK 2026-10 closed"
+    books = {request: PausedDownload(request).finish() for request in DOWNLOADS}
+    server.terminate()
+    assert server.wait(60) == 0
+    return books
+
+
+def check_downloads_go_on(folder, books, megabytes, is_disk_full):
+    """Each download shows the moment that it began, whatever is taken or undone meanwhile."""
+    shutil.rmtree("copy", ignore_errors=True)
+    shutil.copytree(folder, "copy")
+    server = start_within(megabytes, folder="copy")
+    downloads = {request: PausedDownload(request) for request in DOWNLOADS}
+
+    last = FIRST_NUMBER + len(books["AUDIT"]) - 1
+    terminal = Client("TERMINAL", TERMINALS[0])
+    for request in [f"PRINTED {last}", f"CANCEL {last}", f"NOTE {last} Lost", "CLOSE 2026-11"]:
+        if terminal.ask(request) == "ERR unavailable":
+            break
+    if is_disk_full:
+        fill_disk(server)
+    order_until_refused()
+
+    for request, download in downloads.items():
+        assert download.finish() == books[request], request
+    stop_within(server, megabytes)
+
+
 check_refused_order("short", 64, 131_072, SHORT_PAYEE, is_disk_full=False)
 check_refused_order("long", 128, 130_000, LONGEST_PAYEE, is_disk_full=True)
+
+# The index of references doubles at the next order. Under one or two of these limits, whichever
+# build this is, that takes too much memory and is undone.
+books = save_register("doubling", 65_536, SHORT_PAYEE)
+for megabytes in range(31, 38):
+    check_downloads_go_on("doubling", books, megabytes, is_disk_full=False)
+check_downloads_go_on("doubling", books, 40, is_disk_full=True)
