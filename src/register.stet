@@ -13,12 +13,18 @@ import ./refusal { Refusal }
 // The number on the first sheet of the stock.
 pub type FirstNumber = Int where 0 <= it <= 999_999_999_999
 
-// Each terminal chooses its references without knowing the others'.
-data RequestKey { terminal: Text, reference: Reference }
+// Each terminal chooses its references without knowing the others'. The index has a key for each
+// cheque, and one text takes less memory than two.
+fn request_key(terminal: Str, reference: Reference) -> Text {
+  // A reference has no space, so no two requests share a key.
+  claim result.find(' ') == reference.size
+    and result.bytes[..reference.size] == reference.bytes
+    and result.bytes[reference.size + 1..] == terminal.bytes
 
-fn key_of(cheque: Cheque) -> RequestKey {
-  RequestKey { terminal: cheque.issued.by, reference: cheque.order.reference }
+  "{reference} {terminal}"
 }
+
+fn key_of(cheque: Cheque) -> Text { request_key(cheque.issued.by, cheque.order.reference) }
 
 // A download holds a copy of these, which has to be small even when the register fills the memory.
 pub type Cheques = PagedList<Frozen<Cheque>>
@@ -27,7 +33,7 @@ pub type Register {
   pub readonly first_number: FirstNumber,
   pub readonly cheques: Cheques = PagedList(),
   pub readonly closes: Closes = Closes(),
-  index_of: Map<RequestKey, Size> = Map(),
+  index_of: Map<Text, Size> = Map(),
 }
   // The numbers run on from the first, with no gap and no repeat.
   claim every index, cheque in @cheques.items { cheque.number == @first_number + index }
@@ -138,7 +144,7 @@ pub fn Register.issue(edit self, order: Order, stamp: Stamp) -> Cheque {
     }
   }
 
-  if @index_of.get(RequestKey { terminal: stamp.by, reference: order.reference }) is some(index) {
+  if @index_of.get(request_key(stamp.by, order.reference)) is some(index) {
     return answer_retry(@cheques.at(index).value, order)
   }
 
