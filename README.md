@@ -14,6 +14,7 @@ A TCP server for clerks who print cheques on pre-numbered stock. It issues the n
 - `DATA_THERE=1` refuses a missing or empty folder even with `--new-register`.
 - Stop it with SIGTERM before an upgrade. After a crash or a kill, a new build refuses to start (exit code 2) until the old one has been started and stopped that way. A register from before `NOTE` existed opens with no notes, and one from before `CLOSE` with everything in its open period. Back it up first, since those older builds refuse (exit code 4) what this one saves.
 - The register is kept in memory, at about 700 bytes a cheque, however many statements list it, and up to about 350 more for a note. The limit is `STET_MEMORY`, or else the container's or the machine's, and should be at least `32M`. When that's nearly full, orders, reports, notes and closes get `ERR unavailable` until you restart with more, and downloads still work.
+- A download that has begun goes on to its end and needs no more memory, whatever is refused meanwhile because memory is full or the disk is full or failing. While the disk's syncs are failing, a new one may get `ERR unavailable`.
 
 ## Month end
 A *period* has all that the register took since the previous close, or since it began. The cut-off is the close itself, never the clock, so a cheque that's issued on 1 November before October is closed belongs to October.
@@ -151,6 +152,7 @@ A request is one line of UTF-8, and the reply is `OK …` or `ERR reason`. Here 
 - The proof's reader ignores capitals and hyphens, and uses the code's own table of words. So those, and each word's spelling and value, are only tested, against a second version.
 
 **The downloads** (src/audit.stet, src/sheet.stet)
+- A download is read in pieces, and shows the register as it was at its start, whatever commands run between them.
 - An `AUDIT` that finishes is the count, a header, and then every number once, in order. Read as CSV, each row has its own cheque's fate, amount, payee, reference and note, and who did what when.
 - A statement has the same form, with just its own numbers. Each row shows the cheque as it stood at the end of the period that was asked for, and its fate at the close before. A month that was closed before `NOTE` existed has no cells for a note.
 - `TOTALS` gives the totals of the period that was asked for.
@@ -165,7 +167,7 @@ A request is one line of UTF-8, and the reply is `OK …` or `ERR reason`. Here 
 - A caller reaches the register only after the library has accepted its token for that role. Until then, the connection's handler sends it nothing but one of three fixed `ERR` lines.
 - Only a terminal can change the register, and the change goes under its own name.
 
-**Where the proofs stop.** They're about one request, command or download at a time. They take it that the `server/state_machine` library runs each command once on this register, one at a time, saves it and returns its answer, and that the listener delivers what it's given. They say nothing of a disk that loses what it saved, or of memory that runs out.
+**Where the proofs stop.** They're about one request, command or download at a time. They take it that the `server/state_machine` library runs each command once on this register, one at a time, saves it and returns its answer, that it never undoes one which a download has seen, and that the listener delivers what it's given. They say nothing of a disk that loses what it saved, or of memory that runs out.
 
 ## What's only tested
 - That the library is started with these rules, that each list of tokens goes to its own role, and that a signed-in terminal isn't turned away.
@@ -179,6 +181,7 @@ A request is one line of UTF-8, and the reply is `OK …` or `ERR reason`. Here 
 - That a terminal's name can't be listed twice.
 - Reading the sign-in line, comparing tokens, and that no token reaches the log, the disk or a download.
 - That a register which fills the memory can still be downloaded, and loads again after a restart.
+- That a download goes on, with the server inside its memory limit, while orders are refused or the disk fails.
 - Size: 500,000 cheques with the longest payees and references took 350 MB, or 520 MB with the longest note on each, and about a second each to load and to download. `TOTALS` took 0.15 s, during which other requests wait. 100,000 short cheques with ten years of closes took 39 MB.
 
 ## What's checked as it runs

@@ -1,40 +1,63 @@
 // Writes a sheet as CSV, for an auditor.
 import csv
-import ./sheet { Sheet }
+import ./register { Register, follows }
+import ./sheet { Sheet, Title }
 
 // Even the longest rows then take about 20 KB, which is what the listener allows for a connection.
 const rows_per_piece = 10
 
 // Gives the text in pieces, so that it's never all in memory. `text` is all the pieces so far, and
-// `rows` has the cells that they were written from.
+// `rows` has the cells that they were written from. `is_one_register` is true if each was read from
+// a register that follows the sheet's.
 pub type Download {
-  pub readonly sheet: Sheet,
+  pub readonly sheet: Frozen<Sheet>,
+  pub readonly row_count: Size,
   formats: List<csv.ColumnFormat>,
   position: Size = 0,  // The header is at 0, and the sheet's entries follow.
   pub readonly text: ProofOnly<List<u8>> = proof_only([]),
   pub readonly rows: ProofOnly<List<List<Text>>> = proof_only([]),
+  pub readonly is_one_register: ProofOnly<Bool> = proof_only(true),
 }
-  claim @position <= @sheet.entry_count() + 1 and starts_sheet(@rows, @sheet, @position)
+  claim @row_count == @sheet.rows_before(@sheet.entry_count())
+  claim @position <= @sheet.entry_count() + 1
+  claim if @is_one_register { starts_sheet(@rows, @sheet.value, @position) }
   claim every row in @rows { row.size == @sheet.header().size }
   claim csv.is_written_table(@text, @rows, ',', true)
 
-pub fn Download.new(sheet: Sheet) -> Download {
-  claim identical(result.sheet, sheet) and result.text == []
+pub fn Download.new(register: Register, title: Title) -> Download {
+  claim if succeeds {
+    identical(result.sheet.register, register)
+      and result.sheet.title == title
+      and result.text == []
+      and result.is_one_register
+  }
 
-  Download { sheet, formats: sheet.formats() }
+  sheet = Sheet(register, title)
+  Download {
+    row_count: sheet.row_count(register),
+    formats: sheet.formats(),
+    sheet: Frozen.of(sheet),
+  }
 }
 
-pub fn Download.next_piece(edit self) -> Text? {
-  claim identical(@sheet, old @sheet)
-  claim if result is some(piece) { @text == old @text + piece } else { @text == old @text }
+// `rest` is the download once this text has been sent.
+pub data Piece { text: Text, rest: Download }
+
+pub fn Download.next_piece(self, now: Register) -> Piece? {
+  spec is_one_register = @is_one_register and follows(@sheet.register, now)
+  claim if result is some(piece) {
+    identical(piece.rest.sheet, @sheet)
+      and piece.rest.text == @text + piece.text
+      and piece.rest.is_one_register == is_one_register
+  }
 
   // Each piece has a row or more, so the pieces come to an end.
-  claim if result is not none { @rows.size > old @rows.size }
+  claim if result is some(piece) { piece.rest.rows.size > @rows.size }
 
   // By then a reader of CSV finds the header, and then each of the sheet's rows once, in order.
-  claim if result is none {
-    @rows.size == @sheet.row_count() + 1
-      and starts_sheet(@rows, @sheet, @sheet.entry_count() + 1)
+  claim if result is none and is_one_register {
+    @rows.size == @row_count + 1
+      and starts_sheet(@rows, @sheet.value, @sheet.entry_count() + 1)
       and reads_as(@text, @rows)
   }
 
@@ -43,7 +66,9 @@ pub fn Download.next_piece(edit self) -> Text? {
   var position = @position, row_count = 0
   spec var rows: [List<Text>] = @rows
   while position <= @sheet.entry_count() and row_count < rows_per_piece {
-    invariant position <= @sheet.entry_count() + 1 and starts_sheet(rows, @sheet, position)
+    invariant position <= @sheet.entry_count() + 1
+      and if is_one_register { starts_sheet(rows, @sheet.value, position) }
+    invariant every row in rows { row.size == @sheet.header().size }
     invariant row_count >= 0
       and rows.size == @rows.size + row_count
       and (row_count > 0 or rows == @rows)
@@ -51,8 +76,8 @@ pub fn Download.next_piece(edit self) -> Text? {
     // The earlier pieces and this one so far are those rows, a line for each.
     invariant csv.is_written_table(@text + writer.pending_text(), rows, ',', true)
 
-    if position == 0 or @sheet.has_row(position - 1) {
-      cells = if position == 0 { @sheet.header() } else { @sheet.cells(position - 1) }
+    if position == 0 or @sheet.has_row(now, position - 1) {
+      cells = if position == 0 { @sheet.header() } else { @sheet.cells(now, position - 1) }
       spec before = writer.pending_text()
       writer.write_row(cells)
       proof one_more_row(@text, before, writer, rows, cells)
@@ -68,9 +93,16 @@ pub fn Download.next_piece(edit self) -> Text? {
     return none
   }
 
-  piece = writer.take_text()
-  (@position, @text, @rows) = (position, proof_only(@text + piece), proof_only(rows))
-  piece
+  text = writer.take_text()
+  rest = Download {
+    ..self,
+    position,
+    text: proof_only(@text + text),
+    rows: proof_only(rows),
+    is_one_register: proof_only(is_one_register),
+  }
+
+  Piece { text, rest }
 }
 
 // ## What an auditor reads
@@ -90,7 +122,7 @@ pub spec fn starts_sheet(rows: [List<Text>], sheet: Sheet, position: Int) -> Boo
   rows.size == 1 + sheet.rows_before(position - 1)
     and rows[0] == sheet.header()
     and every index in 0..position - 1 {
-      if sheet.has_row(index) {
+      if sheet.lists(index) {
         rows.get(1 + sheet.rows_before(index)) is some(row) and sheet.is_row(row, index)
       }
     }

@@ -28,9 +28,16 @@ Row is csv.Csv
 fn stamp(by: Str, minutes: Int) -> Stamp { Stamp { by, at: Moment.epoch() + 1m * minutes } }
 
 fn download(register: Register, title: Title = :audit) -> Text {
-  listing = register.listing()
-  var text = "", pieces = Download(Sheet(listing, title))
-  while pieces.next_piece() is some(piece) { text.add(piece) }
+  finish(Download(register, title), register)
+}
+
+fn finish(download: Download, now: Register) -> Text {
+  var text = "", rest = download
+  while rest.next_piece(now) is some(piece) {
+    text.add(piece.text)
+    rest = piece.rest
+  }
+
   text
 }
 
@@ -289,5 +296,21 @@ test "notes change no fate and no total" (steps: List<Step>) {
   for period in 0..at_closes.size {
     title = Title.totals(name_of(period, register))
     expect download(register, title) == download(unnoted, title)
+  }
+}
+
+test "a download shows the register as it was at the start, whatever has been taken since" (
+  steps: List<Step>,
+  later_steps: List<Step>,
+) {
+  (register, at_closes) = history(steps)
+  (now, _) = history(steps + later_steps)
+  var titles: List<Title> = [:audit, :months]
+  for period in 0..at_closes.size {
+    titles.extend([:statement(name_of(period, register)), :totals(name_of(period, register))])
+  }
+
+  for title in titles {
+    expect finish(Download(register, title), now) == download(register, title)
   }
 }

@@ -96,6 +96,30 @@ pub fn Cheque.as_of(self, period: Int) -> Cheque? {
   stood
 }
 
+// Which steps a cheque has had since it was issued.
+pub data Progress { is_printed: Bool, is_voided: Bool, is_noted: Bool }
+
+pub fn Cheque.progress(self) -> Progress {
+  Progress {
+    is_printed: @printed is not none,
+    is_voided: @voided is not none,
+    is_noted: @note is not none,
+  }
+}
+
+// Returns the cheque as it stood when it had had just these steps.
+pub fn Cheque.rewound_to(self, progress: Progress) -> Cheque {
+  claim every was: Cheque {
+    if keeps_trail(was, self) and was.progress() == progress { result == was }
+  }
+
+  var stood = self
+  if not (progress.is_noted and progress.is_voided) { stood.note = none }
+  if not progress.is_printed { (stood.printed, stood.printed_in) = (none, 0) }
+  if not progress.is_voided { (stood.voided, stood.voided_in) = (none, 0) }
+  stood
+}
+
 // This copies nothing, so it can be asked of the whole register at once.
 pub fn Cheque.fate_as_of(self, period: Int) -> Fate? {
   claim result == @as_of(period)?.fate()

@@ -4,12 +4,14 @@ import error
 import time { YearMonth }
 import server/config
 import server/state_machine
-import ./cheque { Cheque, NoteText, Order, Report, Stamp, keeps_trail }
+import ./audit { Download, Piece }
+import ./cheque { Cheque, NoteText, Order, Report, Stamp }
 import ./closes { Layout }
 import ./data_folder
 import ./halt { Digits, Halt, Numbers, Sighting }
 import ./refusal { Refusal }
-import ./register { FirstNumber, Listing, Register, stood_alike }
+import ./register { FirstNumber, Register, follows, stood_alike }
+import ./sheet { Title }
 import ./sign_in { Caller }
 import ./turns
 
@@ -28,10 +30,12 @@ pub Command is Bytes
 // An order, a report or a note is answered with its cheque, as the command left it.
 pub type Answer = cheque(Cheque) | closed
 
-pub data WholeRegister {}
+pub type Query = numbers | download(Title) | piece(Download)
 
-pub shared port Engine =
-  state_machine.Machine<Register, Command, WholeRegister, Answer, Refusal, Listing>
+// None of these holds the register's cheques, so they're freed when the library loads it again.
+pub type Finding = numbers(Numbers) | download(Download) | piece(Piece?) | refused(Refusal)
+
+pub shared port Engine = state_machine.Machine<Register, Command, Query, Answer, Refusal, Finding>
 
 fn apply(edit register: Register, command: Command) -> Answer fails Refusal {
   // The register is asked once, for just what the command says, and its answer is passed on.
@@ -72,19 +76,14 @@ fn apply(edit register: Register, command: Command) -> Answer fails Refusal {
       and identical(register, old register)
   }
 
-  // The cheque in an answer is the one on record, and no command loses or rewrites another.
+  // The cheque in an answer is the one on record.
   claim if succeeds and result is :cheque(cheque) {
     register.cheques.items[cheque.number - register.first_number].value == cheque
   }
 
-  claim register.first_number == old register.first_number
-    and register.cheques.size >= old register.cheques.size
-    and every index, was in old register.cheques.items {
-      keeps_trail(was.value, register.cheques.items[index].value)
-    }
-
-  // Nor does one undo a close, or change how the register stood at it.
-  claim (old register.closes.list.items).is_prefix_of(register.closes.list.items)
+  // No command loses or rewrites a cheque, undoes a close, or changes how the register stood at
+  // one.
+  claim follows(old register, register)
   claim every period in 0..(old register.closes.list.size) {
     stood_alike(old register.cheques.items, register.cheques.items, period)
   }
@@ -100,13 +99,47 @@ fn apply(edit register: Register, command: Command) -> Answer fails Refusal {
   }
 }
 
-fn list(register: Register, _query: WholeRegister) -> Listing {
-  claim result.first_number == register.first_number
-    and result.cheques.items == register.cheques.items
-    and result.closes.list.items == register.closes.list.items
+fn find(register: Register, query: Query) -> Finding {
+  claim match query {
+    :numbers => result is :numbers(issued)
+      and issued.first == register.first_number
+      and issued.next == register.first_number + register.cheques.size
+    :download(title) => match result {
+      :download(download) =>
+        last Download.new(register, title) returned begun and identical(download, begun)
+      :refused(reason) => Download.new failed reason
+      else => false
+    }
+    :piece(download) => result is :piece(piece)
+      and last Download.next_piece(download, register) returned next
+      and identical(piece, next)
+  }
 
-  register.listing()
+  match query {
+    :numbers => :numbers(Numbers { first: register.first_number, next: register.next_number() })
+    :download(title) =>
+      :download(Download(register, title) catch reason { return :refused(reason) })
+    :piece(download) => :piece(download.next_piece(register))
+  }
 }
+
+// While the engine is idle, this runs in the caller's own task, where a long download takes its
+// turn with the other connections.
+fn find_for_caller(register: Register, query: Query) -> Finding? {
+  claim result is some(found)
+    and last find(register, query) returned same
+    and identical(found, same)
+
+  find(register, query)
+}
+
+// A piece shows nothing that came after its download began, so it needn't wait for the disk. That
+// lets a download end while the disk is failing.
+fn key_read_by(query: Query) -> Text? {
+  if query is :piece(_) { "the past" } else { none }
+}
+
+fn keys_changed_by(_answer: Answer) -> List<Text> { [] }
 
 // Loads the register in `folder`, or begins one there, and keeps it for as long as `serve` runs.
 pub fn run(
@@ -121,7 +154,9 @@ pub fn run(
     folder,
     () => Register(first_number),
     execute: apply,
-    look_up: list,
+    look_up: find,
+    quick_look_up: find_for_caller,
+    keys: state_machine.Keys { changed_by: keys_changed_by, read_by: key_read_by },
     serve: () => {
       check_first_number(first_number)
       serve()
@@ -131,7 +166,7 @@ pub fn run(
 
 // Whoever gives another first number expects cheques that this register won't issue.
 fn check_first_number(given: FirstNumber) {
-  saved = listing().first_number
+  saved = issued_numbers().first
   if saved != given {
     fail config.invalid("--first-number", "this register began at {saved}")
   }
@@ -159,8 +194,7 @@ pub fn execute(caller: Caller, action: Action) -> Answer {
   }
 
   claim if succeeds {
-    last state_machine.execute<Register, Command, WholeRegister, Answer> returned saved
-      and result == saved
+    last state_machine.execute<Register, Command, Query, Answer> returned saved and result == saved
   }
 
   stamp = Stamp { by: caller.terminal_name(), at: Clock.now() }
@@ -230,22 +264,40 @@ fn check_sightings() -> Numbers {
 }
 
 fn issued_numbers() -> Numbers {
-  claim if succeeds {
-    last state_machine.look_up<Register, Command, WholeRegister, Answer, Refusal, Listing> returned all
-      and result.first == all.first_number
-      and result.next == all.first_number + all.cheques.size
-  }
+  claim if succeeds { look_up(:numbers) returned :numbers(result) }
 
-  all = state_machine.look_up(Engine, WholeRegister {})
-  Numbers { first: all.first_number, next: all.first_number + all.cheques.size }
+  :numbers(numbers) = look_up(:numbers) else panic("it asked for the numbers")
+  numbers
 }
 
-// Returns the whole register as it was at one moment.
-pub fn listing() -> Listing {
+// Begins a download of the register as it is at this moment.
+pub fn begin_download(title: Title) -> Download {
   claim if succeeds {
-    last state_machine.look_up<Register, Command, WholeRegister, Answer, Refusal, Listing> returned found
-      and identical(result, found)
+    last look_up(:download(title)) returned :download(download) and identical(result, download)
   }
 
-  state_machine.look_up(Engine, WholeRegister {})
+  match look_up(:download(title)) {
+    :download(download) => download
+    :refused(reason) => fail reason
+    :numbers(_) | :piece(_) => panic("it asked for a download")
+  }
+}
+
+pub fn next_piece(download: Download) -> Piece? {
+  claim if succeeds {
+    last look_up(:piece(download)) returned :piece(piece) and identical(result, piece)
+  }
+
+  :piece(piece) = look_up(:piece(download)) else panic("it asked for a piece")
+  piece
+}
+
+fn look_up(query: Query) -> Finding {
+  claim if succeeds {
+    last state_machine.look_up<Register, Command, Query, Answer, Refusal, Finding>(
+      _, query,
+    ) returned found and identical(result, found)
+  }
+
+  state_machine.look_up(Engine, query)
 }

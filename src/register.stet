@@ -3,7 +3,7 @@ import bytes { Bytes }
 import time { YearMonth }
 import server/state_machine
 import ./cheque {
-  Cheque, Note, NoteText, Order, Reference, Report, Stamp, accepts, keeps_trail, records,
+  Cheque, Note, NoteText, Order, Progress, Reference, Report, Stamp, accepts, keeps_trail, records,
   records_note, shows,
 }
 import ./closes { Close, Closes, Layout }
@@ -26,15 +26,21 @@ fn request_key(terminal: Str, reference: Reference) -> Text {
 
 fn key_of(cheque: Cheque) -> Text { request_key(cheque.issued.by, cheque.order.reference) }
 
-// A download holds a copy of these, which has to be small even when the register fills the memory.
 pub type Cheques = PagedList<Frozen<Cheque>>
 
 pub type Register {
   pub readonly first_number: FirstNumber,
   pub readonly cheques: Cheques = PagedList(),
   pub readonly closes: Closes = Closes(),
+
+  // Each cheque's, in the same order. A download keeps a copy, from which it can tell how they
+  // stood.
+  pub readonly progress: PagedList<Progress> = PagedList(),
   index_of: Map<Text, Size> = Map(),
 }
+  claim @progress.size == @cheques.size
+  claim every index, cheque in @cheques.items { @progress.items[index] == cheque.progress() }
+
   // The numbers run on from the first, with no gap and no repeat.
   claim every index, cheque in @cheques.items { cheque.number == @first_number + index }
 
@@ -74,6 +80,22 @@ pub spec fn is_issued_in_order(cheques: [Frozen<Cheque>]) -> Bool {
   }
 }
 
+// The later register has all that the earlier one had, with nothing rewritten.
+pub spec fn follows(earlier: Register, later: Register) -> Bool {
+  later.first_number == earlier.first_number
+    and earlier.closes.list.items.is_prefix_of(later.closes.list.items)
+    and later.cheques.size >= earlier.cheques.size
+    and every index, was in earlier.cheques.items {
+      keeps_trail(was.value, later.cheques.items[index].value)
+    }
+}
+
+// Each command leaves a register that follows the one before, and so any number of them do.
+pub proof fn follows_on(first: Register, second: Register, third: Register) {
+  require follows(first, second) and follows(second, third)
+  claim follows(first, third)
+}
+
 // At the end of the period, both lists had the same cheques with the same records.
 pub spec fn stood_alike(earlier: [Frozen<Cheque>], later: [Frozen<Cheque>], period: Int) -> Bool {
   earlier.size <= later.size and every index, cheque in later {
@@ -96,7 +118,7 @@ pub spec fn fares_alike(earlier: [Frozen<Cheque>], later: [Frozen<Cheque>]) -> B
 
 pub fn Register.new(first_number: FirstNumber) -> Register { Register { first_number } }
 
-fn Register.next_number(self) -> Int { @first_number + @cheques.size }
+pub fn Register.next_number(self) -> Int { @first_number + @cheques.size }
 
 // Issues the next number. If the terminal has sent this order before, it must have lost the reply,
 // so it gets the same cheque again, for as long as that's pending.
@@ -168,6 +190,7 @@ fn Register.append(edit self, cheque: Cheque) {
 
   @index_of[key_of(cheque)] = @cheques.size
   @cheques.push(Frozen.of(cheque))
+  @progress.push(cheque.progress())
 }
 
 // True if the cheque can come next, as far as its periods go.
@@ -203,6 +226,7 @@ pub fn Register.settle(edit self, number: Int, report: Report, stamp: Stamp) -> 
   index = @index_of_number(number)
   cheque = @cheques.at(index).after(report, stamp, @closes.open_period())
   @cheques.set(index, Frozen.of(cheque))
+  @progress.set(index, cheque.progress())
   cheque
 }
 
@@ -232,6 +256,7 @@ pub fn Register.note(edit self, number: Int, text: NoteText, stamp: Stamp) -> Ch
   index = @index_of_number(number)
   cheque = @cheques.at(index).with_note(Note { text, stamp, period: @closes.open_period() })
   @cheques.set(index, Frozen.of(cheque))
+  @progress.set(index, cheque.progress())
   cheque
 }
 
@@ -256,30 +281,19 @@ pub fn Register.close(edit self, month: YearMonth, stamp: Stamp, layout: Layout)
   @closes.close(month, stamp, layout)
 }
 
-// The register as it was at one moment.
-pub type Listing {
-  pub readonly first_number: FirstNumber,
-  pub readonly cheques: Cheques,
-  pub readonly closes: Closes,
-}
-  // The auditor gets every number once, in order.
-  claim every index, cheque in @cheques.items { cheque.number == @first_number + index }
-  claim is_issued_in_order(@cheques.items)
+// Returns how many of the first `count` cheques were issued before the period began.
+pub fn Register.issued_before(self, period: Int, count: Size) -> Size {
+  require count <= @cheques.size
+  claim result <= count
+  claim every index in 0..count {
+    (index < result) == (@cheques.items[index].issued_in < period)
+  }
 
-pub fn Register.listing(self) -> Listing {
-  Listing { first_number: @first_number, cheques: @cheques, closes: @closes }
-}
-
-// Returns how many cheques were issued before the period began.
-pub fn Listing.issued_before(self, period: Int) -> Size {
-  claim result <= @cheques.size
-  claim every index, cheque in @cheques.items { (index < result) == (cheque.issued_in < period) }
-
-  var low: Size = 0, high = @cheques.size
+  var low: Size = 0, high = count
   while low < high {
     // The answer is from `low` to `high`.
     invariant (every index in 0..low { @cheques.items[index].issued_in < period })
-      and every index in high..@cheques.size { @cheques.items[index].issued_in >= period }
+      and every index in high..count { @cheques.items[index].issued_in >= period }
 
     middle = (low + high) / 2
     if @cheques.at(middle).issued_in < period { low = middle + 1 } else { high = middle }
@@ -337,11 +351,23 @@ pub fn through_snapshot(register: Register, given: FirstNumber) -> Register {
 
     // A cheque's row comes after every close, and is the next one of the register's.
     prove if row is :cheque(cheque) {
+      close_count < row_count <= close_count + register.cheques.size
+        and cheque == register.cheques.items[row_count - 1 - close_count].value
+    }
+
+    prove if row is :cheque(_) {
       loaded.first_number == register.first_number
         and loaded.closes.list.size == close_count
-        and loaded.cheques.size < register.cheques.size
+        and loaded.cheques.size == row_count - 1 - close_count
         and loaded.cheques.items == register.cheques.items[..loaded.cheques.size]
-        and cheque == register.cheques.items[loaded.cheques.size].value
+    }
+
+    prove if row is :cheque(cheque) {
+      cheque.number == loaded.next_number()
+        and not loaded.index_of.has(key_of(cheque))
+        and loaded.fits_periods(cheque)
+    } by {
+      next_can_be_taken(register, loaded)
     }
 
     loaded.restore(row)
@@ -349,4 +375,17 @@ pub fn through_snapshot(register: Register, given: FirstNumber) -> Register {
   })
 
   loaded
+}
+
+spec fn Register.can_take(self, cheque: Cheque) -> Bool {
+  cheque.number == @next_number() and not @index_of.has(key_of(cheque)) and @fits_periods(cheque)
+}
+
+proof fn next_can_be_taken(whole: Register, part: Register) {
+  require part.first_number == whole.first_number
+    and part.closes.list.size == whole.closes.list.size
+    and part.cheques.size < whole.cheques.size
+    and part.cheques.items == whole.cheques.items[..part.cheques.size]
+
+  claim part.can_take(whole.cheques.items[part.cheques.size].value)
 }

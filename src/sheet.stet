@@ -1,22 +1,40 @@
 // What each download says: its headings, and the cells of each row.
 import csv
-import ./cheque { Cheque, Stamp }
+import ./cheque { Cheque, Progress, Stamp }
 import ./closes { Layout, PeriodName }
-import ./register { Listing, stood_alike }
+import ./paged_list { PagedList }
+import ./register { Register, follows, stood_alike }
 import ./statement { is_listed }
-import ./totals { Line, sum_of, total }
+import ./totals { Line, Total, sum_of, total }
 
 // The download that a request asks for.
 pub type Title = audit | months | statement(PeriodName) | totals(PeriodName)
 
 // A sheet goes through its entries in turn, and each has one row or none. A statement's entries are
 // all the cheques, so that even a long one needs no list of its own.
+//
+// It shows the register at one moment, which claims see as `register`. It holds no cheque, since
+// the library loads the register again to undo a command, and there may not be room for two. So
+// each row is read from the register as it is `now`, less any steps that `progress` doesn't have.
 pub type Sheet {
-  pub readonly listing: read Listing,
+  pub readonly register: ProofOnly<Register>,
   pub readonly title: Title,
   pub readonly period: Size,
+  layout: Layout,
+  close_count: Size,
+  progress: PagedList<Progress>,
+  totals: List<Total>,
 }
-  claim @listing.closes.is_named(@period, @title.period_name())
+  claim @register.closes.is_named(@period, @title.period_name())
+  claim @layout == @register.closes.layout_of(@period)
+    and @close_count == @register.closes.list.size
+  claim @progress.items == @register.progress.items
+  claim if @title is :totals(_) {
+    @totals.size == Line.all.size and every index, sum in @totals {
+      sum.count == sum_of(@register.cheques.items, @period, Line.all[index], :count)
+        and sum.cents == sum_of(@register.cheques.items, @period, Line.all[index], :cents)
+    }
+  }
 
 fn Title.period_name(self) -> PeriodName {
   match self {
@@ -25,13 +43,31 @@ fn Title.period_name(self) -> PeriodName {
   }
 }
 
-pub fn Sheet.new(listing: Listing, title: Title) -> Sheet {
-  claim if succeeds { identical(result.listing, listing) and result.title == title }
-  claim if succeeds and title is :statement(name) | :totals(name) {
-    listing.closes.is_named(result.period, name)
+pub fn Sheet.new(register: Register, title: Title) -> Sheet {
+  claim if succeeds {
+    identical(result.register, register) and result.title == title
   }
 
-  Sheet { listing, title, period: listing.closes.find(title.period_name()) }
+  claim if succeeds and title is :statement(name) | :totals(name) {
+    register.closes.is_named(result.period, name)
+  }
+
+  period = register.closes.find(title.period_name())
+  totals: List<Total> = if title is :totals(_) {
+    Line.all.map(line => total(register.cheques, period, line))
+  } else {
+    []
+  }
+
+  Sheet {
+    register: proof_only(register),
+    title,
+    period,
+    layout: register.closes.layout_of(period),
+    close_count: register.closes.list.size,
+    progress: register.progress,
+    totals,
+  }
 }
 
 const cheque_header: List<Text> = [
@@ -45,13 +81,11 @@ table width_of(layout: Layout) -> Size {
   :with_notes   => 15
 }
 
-fn Sheet.layout(self) -> Layout { @listing.closes.layout_of(@period) }
-
 pub fn Sheet.header(self) -> List<Text> {
   match @title {
     :audit => cheque_header
     :months => ["month", "first_number", "last_number", "closed_by", "closed_at"]
-    :statement(_) => cheque_header[..width_of(@layout())] + ["was"]
+    :statement(_) => cheque_header[..width_of(@layout)] + ["was"]
     :totals(_) => ["line", "count", "amount"]
   }
 }
@@ -66,47 +100,53 @@ pub fn Sheet.formats(self) -> List<csv.ColumnFormat> {
 
 pub fn Sheet.entry_count(self) -> Size {
   match @title {
-    :audit | :statement(_) => @listing.cheques.size
-    :months => @listing.closes.list.size
+    :audit | :statement(_) => @progress.size
+    :months => @close_count
     :totals(_) => Line.all.size
   }
 }
 
-pub fn Sheet.has_row(self, index: Int) -> Bool {
-  claim result == match @title {
-    :audit => 0 <= index < @listing.cheques.size
-    :months => 0 <= index < @listing.closes.list.size
-    :statement(_) =>
-      @listing.cheques.items.get(index) is some(cheque) and is_listed(cheque.value, @period)
-    :totals(_) => 0 <= index < 6
-  }
+// Returns the cheque as it stood at the sheet's moment.
+fn Sheet.cheque(self, now: Register, index: Int) -> Frozen<Cheque> {
+  require 0 <= index < @progress.size
+  claim if follows(@register, now) { result.value == @register.cheques.items[index].value }
 
-  claim if result { index < @entry_count() }
-
-  0 <= index < @entry_count()
-    and (@title is not :statement(_) or is_listed(@listing.cheques.at(index).value, @period))
+  cheque = now.cheques.at(index)
+  progress = @progress.at(index)
+  if cheque.progress() == progress { cheque } else { Frozen.of(cheque.rewound_to(progress)) }
 }
 
-pub fn Sheet.row_count(self) -> Size {
-  claim result == @rows_before(@entry_count())
+pub fn Sheet.has_row(self, now: Register, index: Int) -> Bool {
+  claim if follows(@register, now) { result == @lists(index) }
+  claim if result { 0 <= index < @entry_count() }
+
+  0 <= index < @entry_count()
+    and (@title is not :statement(_) or is_listed(@cheque(now, index).value, @period))
+}
+
+pub fn Sheet.row_count(self, now: Register) -> Size {
+  claim if follows(@register, now) { result == @rows_before(@entry_count()) }
 
   var count: Size = 0
   for index in 0..@entry_count() {
-    if @has_row(index) { count += 1 }
+    invariant if follows(@register, now) { count == @rows_before(index) }
+
+    if @has_row(now, index) { count += 1 }
   }
 
   count
 }
 
-pub fn Sheet.cells(self, index: Int) -> List<Text> {
-  require @has_row(index)
-  claim @is_row(result, index) and result.size == @header().size
+pub fn Sheet.cells(self, now: Register, index: Int) -> List<Text> {
+  require 0 <= index < @entry_count()
+  claim result.size == @header().size
+  claim if follows(@register, now) { @is_row(result, index) }
 
   match @title {
-    :audit => cells_of(@listing.cheques.at(index).value)
-    :months => month_cells(@listing, index)
-    :statement(_) => statement_cells(@listing.cheques.at(index).value, @period, @layout())
-    :totals(_) => total_cells(@listing, @period, Line.all[index])
+    :audit => cells_of(@cheque(now, index).value)
+    :months => @month_cells(now, index)
+    :statement(_) => statement_cells(@cheque(now, index).value, @period, @layout)
+    :totals(_) => total_cells(Line.all[index], @totals[index])
   }
 }
 
@@ -142,20 +182,18 @@ fn statement_cells(cheque: Cheque, period: Size, layout: Layout) -> List<Text> {
   cells
 }
 
-fn total_cells(listing: Listing, period: Size, line: Line) -> List<Text> {
-  claim is_total_row(result, listing, period, line)
-
-  sum = total(listing.cheques, period, line)
+fn total_cells(line: Line, sum: Total) -> List<Text> {
   [line.name, "{sum.count}", "{sum.cents / 100}.{Int(sum.cents % 100).zero_pad(2)}"]
 }
 
-fn month_cells(listing: Listing, period: Size) -> List<Text> {
-  require period < listing.closes.list.size
-  claim is_month_row(result, listing, period)
+fn Sheet.month_cells(self, now: Register, period: Size) -> List<Text> {
+  require period < @close_count
+  claim result.size == 5
+  claim if follows(@register, now) { is_month_row(result, @register, period) }
 
-  close = listing.closes.list.at(period)
-  first = listing.first_number + listing.issued_before(period)
-  next = listing.first_number + listing.issued_before(period + 1)
+  close = now.closes.list.at(period)
+  first = now.first_number + now.issued_before(period, @progress.size)
+  next = now.first_number + now.issued_before(period + 1, @progress.size)
   [
     "{close.month}",
     if first < next { "{first}" } else { "" },
@@ -167,6 +205,17 @@ fn month_cells(listing: Listing, period: Size) -> List<Text> {
 
 // ## What an auditor reads
 
+// True if the entry has a row.
+pub spec fn Sheet.lists(self, index: Int) -> Bool {
+  match @title {
+    :audit => 0 <= index < @register.cheques.size
+    :months => 0 <= index < @register.closes.list.size
+    :statement(_) =>
+      @register.cheques.items.get(index) is some(cheque) and is_listed(cheque.value, @period)
+    :totals(_) => 0 <= index < 6
+  }
+}
+
 // How many rows the entries before `end` have. Only a statement leaves any out.
 pub spec fn Sheet.rows_before(self, end: Int) -> Int {
   decreases end
@@ -176,17 +225,18 @@ pub spec fn Sheet.rows_before(self, end: Int) -> Int {
   if end <= 0 {
     0
   } else {
-    @rows_before(end - 1) + if @has_row(end - 1) { 1 } else { 0 }
+    @rows_before(end - 1) + if @lists(end - 1) { 1 } else { 0 }
   }
 }
 
 pub spec fn Sheet.is_row(self, cells: [Text], index: Int) -> Bool {
   match @title {
-    :audit => @listing.cheques.items.get(index) is some(cheque) and is_row_of(cells, cheque.value)
-    :months => is_month_row(cells, @listing, index)
-    :totals(_) => Line.all.get(index) is some(line) and is_total_row(cells, @listing, @period, line)
-    :statement(_) => @listing.cheques.items.get(index) is some(cheque)
-      and is_statement_row(cells, cheque.value, @period, @listing.closes.layout_of(@period))
+    :audit => @register.cheques.items.get(index) is some(cheque) and is_row_of(cells, cheque.value)
+    :months => is_month_row(cells, @register, index)
+    :totals(_) =>
+      Line.all.get(index) is some(line) and is_total_row(cells, @register, @period, line)
+    :statement(_) => @register.cheques.items.get(index) is some(cheque)
+      and is_statement_row(cells, cheque.value, @period, @register.closes.layout_of(@period))
   }
 }
 
@@ -201,22 +251,22 @@ spec fn is_statement_row(cells: [Text], cheque: Cheque, period: Size, layout: La
   }
 }
 
-spec fn is_total_row(cells: [Text], listing: Listing, period: Size, line: Line) -> Bool {
+spec fn is_total_row(cells: [Text], register: Register, period: Size, line: Line) -> Bool {
   cells.size == 3
     and cells[0] == line.name
-    and parsed_int(cells[1]) == sum_of(listing.cheques.items, period, line, :count)
-    and cells[2] == fixed_point_text(sum_of(listing.cheques.items, period, line, :cents), 2)
+    and parsed_int(cells[1]) == sum_of(register.cheques.items, period, line, :count)
+    and cells[2] == fixed_point_text(sum_of(register.cheques.items, period, line, :cents), 2)
 }
 
 // The row names the close, and its range has just the numbers that were issued in its period.
-spec fn is_month_row(cells: [Text], listing: Listing, period: Int) -> Bool {
-  close = listing.closes.list.items.get(period) else return false
-  cheques = listing.cheques.items
+spec fn is_month_row(cells: [Text], register: Register, period: Int) -> Bool {
+  close = register.closes.list.items.get(period) else return false
+  cheques = register.cheques.items
   cells.size == 5
     and cells[0] == "{close.month}"
     and shows_stamp(cells[3], cells[4], close.stamp)
     and if parsed_int(cells[1]) is some(first) and parsed_int(cells[2]) is some(last) {
-      listing.first_number <= first <= last < listing.first_number + cheques.size
+      register.first_number <= first <= last < register.first_number + cheques.size
         and every cheque in cheques {
           (cheque.issued_in == period) == (first <= cheque.number <= last)
         }

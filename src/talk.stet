@@ -6,7 +6,6 @@ import ./audit { Download }
 import ./engine
 import ./protocol
 import ./refusal { Refusal }
-import ./sheet { Sheet }
 import ./sign_in { Caller, Tokens }
 import ./words { in_words }
 
@@ -86,8 +85,9 @@ fn respond(edit connection: listener.Connection, caller: Caller) {
 
   // Nothing is confirmed until it's saved, and then the reply is about what was saved.
   claim before listener.Connection.send(_, reply) {
-    if engine.listing called {
-      Download.new called or (last Sheet.new returned sheet and reply == "OK {sheet.row_count()}\n")
+    if engine.begin_download called {
+      engine.next_piece called
+        or (last engine.begin_download returned download and reply == "OK {download.row_count}\n")
     } else if engine.check_seen called {
       engine.check_seen returned _ and reply == "OK\n"
     } else {
@@ -113,19 +113,14 @@ fn respond(edit connection: listener.Connection, caller: Caller) {
   }
 
   // A download is the one that the line asks for, of the whole register at one moment.
-  claim before engine.listing() {
-    last listener.Connection.read_line returned line
-      and last protocol.parse returned :download(title)
-      and protocol.says(line, :download(title))
+  claim before engine.begin_download(title) {
+    last listener.Connection.read_line returned line and protocol.says(line, :download(title))
   }
 
-  claim before send_download(_, sheet) {
-    last engine.listing returned listing
-      and Sheet.new.calls.size == 1
-      and Sheet.new returned sheet
-      and identical(sheet.listing, listing)
-      and last listener.Connection.read_line returned line
-      and protocol.says(line, :download(sheet.title))
+  claim before send_download(_, download) {
+    engine.begin_download.calls.size == 1
+      and last engine.begin_download returned begun
+      and identical(download, begun)
       and listener.Connection.send.calls.size == 1
   }
 
@@ -159,33 +154,43 @@ fn respond(edit connection: listener.Connection, caller: Caller) {
       connection.send("OK {month} closed\n")
     }
     :download(title) => {
-      listing = engine.listing()
-      sheet = Sheet(listing, title)
-      connection.send("OK {sheet.row_count()}\n")
-      send_download(edit connection, sheet)
+      download = engine.begin_download(title)
+      connection.send("OK {download.row_count}\n")
+      send_download(edit connection, download) catch error.Error(failure) {
+        // An ERR line here could pass for a row.
+        Log.line("a download was cut off: {failure}")
+        fail listener.EndReason.aborted
+      }
     }
   }
 }
 
-fn send_download(edit connection: listener.Connection, sheet: Sheet) {
-  // Each piece of this sheet's download is sent once, in turn, and nothing else is.
-  claim Download.new.calls.size == 1 and Download.new(sheet) called
-  claim before Download.next_piece(_) {
-    Download.next_piece.calls.size == listener.Connection.send.calls.size
+fn send_download(edit connection: listener.Connection, download: Download) {
+  // Each piece of this download is sent once, in turn, and nothing else is.
+  claim before engine.next_piece(rest) {
+    engine.next_piece.calls.size == listener.Connection.send.calls.size
+      and if engine.next_piece never called {
+        identical(rest, download)
+      } else {
+        last engine.next_piece returned some(piece) and identical(rest, piece.rest)
+      }
   }
 
   claim before listener.Connection.send(_, bytes) {
-    Download.next_piece.calls.size == listener.Connection.send.calls.size + 1
-      and last Download.next_piece returned some(piece)
-      and bytes == piece
+    engine.next_piece.calls.size == listener.Connection.send.calls.size + 1
+      and last engine.next_piece returned some(piece)
+      and bytes == piece.text
   }
 
   claim if succeeds {
-    last Download.next_piece returned none and listener.Connection.send never failed
+    last engine.next_piece returned none and listener.Connection.send never failed
   }
 
-  var download = Download(sheet)
-  while download.next_piece() is some(piece) { connection.send(piece) }
+  var rest = download
+  while engine.next_piece(rest) is some(piece) {
+    connection.send(piece.text)
+    rest = piece.rest
+  }
 }
 
 // The listener calls this whenever a connection ends, unless handle_connection returned normally.
