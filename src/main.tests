@@ -891,6 +891,18 @@ test "one that the register has, or an auditor's, holds nothing up" {
   })
 }
 
+test "an order that's sent as soon as the disk is back gets its answer, whatever was seen" {
+  with_server(() => {
+    (number, reply) =
+      each((1002, "OK 1003 Nine dollars and zero cents"), (1003, "ERR register_behind"))
+    fail_syncs_after_two_orders()
+    expect send("ann", "SEEN {number}") == "ERR unavailable"
+    wait(200ms * each(0..5))
+    set_disk_fault(:ok)
+    expect send("cyd", "ISSUE c 9.00 Zed") == reply
+  })
+}
+
 type DiskState = working | failing | full
 
 type Change = order | report | note | close
