@@ -32,7 +32,7 @@
 - A download shows the register at one moment, with times in UTC. Terminals may ask for it too.
 - In a download, a payee, a reference, a note or a terminal's name gets a `'` wherever a spreadsheet would run it as a formula or change it, as it would `0017` or `2027-01`. So a terminal retries with its own line, since `'0017` is a new reference and gets a second cheque.
 - A malformed request gets its own refusal, even from an auditor or during a halt. So `CLOSE x` always gets `ERR bad_month`, and `SEEN x` gets `ERR unknown_number`, as does a report or a note whose number is too large for 64 bits. A note with a bad text gets `ERR bad_note` even if its number hasn't been issued.
-- `SEEN` takes any run of digits as a number, however long. Each one that's above the last is logged, even during a halt. One that couldn't be answered is logged when it's checked, and only once if its terminal repeated it meanwhile. It halts the register however far above it is, since a threshold would be a guess.
+- `SEEN` takes any run of digits as a number, however long. Each one that's above the last is logged, even during a halt. One that couldn't be answered is logged when it's checked, and only once if its terminal repeated it meanwhile. Until then, a change waits up to four seconds for the register to be readable before it gets `ERR unavailable`. It halts the register however far above it is, since a threshold would be a guess.
 - A month's year is any four digits, from `0000` on. A missing month gets `ERR bad_month`, and `MONTHS` with anything after it gets `ERR bad_request`, as `AUDIT` does.
 - A repeated close keeps the first one's terminal and time, and gets `OK` even if the clock has since gone back before that month.
 - A repeated report, a repeated note or a retry doesn't change a cheque's record, so it doesn't put the cheque on a statement. A void's first printing does, and so does its note, in the period that's open when the note is taken.

@@ -1,4 +1,5 @@
 // Keeps the register on disk. Commands run one at a time, and each is saved before it's answered.
+import backoff { Backoff }
 import bytes { Bytes }
 import error
 import time { YearMonth }
@@ -198,15 +199,29 @@ pub fn execute(caller: Caller, action: Action) -> Answer {
   }
 
   stamp = Stamp { by: caller.terminal_name(), at: Clock.now() }
-  if Halt.has_unchecked() {
-    turns.alone(() => if Halt.has_unchecked() { _ = check_sightings() })
-  }
+  if Halt.has_unchecked() { check_earlier_sightings() }
 
   // Commands wait together, so that they can share a write to the disk.
   turns.together(() => {
     if Halt.numbers() is not none { fail Refusal.register_behind }
     state_machine.execute(Engine, Command { action, stamp, layout: :with_notes })
   })
+}
+
+// A command would find at once that a failing disk is back, but the register stays unreadable until
+// the library next tries it, which is once a second. So this goes on for a few seconds.
+fn check_earlier_sightings() {
+  var tries = Backoff(max_attempts: 40, first_delay: 100ms, max_delay: 100ms)
+  loop {
+    turns.alone(() => if Halt.has_unchecked() {
+      _ = check_sightings()
+    }) catch error.Error(failure) {
+      if tries.wait() { continue }
+      fail failure
+    }
+
+    return
+  }
 }
 
 // Checks that the register has a number which a terminal was given, and halts it if it's behind.
