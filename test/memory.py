@@ -6,7 +6,7 @@ import shutil
 import subprocess
 from concurrent.futures import ThreadPoolExecutor
 
-from harness import FIRST_NUMBER, TERMINALS, Client, start
+from harness import FIRST_NUMBER, PORT, TERMINALS, Client, launch, start
 
 SHORT_PAYEE = "Acme Paper Ltd"
 LONGEST_PAYEE = "P" * 200
@@ -45,16 +45,18 @@ def issue(count, payee, desks=16):
 
 
 def order_until_refused(desks=16):
+    """Returns how many orders were taken."""
+
     def order(desk):
         terminal = Client("TERMINAL", TERMINALS[desk])
         for index in itertools.count():
             reply = terminal.ask(f"ISSUE more-{index} 1.00 {LONGEST_PAYEE}")
             if reply == "ERR unavailable":
-                return
+                return index
             assert reply.startswith("OK ") and index < 100_000, reply
 
     with ThreadPoolExecutor(desks) as pool:
-        list(pool.map(order, range(desks)))
+        return sum(pool.map(order, range(desks)))
 
 
 class PausedDownload:
@@ -77,14 +79,16 @@ def check_numbers(rows, count):
 
 
 def check_refused_order(folder, megabytes, count, payee, is_disk_full):
+    """Returns how many cheques the register has."""
     server = start_within(megabytes, folder=folder, is_new=True)
     issue(count, payee)
     download = PausedDownload("AUDIT")
     if is_disk_full:
         fill_disk(server)
-    order_until_refused()
+    more = order_until_refused()
     check_numbers(download.finish(), count)
     stop_within(server, megabytes)
+    return count + more
 
 
 def save_register(folder, count, payee):
@@ -119,7 +123,24 @@ def check_downloads_go_on(folder, books, megabytes, is_disk_full):
     stop_within(server, megabytes)
 
 
-check_refused_order("short", 64, 131_072, SHORT_PAYEE, is_disk_full=False)
+def does_serve(folder, count, limit):
+    """A start either stops and names its limit, or gives the auditor every cheque."""
+    server = launch(PORT, folder, stderr=subprocess.PIPE, STET_MEMORY=limit)
+    if not server.stdout.readline().startswith(b"listening on"):
+        output, log = server.communicate(timeout=60)
+        assert server.returncode == 2 and b"STET_MEMORY" in log and not output, (limit, log)
+        return False
+
+    check_numbers(PausedDownload("AUDIT").finish(), count)
+    server.terminate()
+    assert server.wait(60) == 0
+    return True
+
+
+count = check_refused_order("short", 64, 131_072, SHORT_PAYEE, is_disk_full=False)
+served = [does_serve("short", count, f"{megabytes}M") for megabytes in range(32, 65, 2)]
+assert served[-1], "a register didn't start under the limit that it filled"
+
 check_refused_order("long", 128, 130_000, LONGEST_PAYEE, is_disk_full=True)
 
 # The index of references doubles at the next order. Under one or two of these limits, whichever
