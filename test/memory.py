@@ -44,13 +44,13 @@ def issue(count, payee, desks=16):
         list(pool.map(issue_share, range(desks)))
 
 
-def order_until_refused(desks=16):
+def order_until_refused(payee=LONGEST_PAYEE, desks=16):
     """Returns how many orders were taken."""
 
     def order(desk):
         terminal = Client("TERMINAL", TERMINALS[desk])
         for index in itertools.count():
-            reply = terminal.ask(f"ISSUE more-{index} 1.00 {LONGEST_PAYEE}")
+            reply = terminal.ask(f"ISSUE more-{index} 1.00 {payee}")
             if reply == "ERR unavailable":
                 return index
             assert reply.startswith("OK ") and index < 100_000, reply
@@ -124,7 +124,7 @@ def check_downloads_go_on(folder, books, megabytes, is_disk_full):
 
 
 def does_serve(folder, count, limit):
-    """A start either stops and names its limit, or gives the auditor every cheque."""
+    """A start either stops and names its limit, or gives every download and takes a SEEN."""
     server = launch(PORT, folder, stderr=subprocess.PIPE, STET_MEMORY=limit)
     if not server.stdout.readline().startswith(b"listening on"):
         output, log = server.communicate(timeout=60)
@@ -132,9 +132,33 @@ def does_serve(folder, count, limit):
         return False
 
     check_numbers(PausedDownload("AUDIT").finish(), count)
+    check_numbers(PausedDownload("STATEMENT open").finish(), count)
+    assert PausedDownload("TOTALS open").finish()[1].startswith(f"issued,{count},")
+    assert PausedDownload("MONTHS").finish() == []
+    assert Client("TERMINAL", TERMINALS[0]).ask(f"SEEN {FIRST_NUMBER}") == "OK"
     server.terminate()
     assert server.wait(60) == 0
     return True
+
+
+def check_least_limit(megabytes, payee):
+    """Fills a register under this limit, and finds the least that it starts under, to 32 KB."""
+    folder = f"least-{megabytes}"
+    server = start_within(megabytes, folder=folder, is_new=True)
+    count = order_until_refused(payee)
+    server.kill()
+    server.wait()
+
+    too_little, enough = 16 * 1024, megabytes * 1024
+    assert not does_serve(folder, count, f"{too_little}K")
+    assert does_serve(folder, count, f"{enough}K"), "it didn't start under the limit that it filled"
+    while enough - too_little > 32:
+        middle = (too_little + enough) // 2
+        if does_serve(folder, count, f"{middle}K"):
+            enough = middle
+        else:
+            too_little = middle
+    print(f"{count} cheques filled {megabytes}M, and start under {enough}K")
 
 
 count = check_refused_order("short", 64, 131_072, SHORT_PAYEE, is_disk_full=False)
@@ -149,3 +173,7 @@ books = save_register("doubling", 65_536, SHORT_PAYEE)
 for megabytes in range(31, 38):
     check_downloads_go_on("doubling", books, megabytes, is_disk_full=False)
 check_downloads_go_on("doubling", books, 40, is_disk_full=True)
+
+# Under a limit this small, the program's own code counts too.
+check_least_limit(22, "A")
+check_least_limit(32, LONGEST_PAYEE)
