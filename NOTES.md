@@ -19,6 +19,7 @@
 13. A note uses no number, and changes no cheque's fate and no total.
 14. Once a terminal has sent `SEEN` with a number above the last, no later order is given that number until a restart, even if the `SEEN` couldn't be answered.
 15. A start never calls a folder empty that holds part of a register.
+16. A server that says "listening on" can give its downloads.
 
 ## Other rules
 - The words are in the North American style: a capital first, hyphens as in "forty-two", and "and" only before the cents. One is singular, as in "One dollar and one cent".

@@ -14,6 +14,7 @@ A TCP server for clerks who print cheques on pre-numbered stock. It issues the n
 - `DATA_THERE=1` refuses a missing or empty folder even with `--new-register`.
 - Stop it with SIGTERM before an upgrade. After a crash or a kill, a new build refuses to start (exit code 2) until the old one has been started and stopped that way. A register from before `NOTE` existed opens with no notes, and one from before `CLOSE` with everything in its open period. Back it up first, since those older builds refuse (exit code 4) what this one saves.
 - The register is kept in memory, at about 700 bytes a cheque, however many statements list it, and up to about 350 more for a note. The limit is `STET_MEMORY`, or else the container's or the machine's, and should be at least `32M`. When that's nearly full, orders, reports, notes and closes get `ERR unavailable` until you restart with more, and downloads still work.
+- If the register leaves too little of the limit to serve it, a start stops (exit code 2), says how much to give `STET_MEMORY` and loses nothing. One that filled up under a limit still starts under it. The register is loaded before that check, so a container that's smaller than the register kills the server first.
 - A download that has begun goes on to its end and needs no more memory, whatever is refused meanwhile because memory is full or the disk is full or failing. While the disk's syncs are failing, a new one may get `ERR unavailable`.
 
 ## Month end
@@ -162,6 +163,7 @@ A request is one line of UTF-8, and the reply is `OK …` or `ERR reason`. Here 
 **Starting** (src/main.stet, src/data_folder.stet)
 - Without `--new-register`, the folder is only opened if a register was found there. With it, only if no part of one was. Nothing stops the folder from being changed after that check.
 - Finding a register, or part of one, is only tested.
+- The server only listens once the runtime has found some memory to spare. That it's enough for the downloads is only tested.
 
 **Signing in** (src/sign_in.stet, src/talk.stet)
 - A caller reaches the register only after the library has accepted its token for that role. Until then, the connection's handler sends it nothing but one of three fixed `ERR` lines.

@@ -3,6 +3,7 @@
 // Issues cheque numbers to clerks' terminals, and keeps the register. README.md has the protocol.
 import cli
 import net
+import runtime
 import semaphore { Semaphore }
 import system
 import server/config
@@ -33,6 +34,9 @@ claim before state_machine.run(_, folder) {
   }
 }
 
+// The server doesn't listen unless the loaded register has left it room to answer.
+claim before listener.serve(_, _, _, _, _, _) { runtime.reserve returned some(_) }
+
 data Options is cli.Cli {
   listen: net.Address,        // where terminals connect
   data: cli.File,             // the folder that holds the register
@@ -40,7 +44,23 @@ data Options is cli.Cli {
   new_register: Bool,         // begin a register in a folder that has none
 }
 
+// This is enough for several connections and their downloads. A register stops growing well before
+// it would leave less.
+const room_to_serve = 256 << 10
+
+// Nothing limits the loading, but the runtime would stop every connection for lack of memory.
+fn check_memory() {
+  if runtime.reserve(room_to_serve) is not none { return }
+  megabytes =
+    (runtime.read(:memory) else panic("memory that's limited is measured")).ceil_div(1 << 20)
+  fail config.invalid(
+    "STET_MEMORY",
+    "the register takes {megabytes} MB, which leaves too little of the memory limit to serve it. Nothing is lost. Start it with {megabytes * 3 / 2}M or more",
+  )
+}
+
 fn serve(address: net.Address, tokens: Tokens) {
+  check_memory()
   has_listened = listener.serve(
     address.host,
     address.port,
