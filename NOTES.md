@@ -1,7 +1,7 @@
 # Notes
 
 ## Open questions
-- **Is it right that a month closed before `NOTE` existed has no note columns?** The ticket for `NOTE` gives a statement three more columns, and rule 9 says that a closed month's statement never changes by a byte. Rule 9 wins, so those months keep their 13 columns. The open period and every later close have all 16. No note is hidden by this, since none can fall in such a month.
+There are none.
 
 ## Rules that must always hold
 1. Numbers are issued in strict sequence, each exactly once, even when terminals ask at the same moment.
@@ -31,7 +31,12 @@
 - A note's text follows the rules for a payee. Two texts are the same only if their bytes are, once the spaces around them are dropped. A repeated note keeps the first one's terminal and time.
 - The first `PRINTED` of a void is the only refused request that changes the register.
 - A download shows the register at one moment, with times in UTC. Terminals may ask for it too.
-- In a download, a payee, a reference, a note or a terminal's name gets a `'` wherever a spreadsheet would run it as a formula or change it, as it would `0017` or `2027-01`. So a terminal retries with its own line, since `'0017` is a new reference and gets a second cheque.
+- In a download, a payee, a reference, a note or a terminal's name gets a `'` in just the cases below. A date in letters, such as `MAR12`, `12-Jan` or `3 May`, gets none.
+  - It has a digit, and nothing but digits, spaces, `E`, `e` and `. , : / % $ ( ) + -`, as `0017` and `2027-01` do. A whole number of up to 11 digits with no leading zero gets none.
+  - It's `true` or `false`, in any mix of capitals.
+  - It begins with `'` already, and what follows its `'`s is one of those words, spaces aside, or has a digit and isn't such a whole number.
+  - It has `=`, `@`, `+` or `-`, or a full-width form of one, where a formula could begin: at its start, or straight after a comma or a semicolon, with at most quotation marks between. That `'` goes just before the sign. A `+` or `-` that only begins a number, as in `-£5`, isn't a formula.
+- A terminal retries with its own line and not a download's, since `'0017` is a new reference and gets a second cheque.
 - A malformed request gets its own refusal, even from an auditor or during a halt. So `CLOSE x` always gets `ERR bad_month`, and `SEEN x` gets `ERR unknown_number`, as does a report or a note whose number is too large for 64 bits. A note with a bad text gets `ERR bad_note` even if its number hasn't been issued.
 - `SEEN` takes any run of digits as a number, however long. Each one that's above the last is logged, even during a halt. One that couldn't be answered is logged when it's checked, and only once if its terminal repeated it meanwhile. Until then, a change waits up to four seconds for the register to be readable before it gets `ERR unavailable`. It halts the register however far above it is, since a threshold would be a guess.
 - A month's year is any four digits, from `0000` on. A missing month gets `ERR bad_month`, and `MONTHS` with anything after it gets `ERR bad_request`, as `AUDIT` does.

@@ -43,6 +43,15 @@ A statement lists, once each and in order, every number that was issued in the p
 
 Brought forward plus issued equals printed plus voided plus carried forward, which the next period brings forward.
 
+## Opening a download in a spreadsheet
+A `'` is put before a cell that could run as a formula, and before one such as `0017` or `2027-01` that's written like a number. NOTES.md says just which. **That doesn't stop every change.** A file that's simply opened may show the reference `MAR12` or the note `3 May` as a date, `Müller` with the wrong letters, and `123456789.12` as `123456789.1`, and may be saved that way. So import it:
+1. Save the header and the rows, without the `OK count` line, and keep that file as it is.
+2. In Excel, choose Data, From Text/CSV. In LibreOffice Calc, opening the file brings up Text Import.
+3. Set the encoding to UTF-8 (Excel's file origin 65001), since a download has no byte-order mark. Set the separator to a comma alone.
+4. Import every column as text, `amount` included. In Excel, choose "Do not detect data types", and in Calc, select all the columns and set their type to Text.
+
+Each cell then shows as it was sent, apart from any `'` that the download added. A spreadsheet won't add up text, so use `TOTALS`, or convert a copy of `amount` to numbers with two decimal places. These steps haven't been tried in a spreadsheet.
+
 ## Backups, and what to do after a restore
 What a terminal was told survives a crash, a power failure, a full disk and a failed write, **as long as the disk keeps what it has saved.** The server refuses to start (exit code 4) if a record before the end of its log is damaged, or if the log was cut short after a clean stop. But a start can't detect these, even with `DATA_THERE=1`:
 - An older copy of the data folder.

@@ -151,6 +151,47 @@ test "a spreadsheet won't take a name, a reference or a note for a number" {
   expect download(register) == plain_download(register)
 }
 
+// Returns the cell that a download has for this payee.
+fn cell_for(payee: Payee) -> Text {
+  var register = Register(1)
+  _ = register.issue(Order { reference: "r", payee, amount: 1 }, stamp("ann", 0))
+  rows_of(download(register))[1][3]
+}
+
+// A plain version of the rules in NOTES.md, for a text with no sign where a formula could begin.
+fn gets_mark(text: Str) -> Bool {
+  rest = text.bytes[text.bytes.skip(0, "'")..]
+  if ["true", "false"].any(word => rest.trim().equals_no_case_ascii(word)) { return true }
+  if not rest.any(byte => byte.is_digit()) { return false }
+  if rest.all(byte => byte.is_digit()) {
+    return rest.size > 11 or (rest.size > 1 and rest[0] == '0')
+  }
+
+  text.starts_with("'") or rest.all(byte => byte.is_digit() or " Ee.,:/%$()+-".has(byte))
+}
+
+const scraps: [Str] = [
+  "0", "1", "9876543210", " ", "E", "e", ".", ",", ":", "/", "%", "$", "(", ")", "1+", "1-", "'",
+  "May", "x", "£", "TRUE", "false",
+]
+
+test "just the texts that NOTES.md lists get a mark" (picks: List<u8>) {
+  text = picks.first_items(4).map(pick => Text(scraps[Int(pick) % scraps.size])).join("")
+  payee = Payee.of(text.trim()) else return
+  expect cell_for(payee) == if gets_mark(payee) { "'{payee}" } else { Text(payee) }
+}
+
+test "a sign that could begin a formula gets a mark, and a date in letters doesn't" {
+  for cell in ["'=a", "'@a", "'+a", "'-a", "'＝a", "a,'=b", "a;'-b", `"'=a`, "'-5", "'+351 21"] {
+    expect cell_for(cell.replace("'", "")) == cell
+  }
+
+  expect cell_for("' TRUE") == "'' TRUE" and cell_for("'0") == "'0"
+  for cell in ["-£5", "a,-1", "a=b", "a, =b", "MAR12", "JAN-27", "12-Jan", "3 May", "10:30 AM"] {
+    expect cell_for(cell) == cell
+  }
+}
+
 fn month(text: Str) -> YearMonth { YearMonth.parse(text) else panic("it's a month") }
 
 test "each close is listed with its period's numbers, and only its name is marked" {

@@ -1827,6 +1827,16 @@ test "a statement has a note that's safe for a spreadsheet, and a late printing 
   })
 }
 
+test "a date in letters, a long amount and an accent are downloaded just as they were sent" {
+  in_january(() => {
+    send_all("ann", ["ISSUE MAR12 123456789.12 Müller", "ISSUE 0017 1.00 Acme", "SPOILED 1001"])
+    send_all("ann", ["NOTE 1001 3 May", "CLOSE 2026-12"])
+    download = send("auditor", each("AUDIT", "STATEMENT 2026-12"))
+    expect download.lines()[2].starts_with("1001,voided,123456789.12,Müller,MAR12,ann,")
+    expect rows_in(download)[0][12] == "3 May" and rows_in(download)[1][4] == "'0017"
+  })
+}
+
 test "a note on a closed month's void shows in its own month, and a repeat in none" {
   in_january(() => {
     work_october()
