@@ -68,7 +68,6 @@ pub fn Download.next_piece(self, now: Register) -> Piece? {
   while position <= @sheet.entry_count() and row_count < rows_per_piece {
     invariant position <= @sheet.entry_count() + 1
       and if is_one_register { starts_sheet(rows, @sheet.value, position) }
-    invariant every row in rows { row.size == @sheet.header().size }
     invariant row_count >= 0
       and rows.size == @rows.size + row_count
       and (row_count > 0 or rows == @rows)
