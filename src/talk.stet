@@ -114,7 +114,9 @@ fn respond(edit connection: listener.Connection, caller: Caller) {
 
   // A download is the one that the line asks for, of the whole register at one moment.
   claim before engine.begin_download(title) {
-    last listener.Connection.read_line returned line and protocol.says(line, :download(title))
+    last listener.Connection.read_line returned line
+      and last protocol.parse returned :download(title)
+      and protocol.says(line, :download(title))
   }
 
   claim before send_download(_, download) {
