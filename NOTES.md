@@ -1,7 +1,7 @@
 # Notes
 
 ## Open questions
-There are none.
+- **Is it enough that a `SEEN` counts from when the server reads it?** Rule 14 says "has sent". But a connection closes after `ERR unavailable`, and its later lines are never run, so a `SEEN` that was sent behind such a request is lost. README.md says so, and tells terminals to send it straight after the sign-in.
 
 ## Rules that must always hold
 1. Numbers are issued in strict sequence, each exactly once, even when terminals ask at the same moment.

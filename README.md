@@ -193,7 +193,7 @@ A request is one line of UTF-8, and the reply is `OK …` or `ERR reason`. Here 
 - Reading the sign-in line, comparing tokens, and that no token reaches the log, the disk or a download.
 - That a register which fills the memory can still be downloaded, and loads again after a restart.
 - That a download goes on, with the server inside its memory limit, while orders are refused or the disk fails.
-- Size: 500,000 cheques with the longest payees and references took 350 MB, or 520 MB with the longest note on each, and about a second each to load and to download. `TOTALS` took 0.15 s, during which other requests wait. 100,000 short cheques with ten years of closes took 39 MB.
+- Size: 500,000 cheques with the longest payees and references took 330 MB, or 500 MB with the longest note on each, and up to about two seconds each to load and to download. `TOTALS` took 0.15 s, during which other requests wait. 100,000 short cheques with ten years of closes took under 40 MB.
 
 ## What's checked as it runs
 - A snapshot's cheques have to be in sequence, with one for each request, and their periods have to fit its closes, whose months have to be in order.
