@@ -37,6 +37,17 @@ fn with_server(scene: fn()) {
   })
 }
 
+fn set_clock(to: Str) {
+  move_clock((time.parse(to) else panic("it's a time")) - Clock.now())
+}
+
+fn in_january(scene: fn()) {
+  with_server(() => {
+    set_clock("2027-01-07T12:00:00Z")
+    scene()
+  })
+}
+
 fn connect_all() {
   for name in terminals { expect send(name, "TERMINAL {token(name)}") == "OK" }
   expect send("auditor", "AUDITOR {token("auditor")}") == "OK"
@@ -48,15 +59,56 @@ fn reconnect_all() {
   connect_all()
 }
 
+// Shuts the server down if it's running, starts it and signs everyone in again.
 fn restart() {
   start([])
   reconnect_all()
+}
+
+type Stop = kill | shutdown | power_loss
+
+fn stop(how: Stop) {
+  match how {
+    :kill => kill()
+    :shutdown => send_sigterm()
+    :power_loss => power_loss()
+  }
+}
+
+fn stop_and_restart(how: Stop) {
+  stop(how)
+  restart()
+}
+
+// Starts the stopped server with these settings, and returns its exit code if it doesn't serve.
+fn try_start(settings: [Text]) -> Int? {
+  since = checkpoint()
+  start(settings)
+  since.exit_codes().first()
 }
 
 // Sends a request on the named connection, which stays open. Returns the reply, which is empty if
 // there wasn't one.
 fn send(connection: Str, request: Str) -> Text {
   write_bytes(connection, "{request}\n", 10s).bytes().utf8_lossy().trim_end()
+}
+
+fn send_all(terminal: Str, requests: [Str]) {
+  for request in requests { expect send(terminal, request).starts_with("OK ") }
+}
+
+// Sends each request on its own connection, all at the same moment.
+fn send_at_once(requests: [(Str, Str)]) -> List<Text> {
+  tasks.map(requests, ((connection, request)) => send(connection, request))
+}
+
+// Sends each request on its own connection, `gap` after the one before, without waiting for
+// replies.
+fn send_staggered(requests: [(Str, Str)], gap: Duration) -> List<Text> {
+  tasks.map_index(requests.size, index => {
+    wait(gap * index)
+    send(requests[index].0, requests[index].1)
+  })
 }
 
 // Returns the cells of each row of a download, which is the whole register unless another is named.
@@ -89,14 +141,7 @@ test "the sequence carries on and a void stays void, however the server stopped"
   with_server(() => {
     expect send("ann", "ISSUE r1 1.00 Acme") == "OK 1001 One dollar and zero cents"
     expect send("ann", "SPOILED 1001") == "OK 1001 voided"
-    match each("kill", "power loss", "shutdown") {
-      "kill" => kill()
-      "power loss" => power_loss()
-      else => send_sigterm()
-    }
-
-    start([])
-    reconnect_all()
+    stop_and_restart(each(Stop.all))
     expect send("bob", "PRINTED 1001") == "ERR already_voided"
     expect send("bob", "ISSUE r1 1.00 Acme") == "OK 1002 One dollar and zero cents"
   })
@@ -104,7 +149,7 @@ test "the sequence carries on and a void stays void, however the server stopped"
 
 test "a register won't start with another first number" {
   with_server(() => {
-    if each(false, true) { kill() } else { send_sigterm() }
+    stop(each(Stop.shutdown, :kill))
     since = checkpoint()
     start(flags("1"))
     expect since.exit_codes() == [2] and since.was_logged("this register began at 1001")
@@ -216,9 +261,7 @@ test "a number that hasn't been issued can't be settled" {
 test "a retry gets the same number, even after a restart, and uses no other" {
   with_server(() => {
     reply = send("ann", "ISSUE r1 1.00 Acme")
-    if each(false, true) { power_loss() } else { send_sigterm() }
-    start([])
-    reconnect_all()
+    stop_and_restart(each(Stop.shutdown, :power_loss))
     expect send("ann", "ISSUE r1 1.00 Acme") == reply
     expect send("ann", "ISSUE r1 2.00 Acme") == "ERR reference_reused"
     expect send("ann", "ISSUE r1 1.00 Apex") == "ERR reference_reused"
@@ -250,9 +293,7 @@ test "the auditor gets every number with its fate, and the same after a restart"
     download = send("auditor", "AUDIT")
     expect download.contains(",ann,2027-03-01T09:00:")
 
-    if each(false, true) { power_loss() } else { send_sigterm() }
-    start([])
-    reconnect_all()
+    stop_and_restart(each(Stop.shutdown, :power_loss))
     expect send(each("auditor", "cyd"), "AUDIT") == download
   })
 }
@@ -468,11 +509,9 @@ test "whatever fails, what terminals were told holds, and their retries leave no
       ("bob", "ISSUE r1 1.00 Acme"),
       ("cyd", "SPOILED 1001"),
     ]
-    replies = simulate(() => tasks.map(requests, ((name, request)) => send(name, request)))
+    replies = simulate(() => send_at_once(requests))
 
-    power_loss()
-    start([])
-    reconnect_all()
+    stop_and_restart(:power_loss)
     kept = audit()
     for index, reply in replies {
       if reply is "" | "ERR unavailable" { continue }
@@ -593,6 +632,20 @@ fn put_back(backup: [List<u8>?]) {
   }
 }
 
+// Stops the server, copies its files and starts it again.
+fn back_up() -> List<List<u8>?> {
+  send_sigterm()
+  backup = copy_data()
+  restart()
+  backup
+}
+
+fn restore(backup: [List<u8>?]) {
+  send_sigterm()
+  put_back(backup)
+  restart()
+}
+
 // Damages the files that mention `payee`, given where it is in each.
 fn damage(payee: Str, change: fn(edit List<u8>, Int)) {
   for path in data_files {
@@ -609,9 +662,13 @@ test "the server won't start on data that it can tell is damaged or missing" {
       expect send("ann", "ISSUE {payee.lower_ascii()} 1.00 {payee}").starts_with("OK ")
     }
 
-    (harm, was_killed, exit_code) =
-      each(("changed", true, 4), ("changed", false, 4), ("cut", false, 4), ("missing", false, 2))
-    if was_killed { kill() } else { send_sigterm() }
+    (harm, how, exit_code) = each(
+      ("changed", Stop.kill, 4),
+      ("changed", Stop.shutdown, 4),
+      ("cut", Stop.shutdown, 4),
+      ("missing", Stop.shutdown, 2),
+    )
+    stop(how)
     match harm {
       "changed" => damage("Bolt", (contents, at) => contents[at] ^= 1)
       "cut" => damage("Bolt", (contents, at) => contents.truncate(at))
@@ -627,10 +684,7 @@ test "the server won't start on data that it can tell is damaged or missing" {
 test "README.md's steps after a restore bring back the lost numbers and voids" {
   with_server(() => {
     expect send("ann", "ISSUE r1 1.00 Acme").starts_with("OK 1001 ")
-    send_sigterm()
-    backup = copy_data()
-    start([])
-    reconnect_all()
+    backup = back_up()
     reply = send("ann", "ISSUE r2 2.00 Bolt")
     for request in ["ISSUE r1 3.00 Cork", "SPOILED 1003", "CANCEL 1001"] {
       expect send("bob", request).starts_with("OK ")
@@ -670,13 +724,9 @@ test "README.md's steps after a restore bring back the lost numbers and voids" {
 test "an older copy is stopped by a terminal that has seen more, until it's restarted" {
   with_server(() => {
     expect send("ann", "ISSUE a 10.00 Acme").starts_with("OK 1001 ")
-    send_sigterm()
-    backup = copy_data()
-    restart()
+    backup = back_up()
     expect send("ann", "ISSUE b 20.00 Bolt").starts_with("OK 1002 ")
-    send_sigterm()
-    put_back(backup)
-    restart()
+    restore(backup)
 
     expect send("ann", "SEEN 1002") == "ERR register_behind"
     for request in ["ISSUE c 30.00 Cog", "CANCEL 1001", "SEEN 1001"] {
@@ -687,8 +737,7 @@ test "an older copy is stopped by a terminal that has seen more, until it's rest
     expect send("ann-again", "ISSUE a 10.00 Acme") == "ERR register_behind"
     expect audit() == ["1001 pending ann a"]
 
-    if each(false, true) { kill() }
-    restart()
+    stop_and_restart(each(Stop.shutdown, :kill))
     expect send("ann", "ISSUE b 20.00 Bolt") == "OK 1002 Twenty dollars and zero cents"
     expect send("ann", "SEEN 1002") == "OK"
     expect send("bob", "ISSUE c 30.00 Cog") == "OK 1003 Thirty dollars and zero cents"
@@ -705,10 +754,8 @@ test "whichever copy is put back, terminals that say what they've seen never get
   events: Events,
 ) {
   with_server(() => {
-    send_sigterm()
-    var backup = copy_data(), backup_size = 0, register_size = 0
+    var backup = back_up(), backup_size = 0, register_size = 0
     var highest = Map<Text, Int>(), given_count = 0
-    restart()
 
     // The last order shows whether the server carries on whenever it safely can.
     for index, event in events + [:order(:ann)] {
@@ -733,19 +780,14 @@ test "whichever copy is put back, terminals that say what they've seen never get
             == if is_behind { "ERR register_behind" } else { "OK {number} voided" }
           continue
         }
-        :back_up => {
-          send_sigterm()
-          (backup, backup_size) = (copy_data(), register_size)
-        }
+        :back_up => (backup, backup_size) = (back_up(), register_size)
         :restore => {
-          send_sigterm()
-          put_back(backup)
+          restore(backup)
           register_size = backup_size
         }
-        :crash => kill()
+        :crash => stop_and_restart(:kill)
       }
 
-      restart()
       for name, number in highest { _ = send(name, "SEEN {number}") }
     }
 
@@ -817,8 +859,7 @@ test "a halt refuses every well-formed request from a terminal, even on a bad di
 test "an order and a SEEN of the number that it would get are both refused, or neither is" {
   with_server(() => {
     requests = [("ann", "ISSUE r1 1.00 Acme"), ("bob", "SEEN 1001"), ("cyd", "CANCEL 7")]
-    replies =
-      simulate(only: [], () => tasks.map(requests, ((name, request)) => send(name, request)))
+    replies = simulate(only: [], () => send_at_once(requests))
     expect (replies[0], replies[1]) is ("OK 1001 One dollar and zero cents", "OK")
       | ("ERR register_behind", "ERR register_behind")
   })
@@ -831,15 +872,8 @@ test "an order that arrives while a SEEN waits for the disk doesn't get ahead of
       (1002, "ERR register_behind", "ERR register_behind"),
     )
     set_disk_fault(:slow(1s))
-    requests = [
-      ("ann", "ISSUE r1 1.00 Acme"),
-      ("bob", "SEEN {seen}"),
-      ("cyd", "ISSUE r1 1.00 Acme"),
-    ]
-    replies = tasks.map_index(requests.size, index => {
-      wait(100ms * index)
-      send(requests[index].0, requests[index].1)
-    })
+    order = "ISSUE r1 1.00 Acme"
+    replies = send_staggered([("ann", order), ("bob", "SEEN {seen}"), ("cyd", order)], 100ms)
 
     expect replies[0].starts_with("OK 1001 ")
       and replies[1] == verdict
@@ -992,10 +1026,7 @@ test "orders that are waiting behind a SEEN don't take its number, whenever the 
     mended_after = 100ms * each(0..6)
     requests = [("ann", "SEEN 1003"), ("bob", "ISSUE c 9.00 Zed"), ("cyd", "ISSUE c 9.00 Zed")]
     _ = tasks.all(
-      () => tasks.map_index(requests.size, index => {
-        wait(150ms * index)
-        send(requests[index].0, requests[index].1)
-      }),
+      () => send_staggered(requests, 150ms),
       () => {
         wait(mended_after)
         set_disk_fault(:ok)
@@ -1008,13 +1039,6 @@ test "orders that are waiting behind a SEEN don't take its number, whenever the 
 }
 
 // ## Beginning a register
-
-// Starts the stopped server with these settings, and returns its exit code if it doesn't serve.
-fn try_start(settings: [Text]) -> Int? {
-  since = checkpoint()
-  start(settings)
-  since.exit_codes().first()
-}
 
 test "a mistyped folder doesn't begin the numbers again" {
   with_server(() => {
@@ -1080,12 +1104,7 @@ test "a register is never begun over another, even one with no cheques" {
     }
 
     download = send("auditor", "AUDIT")
-    match each("kill", "power loss", "shutdown") {
-      "kill" => kill()
-      "power loss" => power_loss()
-      else => send_sigterm()
-    }
-
+    stop(each(Stop.all))
     before = copy_data()
     expect try_start(flags(each("1001", "7")) + ["--new-register"]) == 2 and copy_data() == before
 
@@ -1110,7 +1129,7 @@ test "a damaged register isn't begun again" {
 test "a register that lacks one of its files is neither opened nor begun again" {
   with_server(() => {
     send_all("ann", ["ISSUE a 5.00 Acme", "SPOILED 1001", "NOTE 1001 Jam"])
-    if each(false, true) { kill() } else { send_sigterm() }
+    stop(each(Stop.shutdown, :kill))
     whole = copy_data()
     remove_file(data_files[each(0, 1)])
     part = copy_data()
@@ -1147,7 +1166,7 @@ fn harm_file(path: Str, harm: Harm) {
 test "whatever became of each file, a folder with anything left of a register isn't called empty" {
   with_server(() => {
     send_all("ann", ["ISSUE a 5.00 Acme"])
-    if each(false, true) { kill() } else { send_sigterm() }
+    stop(each(Stop.shutdown, :kill))
     harms = [each(Harm.all), each(Harm.all)]
     if harms.all(harm => harm is :removed | :emptied) { return }
     for index, harm in harms { harm_file(data_files[index], harm) }
@@ -1278,13 +1297,7 @@ test "a cheque that's cancelled while it prints stays void, and its trail shows 
     expect send("ann", "PRINTED 1001") == "ERR already_voided"
     wait(5m)
     expect send("bob", "PRINTED 1001") == "ERR already_voided"
-    match each("kill", "power loss", "shutdown") {
-      "kill" => kill()
-      "power loss" => power_loss()
-      else => send_sigterm()
-    }
-
-    restart()
+    stop_and_restart(each(Stop.all))
     row = download_rows()[0]
     expect row[7] == "ann" and row[8].starts_with("2027-03-01T09:05:")
     expect row[..7] == cancelled[..7] and row[9..] == cancelled[9..]
@@ -1315,8 +1328,7 @@ test "whatever fails, a void's printing is saved before it's refused" {
     expect send("ann", "ISSUE a 10.00 Acme").starts_with("OK 1001 ")
     expect send("bob", "CANCEL 1001") == "OK 1001 voided"
     reply = simulate(() => send("ann", "PRINTED 1001"))
-    power_loss()
-    restart()
+    stop_and_restart(:power_loss)
     row = download_rows()[0]
     expect row[1] == "voided"
     expect reply is "" | "ERR unavailable" or (reply == "ERR already_voided" and row[7] == "ann")
@@ -1325,37 +1337,12 @@ test "whatever fails, a void's printing is saved before it's refused" {
 
 // ## Closing a month
 
-fn set_clock(to: Str) {
-  move_clock((time.parse(to) else panic("it's a time")) - Clock.now())
-}
-
-fn in_january(scene: fn()) {
-  with_server(() => {
-    set_clock("2027-01-07T12:00:00Z")
-    scene()
-  })
-}
-
 // Returns each close's month, numbers and terminal.
 fn months() -> List<Text> { download_rows("MONTHS").map(row => row[..4].join(",")) }
 
 // Returns each row's number, its fate and what that was.
 fn statement(period: Str) -> List<Text> {
   download_rows("STATEMENT {period}").map(row => "{row[0]} {row[1]} {row[15]}")
-}
-
-fn send_all(terminal: Str, requests: [Str]) {
-  for request in requests { expect send(terminal, request).starts_with("OK ") }
-}
-
-fn stop_and_restart(how: Str) {
-  match how {
-    "kill" => kill()
-    "power loss" => power_loss()
-    else => send_sigterm()
-  }
-
-  restart()
 }
 
 test "months close in order up to the current one, and a close can be repeated after any stop" {
@@ -1369,7 +1356,7 @@ test "months close in order up to the current one, and a close can be repeated a
     expect send("ann", "CLOSE 2026-11") == "OK 2026-11 closed"
     expect send("ann", "CLOSE 2027-01") == "OK 2027-01 closed"
 
-    stop_and_restart(each("kill", "power loss", "shutdown"))
+    stop_and_restart(each(Stop.all))
     for month in ["2026-10", "2026-11", "2027-01"] {
       expect send("ann", "CLOSE {month}") == "OK {month} closed"
       expect send("auditor", "CLOSE {month}") == "ERR forbidden"
@@ -1391,13 +1378,13 @@ test "the current month is the one in UTC when the close was sent, and not when 
     set_clock("2026-12-31T23:59:58Z")
     expect send("ann", "CLOSE 2027-01") == "ERR wrong_month"
     wait(2s)
-    stop_and_restart("kill")
+    stop_and_restart(:kill)
     expect months().is_empty()
     expect send("ann", "CLOSE 2026-12") == "OK 2026-12 closed"
     expect send("ann", "CLOSE 2027-01") == "OK 2027-01 closed"
 
     set_clock("2026-06-01T00:00:00Z")
-    stop_and_restart(each("kill", "shutdown"))
+    stop_and_restart(each(Stop.kill, :shutdown))
     expect send("ann", "CLOSE 2027-01") == "OK 2027-01 closed"
     expect send("ann", "CLOSE 2026-06") == "ERR wrong_month"
   })
@@ -1484,7 +1471,7 @@ test "a month's books stay as they were closed, and a later change shows in its 
     expect send("ann", "CLOSE 2026-11") == "OK 2026-11 closed"
     expect books("2026-10") == october and books("2026-11") == november
 
-    for how in ["kill", "shutdown", "power loss"] {
+    for how in Stop.all {
       stop_and_restart(how)
       expect books("2026-10") == october and books("2026-11") == november
     }
@@ -1550,9 +1537,7 @@ const log_before_closes = """
 
 test "a register from before there were closes opens with everything in its open period" {
   in_january(() => {
-    send_sigterm()
-    put_back([unused_log(), from_hex(log_before_closes), none])
-    restart()
+    restore([unused_log(), from_hex(log_before_closes), none])
 
     expect download_rows().map(row => row.join(",")) == [
       "1001,printed,10.00,Acme,a,ann,2027-01-07T10:39:25.693658Z,ann,2027-01-07T10:39:25.696797Z,,,,,,",
@@ -1665,9 +1650,9 @@ test "whatever fails, a close that anyone was told of holds, and so does its sta
       ("cyd", "PRINTED 1003"),
       ("auditor", "STATEMENT 2026-11"),
     ]
-    replies = simulate(() => tasks.map(requests, ((name, request)) => send(name, request)))
+    replies = simulate(() => send_at_once(requests))
 
-    stop_and_restart("power loss")
+    stop_and_restart(:power_loss)
     if replies[1] is not "" | "ERR unavailable" {
       expect replies[1] == "OK 2026-11 closed" and months().size == 2
     }
@@ -1707,15 +1692,11 @@ test "a close that the disk has no room for isn't made" {
 test "SEEN misses a lost close, and README.md's steps put each change back in its month" {
   in_january(() => {
     send_all("ann", ["ISSUE a 10.00 Acme"])
-    send_sigterm()
-    backup = copy_data()
-    restart()
+    backup = back_up()
     lost: [Str] = ["PRINTED 1001", "CLOSE 2026-11", "CANCEL 1001", "CLOSE 2026-12"]
     send_all("ann", lost)
     signed_off = books("2026-11")
-    send_sigterm()
-    put_back(backup)
-    restart()
+    restore(backup)
     expect send("ann", "SEEN 1001") == "OK" and months().is_empty()
 
     // The statement has the time of the repair, so only the totals are as they were.
@@ -1741,7 +1722,7 @@ test "a void takes one note, which any terminal can repeat after any stop" {
   with_server(() => {
     replace_lost_cheque()
     download = send("auditor", "AUDIT")
-    stop_and_restart(each("kill", "power loss", "shutdown"))
+    stop_and_restart(each(Stop.all))
     wait(5m)
     for text in ["Torn", lost_note.lower_ascii(), "{lost_note}."] {
       expect send("ann", "NOTE 1001 {text}") == "ERR already_noted"
@@ -1803,7 +1784,7 @@ test "the auditor finds a note at the end of its void's row, and the same after 
     expect row[1] == "voided" and row[9] == "cancelled" and row[10] == "ann"
     expect row[14].starts_with("2027-03-01T09:05:")
     expect void.ends_with(",\"{lost_note}\",bob,{row[14]}")
-    for how in ["kill", "shutdown", "power loss"] {
+    for how in Stop.all {
       stop_and_restart(how)
       expect send("auditor", "AUDIT") == download
     }
@@ -1849,7 +1830,7 @@ test "a note on a closed month's void shows in its own month, and a repeat in no
 
     november = books("open")
     send_all("ann", ["CLOSE 2026-11", "NOTE 1005 =Lost"])
-    stop_and_restart(each("kill", "shutdown"))
+    stop_and_restart(each(Stop.kill, :shutdown))
     expect books("2026-10") == october and books("2026-11") == november
     expect statement("open") == ["1003 pending pending", "1004 pending pending"]
     check_books()
@@ -1897,7 +1878,7 @@ test "a month that was closed before there were notes keeps its statement to the
 
     // A close that's repeated gains no columns, and a new one has them even with no note in it.
     send_all("bob", ["CLOSE 2026-10", "CLOSE 2026-11", "NOTE 1001 =Jam", "CLOSE 2026-12"])
-    for how in ["kill", "shutdown"] {
+    for how in [Stop.kill, :shutdown] {
       stop_and_restart(how)
       expect send("auditor", "STATEMENT 2026-10") == statement_before_notes
       expect send("auditor", "STATEMENT 2026-11").ends_with(",note,noted_by,noted_at,was")
@@ -1923,9 +1904,9 @@ test "whatever fails, what terminals were told of a note holds" {
   with_server(() => {
     send_all("ann", ["ISSUE a 5.00 Acme", "SPOILED 1001"])
     requests = [("ann", "NOTE 1001 By ann"), ("bob", "NOTE 1001 By bob"), ("cyd", "PRINTED 1001")]
-    replies = simulate(() => tasks.map(requests, ((name, request)) => send(name, request)))
+    replies = simulate(() => send_at_once(requests))
 
-    stop_and_restart("power loss")
+    stop_and_restart(:power_loss)
     row = download_rows()[0]
     expect row[1] == "voided"
     for index, (name, request) in requests[..2] {
@@ -1965,14 +1946,10 @@ test "a note that the disk has no room for isn't taken" {
 test "SEEN misses a lost note, and README.md's steps put it back" {
   with_server(() => {
     send_all("ann", ["ISSUE a 5.00 Acme", "SPOILED 1001"])
-    send_sigterm()
-    backup = copy_data()
-    restart()
+    backup = back_up()
     send_all("bob", ["NOTE 1001 =Jam"])
     noted = download_rows()[0]
-    send_sigterm()
-    put_back(backup)
-    restart()
+    restore(backup)
     expect send("bob", "SEEN 1001") == "OK" and download_rows()[0][12] == ""
 
     // The trail has the time of the repair.
