@@ -3,6 +3,7 @@ import ./cheque { Amount, Dollars, Fate, NoteText, Order, Payee, Report, Stamp, 
 import ./closes { PeriodName }
 import ./helpers { Step, history }
 import ./register { FirstNumber, Register }
+import ./rows { audit_row, cells_in, statement_row }
 import ./sheet { Title }
 
 data Row {
@@ -155,7 +156,7 @@ test "a spreadsheet won't take a name, a reference or a note for a number" {
 fn cell_for(payee: Payee) -> Text {
   var register = Register(1)
   _ = register.issue(Order { reference: "r", payee, amount: 1 }, stamp("ann", 0))
-  rows_of(download(register))[1][3]
+  audit_row(cells_in(download(register))[1]).payee
 }
 
 // A plain version of the rules in NOTES.md, for a text with no sign where a formula could begin.
@@ -231,16 +232,12 @@ fn name_of(period: Int, register: Register) -> PeriodName {
   }
 }
 
-fn rows_of(text: Str) -> List<List<Text>> {
-  csv.rows(text, ',') catch e { panic("it's CSV: {e}") }
-}
-
 // A plain version, which compares what AUDIT gave at a close with what it gave at the one before.
 fn plain_statement(earlier: [List<Text>], now: [List<Text>]) -> List<List<Text>> {
   var rows = [now[0] + ["was"]].map(row => row)
   for index in 1..now.size {
-    if earlier.get(index) != now[index] or now[index][1] == "pending" {
-      rows.push(now[index] + [earlier.get(index).map(row => row[1]) else ""])
+    if earlier.get(index) != now[index] or audit_row(now[index]).fate == "pending" {
+      rows.push(now[index] + [earlier.get(index).map(cells => audit_row(cells).fate) else ""])
     }
   }
 
@@ -256,8 +253,8 @@ test "a statement is what changed between two audits, and what the open one was 
     statement = download(register, :statement(name_of(period, register)))
     expect statement == download(at_close, :statement(:open))
 
-    now = rows_of(download(at_close))
-    expect rows_of(statement) == plain_statement(earlier, now)
+    now = cells_in(download(at_close))
+    expect cells_in(statement) == plain_statement(earlier, now)
     earlier = now
   }
 }
@@ -277,8 +274,8 @@ test "no row is lost between two pieces of a statement, however far apart they a
     _ = register.settle(number, :voided(:cancelled), stamp("ann", 0))
   }
 
-  rows = rows_of(download(register, :statement(:open)))
-  expect rows[1..].map(row => row[0]) == numbers.map(number => "{number}")
+  rows = cells_in(download(register, :statement(:open)))
+  expect rows[1..].map(cells => statement_row(cells).number) == numbers.map(number => "{number}")
 }
 
 test "a statement marks its cells as AUDIT does" {
@@ -290,8 +287,8 @@ test "a statement marks its cells as AUDIT does" {
     _ = register.note(1, name, stamp(name, 3))
   }
 
-  expect rows_of(download(register, :statement(:open)))
-    == plain_statement([], rows_of(download(register)))
+  expect cells_in(download(register, :statement(:open)))
+    == plain_statement([], cells_in(download(register)))
 }
 
 // A plain version, which adds up the rows of a statement.
@@ -307,10 +304,11 @@ fn plain_totals(statement: [List<Text>]) -> List<List<Text>> {
     ("reversed", ["printed"], ["voided"]),
   ]
 
+  cheques = statement[1..].map(statement_row)
   var totals: List<List<Text>> = [["line", "count", "amount"]]
   for (name, earlier_fates, fates) in lines {
-    rows = statement[1..].filter(row => earlier_fates.has(row[15]) and fates.has(row[1]))
-    amount = rows.sum(row => Dollars.read(row[2]) else panic("it's an amount"))
+    rows = cheques.filter(row => earlier_fates.has(row.was) and fates.has(row.fate))
+    amount = rows.sum(row => Dollars.read(row.amount) else panic("it's an amount"))
     totals.push([name, "{rows.size}", amount.text()])
   }
 
@@ -325,15 +323,20 @@ test "the totals add up their statement, and are what the open ones were at the 
     name = name_of(period, register)
     totals = download(register, :totals(name))
     expect totals == download(at_close, :totals(:open))
-    expect rows_of(totals) == plain_totals(rows_of(download(register, :statement(name))))
+    expect cells_in(totals) == plain_totals(cells_in(download(register, :statement(name))))
   }
+}
+
+fn orders_and_fates(register: Register) -> List<Text> {
+  cells_in(download(register))
+    .map(audit_row)
+    .map(row => "{row.number},{row.fate},{row.amount},{row.payee},{row.reference}")
 }
 
 test "notes change no fate and no total" (steps: List<Step>) {
   (register, at_closes) = history(steps)
   (unnoted, _) = history(steps.filter(step => step is not :note(_, _)))
-  expect rows_of(download(register)).map(row => row[..5].join(","))
-    == rows_of(download(unnoted)).map(row => row[..5].join(","))
+  expect orders_and_fates(register) == orders_and_fates(unnoted)
   for period in 0..at_closes.size {
     title = Title.totals(name_of(period, register))
     expect download(register, title) == download(unnoted, title)

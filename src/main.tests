@@ -1,7 +1,6 @@
 // These tests run the real main on a simulated network, disk and clock.
 import codec
 import concurrency_check
-import csv
 import sim
 import tasks
 import time
@@ -9,6 +8,7 @@ import server/scenarios {
   checkpoint, close, kill, move_clock, power_loss, read_file_bytes, remove_file, send_sigterm,
   set_disk_fault, start, wait, write_bytes, write_bytes_until, write_file,
 }
+import ./rows { ChequeRow, MonthRow, audit_row, cells_in, month_row, statement_row }
 
 with scenarios
 
@@ -111,19 +111,27 @@ fn send_staggered(requests: [(Str, Str)], gap: Duration) -> List<Text> {
   })
 }
 
-// Returns the cells of each row of a download, which is the whole register unless another is named.
-fn download_rows(request: Str = "AUDIT") -> List<List<Text>> { rows_in(send("auditor", request)) }
-
+// Returns the cells of each row of a download, and checks the count that came before them.
 fn rows_in(download: Str) -> List<List<Text>> {
   (status, rest) = download.cut('\n')
-  rows = csv.rows(rest else panic("there's a header"), ',') catch e { panic("it's CSV: {e}") }
-  expect status == "OK {rows.size - 1}"
-  rows[1..]
+  lines = cells_in(rest else panic("there's a header"))
+  expect status == "OK {lines.size - 1}"
+  lines[1..]
 }
+
+fn download_rows(request: Str) -> List<List<Text>> { rows_in(send("auditor", request)) }
+
+fn audit_rows() -> List<ChequeRow> { download_rows("AUDIT").map(audit_row) }
+
+fn statement_rows(period: Str) -> List<ChequeRow> {
+  download_rows("STATEMENT {period}").map(statement_row)
+}
+
+fn month_rows() -> List<MonthRow> { download_rows("MONTHS").map(month_row) }
 
 // Returns each row's number, fate, terminal and reference.
 fn audit() -> List<Text> {
-  download_rows().map(row => "{row[0]} {row[1]} {row[5]} {row[4]}")
+  audit_rows().map(row => "{row.number} {row.fate} {row.issued_by} {row.reference}")
 }
 
 test "terminals share one sequence, and a refused request uses no number" {
@@ -420,11 +428,14 @@ fn real_reply(step: Step) -> Text {
       reply = send("auditor", "STATEMENT {period}")
       if reply.starts_with("ERR") { return reply }
       rows_in(reply)
-        .map(row => "{row[0]} {row[1]} {row[7]} {row[12]} {row[13]} {row[15]}")
+        .map(statement_row)
+        .map(row => "{row.number} {row.fate} {row.printed_by} {row.note} {row.noted_by} {row.was}")
         .join("\n")
     }
-    :download => download_rows()
-      .map(row => "{row[0]} {row[1]} {row[5]} {row[4]} {row[7]} {row[12]} {row[13]}")
+    :download => audit_rows()
+      .map(
+        row => "{row.number} {row.fate} {row.issued_by} {row.reference} {row.printed_by} {row.note} {row.noted_by}"
+      )
       .join("\n")
   }
 }
@@ -1015,7 +1026,7 @@ test "whatever the disk does, a SEEN above the last stops all later changes, and
 
     // An order that got ERR unavailable may have been saved, unless it should have been stopped.
     reconnect_all()
-    expect not download_rows().any(row => stopped_orders.has(row[4]))
+    expect not audit_rows().any(row => stopped_orders.has(row.reference))
   })
 }
 
@@ -1143,7 +1154,7 @@ test "a register that lacks one of its files is neither opened nor begun again" 
     put_back(whole)
     expect try_start(flags("1001")) is none
     reconnect_all()
-    expect download_rows().map(row => "{row[0]} {row[1]} {row[12]}") == ["1001 voided Jam"]
+    expect audit_rows().map(row => "{row.number} {row.fate} {row.note}") == ["1001 voided Jam"]
   })
 }
 
@@ -1290,17 +1301,19 @@ test "a cheque that's cancelled while it prints stays void, and its trail shows 
   with_server(() => {
     expect send("ann", "ISSUE a 10.00 Acme").starts_with("OK 1001 ")
     expect send("bob", "CANCEL 1001") == "OK 1001 voided"
-    cancelled = download_rows()[0]
-    expect cancelled[1] == "voided" and cancelled[9] == "cancelled" and cancelled[10] == "bob"
+    cancelled = audit_rows()[0]
+    expect cancelled.fate == "voided"
+      and cancelled.void_reason == "cancelled"
+      and cancelled.voided_by == "bob"
 
     wait(5m)
     expect send("ann", "PRINTED 1001") == "ERR already_voided"
     wait(5m)
     expect send("bob", "PRINTED 1001") == "ERR already_voided"
     stop_and_restart(each(Stop.all))
-    row = download_rows()[0]
-    expect row[7] == "ann" and row[8].starts_with("2027-03-01T09:05:")
-    expect row[..7] == cancelled[..7] and row[9..] == cancelled[9..]
+    row = audit_rows()[0]
+    expect row.printed_by == "ann" and row.printed_at.starts_with("2027-03-01T09:05:")
+    expect row == ChequeRow { ..cancelled, printed_by: row.printed_by, printed_at: row.printed_at }
     expect send("ann", "ISSUE a 10.00 Acme") == "ERR already_voided"
   })
 }
@@ -1317,7 +1330,8 @@ test "a spoiled cheque's printing is recorded too, and no later printing replace
     expect send("ann", "CANCEL 1002") == "OK 1002 voided"
     expect send("bob", "PRINTED 1002") == "ERR already_voided"
 
-    trails = download_rows().map(row => "{row[1]}, {row[9]} by {row[10]}, printed by {row[7]}")
+    trails = audit_rows()
+      .map(row => "{row.fate}, {row.void_reason} by {row.voided_by}, printed by {row.printed_by}")
     expect trails
       == ["voided, spoiled by ann, printed by bob", "voided, cancelled by ann, printed by ann"]
   })
@@ -1329,20 +1343,23 @@ test "whatever fails, a void's printing is saved before it's refused" {
     expect send("bob", "CANCEL 1001") == "OK 1001 voided"
     reply = simulate(() => send("ann", "PRINTED 1001"))
     stop_and_restart(:power_loss)
-    row = download_rows()[0]
-    expect row[1] == "voided"
-    expect reply is "" | "ERR unavailable" or (reply == "ERR already_voided" and row[7] == "ann")
+    row = audit_rows()[0]
+    expect row.fate == "voided"
+    expect reply is "" | "ERR unavailable"
+      or (reply == "ERR already_voided" and row.printed_by == "ann")
   })
 }
 
 // ## Closing a month
 
 // Returns each close's month, numbers and terminal.
-fn months() -> List<Text> { download_rows("MONTHS").map(row => row[..4].join(",")) }
+fn months() -> List<Text> {
+  month_rows().map(row => "{row.month},{row.first_number},{row.last_number},{row.closed_by}")
+}
 
 // Returns each row's number, its fate and what that was.
 fn statement(period: Str) -> List<Text> {
-  download_rows("STATEMENT {period}").map(row => "{row[0]} {row[1]} {row[15]}")
+  statement_rows(period).map(row => "{row.number} {row.fate} {row.was}")
 }
 
 test "months close in order up to the current one, and a close can be repeated after any stop" {
@@ -1368,7 +1385,7 @@ test "months close in order up to the current one, and a close can be repeated a
 
     for caller in ["ann", "auditor"] { expect send(caller, "CLOSE 2026-13") == "ERR bad_month" }
     expect months() == ["2026-10,1001,1001,bob", "2026-11,,,ann", "2027-01,,,ann"]
-    expect download_rows("MONTHS").all(row => row[4].starts_with("2027-01-07T12:00:0"))
+    expect month_rows().all(row => row.closed_at.starts_with("2027-01-07T12:00:0"))
     expect send("auditor", "AUDIT") == download
   })
 }
@@ -1435,12 +1452,14 @@ fn books(period: Str) -> List<Text> {
   [send("auditor", "STATEMENT {period}"), send("auditor", "TOTALS {period}")]
 }
 
-fn totals(period: Str) -> List<Text> { download_rows("TOTALS {period}").map(row => row.join(",")) }
+fn totals(period: Str) -> List<Text> {
+  download_rows("TOTALS {period}").map(cells => cells.join(","))
+}
 
 test "a month's books stay as they were closed, and a later change shows in its own month" {
   in_january(() => {
     work_october()
-    expect download_rows("STATEMENT 2026-10") == download_rows().map(row => row + [""])
+    expect statement_rows("2026-10") == audit_rows().map(row => ChequeRow { ..row, was: "" })
     expect statement("2026-10").size == 5
     october = books("2026-10")
     expect october[1] == """
@@ -1462,7 +1481,7 @@ test "a month's books stay as they were closed, and a later change shows in its 
       "1004 pending pending",
       "1006 printed ",
     ]
-    expect download_rows("STATEMENT open")[1][7] == "ann"
+    expect statement_rows("open")[1].printed_by == "ann"
     expect totals("open") == [
       "brought_forward,2,3.25", "issued,1,50.00", "printed,2,53.00", "voided,0,0.00",
       "carried_forward,1,0.25", "reversed,1,100.00",
@@ -1539,7 +1558,7 @@ test "a register from before there were closes opens with everything in its open
   in_january(() => {
     restore([unused_log(), from_hex(log_before_closes), none])
 
-    expect download_rows().map(row => row.join(",")) == [
+    expect download_rows("AUDIT").map(cells => cells.join(",")) == [
       "1001,printed,10.00,Acme,a,ann,2027-01-07T10:39:25.693658Z,ann,2027-01-07T10:39:25.696797Z,,,,,,",
       "1002,pending,20.00,Bolt,b,ann,2027-01-07T10:39:25.699403Z,,,,,,,,",
     ]
@@ -1563,22 +1582,22 @@ fn figures(line: Str) -> (Int, Int) {
 
 // Checks what must hold of the books as a whole, whatever order the requests were taken in.
 fn check_books() {
-  var latest = Map<Text, List<Text>>(), carried = (0, 0), next_number = 1001
-  closes = download_rows("MONTHS")
-  for index, period in closes.map(row => row[0]) + [Text("open")] {
+  var latest = Map<Text, ChequeRow>(), carried = (0, 0), next_number = 1001
+  closes = month_rows()
+  for index, period in closes.map(row => row.month) + [Text("open")] {
     first_number = next_number
-    for row in download_rows("STATEMENT {period}") {
-      expect (row[15] == "") == not latest.has(row[0])
-      if row[15] == "" {
-        expect row[0] == "{next_number}"
+    for row in statement_rows(period) {
+      expect (row.was == "") == not latest.has(row.number)
+      if row.was == "" {
+        expect row.number == "{next_number}"
         next_number += 1
       }
 
-      latest[row[0]] = row[..15]
+      latest[row.number] = ChequeRow { ..row, was: "" }
     }
 
     if closes.get(index) is some(row) {
-      expect "{row[1]}-{row[2]}"
+      expect "{row.first_number}-{row.last_number}"
         == if next_number == first_number { "-" } else { "{first_number}-{next_number - 1}" }
     }
 
@@ -1590,7 +1609,7 @@ fn check_books() {
     carried = left
   }
 
-  expect latest.values() == download_rows()
+  expect latest.values() == audit_rows()
 }
 
 // Issues three cheques, and reports on each some time later or leaves it pending.
@@ -1633,9 +1652,9 @@ test "two terminals close a year while twenty work, and each change falls in one
       () => close_2026("bob"),
     )
 
-    statements = download_rows("MONTHS").map(row => send("auditor", "STATEMENT {row[0]}"))
+    statements = month_rows().map(row => send("auditor", "STATEMENT {row.month}"))
     expect statements.size == 12 and statements == seen_by_ann and statements == seen_by_bob
-    expect download_rows("MONTHS").count(row => row[1] != "") >= 6  // The work spans the closes.
+    expect month_rows().count(row => row.first_number != "") >= 6  // The work spans the closes.
     check_books()
   })
 }
@@ -1780,10 +1799,10 @@ test "the auditor finds a note at the end of its void's row, and the same after 
     expect header.ends_with(",voided_at,note,noted_by,noted_at")
     expect replacement.starts_with("1002,pending,") and replacement.ends_with("Z,,,,,,,,")
 
-    row = rows_in(download)[0]
-    expect row[1] == "voided" and row[9] == "cancelled" and row[10] == "ann"
-    expect row[14].starts_with("2027-03-01T09:05:")
-    expect void.ends_with(",\"{lost_note}\",bob,{row[14]}")
+    row = audit_row(rows_in(download)[0])
+    expect row.fate == "voided" and row.void_reason == "cancelled" and row.voided_by == "ann"
+    expect row.noted_at.starts_with("2027-03-01T09:05:")
+    expect void.ends_with(",\"{lost_note}\",bob,{row.noted_at}")
     for how in Stop.all {
       stop_and_restart(how)
       expect send("auditor", "AUDIT") == download
@@ -1799,8 +1818,9 @@ test "a statement has a note that's safe for a spreadsheet, and a late printing 
 
     download = send("auditor", "STATEMENT open")
     expect download.lines()[1].ends_with(",voided_at,note,noted_by,noted_at,was")
-    expect rows_in(download).map(row => [1, 9, 7, 12, 13, 15].map(column => row[column]).join(","))
-      == ["voided,spoiled,bob,'=1+1,ann,"]
+    [row] = rows_in(download).map(statement_row) else panic("there's one row")
+    expect row.fate == "voided" and row.void_reason == "spoiled" and row.printed_by == "bob"
+    expect row.note == "'=1+1" and row.noted_by == "ann" and row.was == ""
     expect totals("open") == [
       "brought_forward,0,0.00", "issued,1,5.00", "printed,0,0.00", "voided,1,5.00",
       "carried_forward,0,0.00", "reversed,0,0.00",
@@ -1812,9 +1832,12 @@ test "a date in letters, a long amount and an accent are downloaded just as they
   in_january(() => {
     send_all("ann", ["ISSUE MAR12 123456789.12 Müller", "ISSUE 0017 1.00 Acme", "SPOILED 1001"])
     send_all("ann", ["NOTE 1001 3 May", "CLOSE 2026-12"])
-    download = send("auditor", each("AUDIT", "STATEMENT 2026-12"))
+    request = each("AUDIT", "STATEMENT 2026-12")
+    download = send("auditor", request)
     expect download.lines()[2].starts_with("1001,voided,123456789.12,Müller,MAR12,ann,")
-    expect rows_in(download)[0][12] == "3 May" and rows_in(download)[1][4] == "'0017"
+
+    rows = if request == "AUDIT" { audit_rows() } else { statement_rows("2026-12") }
+    expect rows[0].note == "3 May" and rows[1].reference == "'0017"
   })
 }
 
@@ -1826,7 +1849,7 @@ test "a note on a closed month's void shows in its own month, and a repeat in no
     send_all("bob", ["NOTE 1005 =Lost"])
     expect statement("open")
       == ["1003 pending pending", "1004 pending pending", "1005 voided voided"]
-    expect download_rows("STATEMENT open")[2][12] == "'=Lost" and totals("open") == open_totals
+    expect statement_rows("open")[2].note == "'=Lost" and totals("open") == open_totals
 
     november = books("open")
     send_all("ann", ["CLOSE 2026-11", "NOTE 1005 =Lost"])
@@ -1874,7 +1897,7 @@ test "a month that was closed before there were notes keeps its statement to the
 
     restart()
     expect send("auditor", "STATEMENT 2026-10") == statement_before_notes
-    expect download_rows()[0][12..] == ["", "", ""]
+    expect audit_rows()[0].has_no_note()
 
     // A close that's repeated gains no columns, and a new one has them even with no note in it.
     send_all("bob", ["CLOSE 2026-10", "CLOSE 2026-11", "NOTE 1001 =Jam", "CLOSE 2026-12"])
@@ -1882,7 +1905,7 @@ test "a month that was closed before there were notes keeps its statement to the
       stop_and_restart(how)
       expect send("auditor", "STATEMENT 2026-10") == statement_before_notes
       expect send("auditor", "STATEMENT 2026-11").ends_with(",note,noted_by,noted_at,was")
-      expect download_rows("STATEMENT 2026-12") == [download_rows()[0] + ["voided"]]
+      expect statement_rows("2026-12") == [ChequeRow { ..audit_rows()[0], was: "voided" }]
     }
   })
 }
@@ -1896,7 +1919,8 @@ test "of twenty notes at once on one void, just the one that's told OK is kept" 
 
     expect replies.count(reply => reply == "ERR already_noted") == 19
     winner = desks[replies.find("OK 1001 noted") else panic("one is taken")]
-    expect download_rows()[0][12..14] == ["Jam at {winner}", winner]
+    row = audit_rows()[0]
+    expect row.note == "Jam at {winner}" and row.noted_by == winner
   })
 }
 
@@ -1907,16 +1931,17 @@ test "whatever fails, what terminals were told of a note holds" {
     replies = simulate(() => send_at_once(requests))
 
     stop_and_restart(:power_loss)
-    row = download_rows()[0]
-    expect row[1] == "voided"
+    row = audit_rows()[0]
+    expect row.fate == "voided"
     for index, (name, request) in requests[..2] {
       if replies[index] is "" | "ERR unavailable" { continue }
-      expect row[12] == "By {row[13]}"
-      expect replies[index] == if row[13] == name { "OK 1001 noted" } else { "ERR already_noted" }
+      expect row.note == "By {row.noted_by}"
+      expect replies[index]
+        == if row.noted_by == name { "OK 1001 noted" } else { "ERR already_noted" }
       expect send(name, request) == replies[index]
     }
 
-    expect download_rows() == [row]
+    expect audit_rows() == [row]
   })
 }
 
@@ -1935,7 +1960,7 @@ test "a note that the disk has no room for isn't taken" {
     send_all("ann", ["ISSUE a 5.00 Acme", "SPOILED 1001"])
     set_disk_fault(:full)
     expect send("ann", "NOTE 1001 Jam") == "ERR unavailable"
-    expect download_rows()[0][12..] == ["", "", ""]
+    expect audit_rows()[0].has_no_note()
 
     set_disk_fault(:ok)
     wait(10s)
@@ -1948,13 +1973,13 @@ test "SEEN misses a lost note, and README.md's steps put it back" {
     send_all("ann", ["ISSUE a 5.00 Acme", "SPOILED 1001"])
     backup = back_up()
     send_all("bob", ["NOTE 1001 =Jam"])
-    noted = download_rows()[0]
+    noted = audit_rows()[0]
     restore(backup)
-    expect send("bob", "SEEN 1001") == "OK" and download_rows()[0][12] == ""
+    expect send("bob", "SEEN 1001") == "OK" and audit_rows()[0].note == ""
 
     // The trail has the time of the repair.
-    send_all("bob", ["NOTE 1001 {noted[12].trim_prefix("'")}"])
-    expect download_rows()[0][..14] == noted[..14]
+    send_all("bob", ["NOTE 1001 {noted.note.trim_prefix("'")}"])
+    expect ChequeRow { ..audit_rows()[0], noted_at: noted.noted_at } == noted
     expect send("bob", "NOTE 1001 =Jam") == "OK 1001 noted"
   })
 }
