@@ -461,11 +461,11 @@ fn check_concurrent_callers(next_step: concurrent fn(Str) -> Step, book: Book = 
   expect violation is none
 }
 
-test "what concurrent callers are told is explained by some order of their requests" {
+test "concurrent callers' replies fit some order of their orders, reports and audits" {
   with_server(() => check_concurrent_callers(random_step))
 }
 
-test "and so it is when one of them says what it has seen" {
+test "concurrent callers' replies fit some order when one of them sends SEEN" {
   with_server(() => {
     set_disk_fault(:slow(20ms))  // so that requests arrive while others are being saved
     check_concurrent_callers(caller => {
@@ -474,7 +474,7 @@ test "and so it is when one of them says what it has seen" {
   })
 }
 
-test "and when one of them closes months, while the auditor reads their statements" {
+test "concurrent callers' replies fit some order when one closes months and one reads statements" {
   with_server(() => {
     set_disk_fault(:slow(20ms))
     check_concurrent_callers(caller => match caller {
@@ -486,7 +486,7 @@ test "and when one of them closes months, while the auditor reads their statemen
   })
 }
 
-test "and when they put notes on voids, among reports, closes and halts" {
+test "concurrent callers' replies fit some order when they mix notes, reports, closes and halts" {
   with_server(() => {
     var book = Book {}
     for step in [Step.issue("ann", "r0"), :issue("ann", "r1"), :report("ann", "SPOILED", 1001)] {
@@ -806,7 +806,7 @@ test "whichever copy is put back, terminals that say what they've seen never get
   })
 }
 
-test "a number that the register has, or that it could never have given, stops nothing" {
+test "a SEEN of a number that the register has, or could never have given, stops nothing" {
   with_server(() => {
     expect send("ann", "ISSUE a 10.00 Acme").starts_with("OK 1001 ")
     (verb, fate) = each(("", ""), ("SPOILED", "voided"), ("PRINTED", "printed"))
@@ -824,7 +824,7 @@ test "a number that the register has, or that it could never have given, stops n
   })
 }
 
-test "any number above the last is logged, and stops even an empty register" {
+test "a SEEN of any number above the last is logged, and halts even an empty register" {
   with_server(() => {
     number = each("1001", "9223372036854775807", "9223372036854775808", "9".repeat(60))
     since = checkpoint()
@@ -921,7 +921,7 @@ test "a SEEN that can't be answered still halts the register, until it's restart
   })
 }
 
-test "one that the register has, or an auditor's, holds nothing up" {
+test "an unanswered SEEN that isn't above the last, or an auditor's SEEN, holds nothing up" {
   with_server(() => {
     (name, number, reply) = each(
       ("ann", 1002, "ERR unavailable"),
@@ -1230,7 +1230,7 @@ test "two desks can't be given one name" {
   })
 }
 
-test "a pair that's listed twice is named too, and a malformed list gives no token away" {
+test "a start names a terminal whose pair is listed twice, and logs no token of a malformed list" {
   with_server(() => {
     (listed, is_named) = each(
       ("ann:{token("x")},bob:{token("y")},ann:{token("x")}", true),
@@ -1318,7 +1318,7 @@ test "a cheque that's cancelled while it prints stays void, and its trail shows 
   })
 }
 
-test "a spoiled cheque's printing is recorded too, and no later printing replaces the first" {
+test "a spoiled cheque's printing is recorded, and no later printing replaces the first" {
   with_server(() => {
     expect send("ann", "ISSUE a 10.00 Acme").starts_with("OK 1001 ")
     expect send("ann", "SPOILED 1001") == "OK 1001 voided"
