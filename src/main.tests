@@ -3,135 +3,27 @@ import codec
 import concurrency_check
 import sim
 import tasks
-import time
 import server/scenarios {
-  checkpoint, close, kill, move_clock, power_loss, read_file_bytes, remove_file, send_sigterm,
-  set_disk_fault, start, wait, write_bytes, write_bytes_until, write_file,
+  checkpoint, close, kill, read_file_bytes, remove_file, send_sigterm, set_disk_fault, start, wait,
+  write_bytes, write_bytes_until, write_file,
 }
-import ./rows { ChequeRow, MonthRow, audit_row, cells_in, month_row, statement_row }
+import ./rows { ChequeRow, audit_row, statement_row }
+import ./scenes/helpers/books {
+  audit, audit_rows, books, check_books, download_rows, month_rows, months, rows_in, statement,
+  statement_rows, totals, work_november, work_october,
+}
+import ./scenes/helpers/disk { back_up, copy_data, damage, data_files, put_back, restore }
+import ./scenes/helpers/server {
+  Stop, connect_twenty_desks, flags, in_january, new_register_flags, reconnect_all, restart, send,
+  send_all, send_at_once, send_staggered, set_clock, stop, stop_and_restart, terminals, token,
+  try_start, with_server,
+}
 
 with scenarios
 
-const terminals: [Str] = ["ann", "bob", "cyd"]
-
-fn flags(first_number: Str, folder: Str = "data") -> List<Text> {
-  ["--listen", "127.0.0.1:8090", "--data", folder, "--first-number", first_number]
-}
-
-fn new_register_flags() -> List<Text> { flags("1001") + ["--new-register"] }
-
-fn token(name: Str) -> Text { "{name}-0123456789abcdef" }
-
-fn token_list(names: [Str]) -> Text { names.map(name => "{name}:{token(name)}").join(",") }
-
-// Starts the server with three terminals and an auditor, each signed in on a connection of its
-// name.
-fn with_server(scene: fn()) {
-  var settings = new_register_flags()
-  settings.push("TERMINAL_TOKENS={token_list(terminals)}")
-  settings.push("AUDITOR_TOKENS={token_list(["auditor"])}")
-  scenarios.run(main, settings: settings.map(setting => setting[..]), () => {
-    start(flags("1001"))  // Later starts repeat these flags, and mustn't ask for a new register.
-    connect_all()
-    scene()
-  })
-}
-
-fn set_clock(to: Str) {
-  move_clock((time.parse(to) else panic("it's a time")) - Clock.now())
-}
-
-fn in_january(scene: fn()) {
-  with_server(() => {
-    set_clock("2027-01-07T12:00:00Z")
-    scene()
-  })
-}
-
-fn connect_all() {
-  for name in terminals { expect send(name, "TERMINAL {token(name)}") == "OK" }
-  expect send("auditor", "AUDITOR {token("auditor")}") == "OK"
-}
-
-fn reconnect_all() {
-  for name in terminals { close(name) }
-  close("auditor")
-  connect_all()
-}
-
-// Shuts the server down if it's running, starts it and signs everyone in again.
-fn restart() {
-  start([])
-  reconnect_all()
-}
-
-type Stop = kill | shutdown | power_loss
-
-fn stop(how: Stop) {
-  match how {
-    :kill => kill()
-    :shutdown => send_sigterm()
-    :power_loss => power_loss()
-  }
-}
-
-fn stop_and_restart(how: Stop) {
-  stop(how)
-  restart()
-}
-
-// Starts the stopped server with these settings, and returns its exit code if it doesn't serve.
-fn try_start(settings: [Text]) -> Int? {
-  since = checkpoint()
-  start(settings)
-  since.exit_codes().first()
-}
-
-// Sends a request on the named connection, which stays open. Returns the reply, which is empty if
-// there wasn't one.
-fn send(connection: Str, request: Str) -> Text {
-  write_bytes(connection, "{request}\n", 10s).bytes().utf8_lossy().trim_end()
-}
-
-fn send_all(terminal: Str, requests: [Str]) {
-  for request in requests { expect send(terminal, request).starts_with("OK ") }
-}
-
-// Sends each request on its own connection, all at the same moment.
-fn send_at_once(requests: [(Str, Str)]) -> List<Text> {
-  tasks.map(requests, ((connection, request)) => send(connection, request))
-}
-
-// Sends each request on its own connection, `gap` after the one before, without waiting for
-// replies.
-fn send_staggered(requests: [(Str, Str)], gap: Duration) -> List<Text> {
-  tasks.map_index(requests.size, index => {
-    wait(gap * index)
-    send(requests[index].0, requests[index].1)
-  })
-}
-
-// Returns the cells of each row of a download, and checks the count that came before them.
-fn rows_in(download: Str) -> List<List<Text>> {
-  (status, rest) = download.cut('\n')
-  lines = cells_in(rest else panic("there's a header"))
-  expect status == "OK {lines.size - 1}"
-  lines[1..]
-}
-
-fn download_rows(request: Str) -> List<List<Text>> { rows_in(send("auditor", request)) }
-
-fn audit_rows() -> List<ChequeRow> { download_rows("AUDIT").map(audit_row) }
-
-fn statement_rows(period: Str) -> List<ChequeRow> {
-  download_rows("STATEMENT {period}").map(statement_row)
-}
-
-fn month_rows() -> List<MonthRow> { download_rows("MONTHS").map(month_row) }
-
-// Returns each row's number, fate, terminal and reference.
-fn audit() -> List<Text> {
-  audit_rows().map(row => "{row.number} {row.fate} {row.issued_by} {row.reference}")
+// Each setting is a flag, or a variable as "NAME=value".
+pub fn run_main(settings: [Text], scene: fn()) {
+  scenarios.run(main, settings: settings.map(setting => setting[..]), scene)
 }
 
 test "terminals share one sequence, and a refused request uses no number" {
@@ -627,45 +519,6 @@ test "a download shows one moment, whatever is changed meanwhile and whatever th
 }
 
 // ## A disk that loses what it had saved
-
-const data_files: [Str] = ["data/state_machine.0", "data/state_machine.1", "data/state_machine.end"]
-
-// Returns each file's contents, or none if it isn't there.
-fn copy_data() -> List<List<u8>?> { data_files.map(path => read_file_bytes(path)) }
-
-fn put_back(backup: [List<u8>?]) {
-  for index, path in data_files {
-    if backup[index] is some(contents) {
-      write_file(path, contents)
-    } else if read_file_bytes(path) is not none {
-      remove_file(path)
-    }
-  }
-}
-
-// Stops the server, copies its files and starts it again.
-fn back_up() -> List<List<u8>?> {
-  send_sigterm()
-  backup = copy_data()
-  restart()
-  backup
-}
-
-fn restore(backup: [List<u8>?]) {
-  send_sigterm()
-  put_back(backup)
-  restart()
-}
-
-// Damages the files that mention `payee`, given where it is in each.
-fn damage(payee: Str, change: fn(edit List<u8>, Int)) {
-  for path in data_files {
-    var contents = read_file_bytes(path) else continue
-    at = contents.find_bytes(payee) else continue
-    change(edit contents, at)
-    write_file(path, contents)
-  }
-}
 
 test "the server won't start on data that it can tell is damaged or missing" {
   with_server(() => {
@@ -1352,16 +1205,6 @@ test "whatever fails, a void's printing is saved before it's refused" {
 
 // ## Closing a month
 
-// Returns each close's month, numbers and terminal.
-fn months() -> List<Text> {
-  month_rows().map(row => "{row.month},{row.first_number},{row.last_number},{row.closed_by}")
-}
-
-// Returns each row's number, its fate and what that was.
-fn statement(period: Str) -> List<Text> {
-  statement_rows(period).map(row => "{row.number} {row.fate} {row.was}")
-}
-
 test "months close in order up to the current one, and a close can be repeated after any stop" {
   in_january(() => {
     expect send("ann", "ISSUE a 10.00 Acme").starts_with("OK 1001 ")
@@ -1424,36 +1267,6 @@ test "a halt refuses a close, even a repeated one" {
     restart()
     expect send("bob", "CLOSE 2026-12") == "OK 2026-12 closed"
   })
-}
-
-fn work_october() {
-  send_all("ann", [
-    "ISSUE a 100.00 Acme",
-    "ISSUE b 20.50 Bolt",
-    "ISSUE c 3.00 Cog",
-    "ISSUE d 0.25 Dyn",
-    "ISSUE e 7.00 Eve",
-    "PRINTED 1001",
-    "SPOILED 1002",
-    "PRINTED 1005",
-    "CANCEL 1005",
-  ])
-  expect send("bob", "CLOSE 2026-10") == "OK 2026-10 closed"
-}
-
-fn work_november() {
-  send_all("ann", ["CANCEL 1001"])
-  expect send("ann", "PRINTED 1002") == "ERR already_voided"
-  send_all("ann", ["PRINTED 1003", "CANCEL 1005", "ISSUE f 50.00 Fay", "PRINTED 1006"])
-}
-
-// Returns all that the auditor is sent about a period.
-fn books(period: Str) -> List<Text> {
-  [send("auditor", "STATEMENT {period}"), send("auditor", "TOTALS {period}")]
-}
-
-fn totals(period: Str) -> List<Text> {
-  download_rows("TOTALS {period}").map(cells => cells.join(","))
 }
 
 test "a month's books stay as they were closed, and a later change shows in its own month" {
@@ -1571,47 +1384,6 @@ test "a register from before there were closes opens with everything in its open
   })
 }
 
-// Returns a line's count and its amount in cents.
-fn figures(line: Str) -> (Int, Int) {
-  [_, count, amount] = line.split(',').list() else panic("a line has three cells")
-  (
-    count.to_int() else panic("it's a count"),
-    amount.replace(".", "").to_int() else panic("it's an amount"),
-  )
-}
-
-// Checks what must hold of the books as a whole, whatever order the requests were taken in.
-fn check_books() {
-  var latest = Map<Text, ChequeRow>(), carried = (0, 0), next_number = 1001
-  closes = month_rows()
-  for index, period in closes.map(row => row.month) + [Text("open")] {
-    first_number = next_number
-    for row in statement_rows(period) {
-      expect (row.was == "") == not latest.has(row.number)
-      if row.was == "" {
-        expect row.number == "{next_number}"
-        next_number += 1
-      }
-
-      latest[row.number] = ChequeRow { ..row, was: "" }
-    }
-
-    if closes.get(index) is some(row) {
-      expect "{row.first_number}-{row.last_number}"
-        == if next_number == first_number { "-" } else { "{first_number}-{next_number - 1}" }
-    }
-
-    [brought, issued, printed, voided, left, _] =
-      totals(period).map(line => figures(line)) else panic("there are six lines")
-    expect brought == carried
-    expect brought.0 + issued.0 == printed.0 + voided.0 + left.0
-    expect brought.1 + issued.1 == printed.1 + voided.1 + left.1
-    carried = left
-  }
-
-  expect latest.values() == audit_rows()
-}
-
 // Issues three cheques, and reports on each some time later or leaves it pending.
 fn work_at_desk(name: Str, desk: Int) {
   for index in 0..3 {
@@ -1631,15 +1403,6 @@ fn close_2026(name: Str) -> List<Text> {
     expect send(name, "CLOSE {month}") == "OK {month} closed"
     send(name, "STATEMENT {month}")
   })
-}
-
-// Restarts the server with twenty more terminals, signs them in and returns their names.
-fn connect_twenty_desks() -> List<Text> {
-  desks = List.filled_by(20, index => "desk{index}")
-  start(["TERMINAL_TOKENS={token_list(terminals)},{token_list(desks.map(name => name[..]))}"])
-  reconnect_all()
-  for name in desks { expect send(name, "TERMINAL {token(name)}") == "OK" }
-  desks
 }
 
 test "two terminals close a year while twenty work, and each change falls in one month" {
