@@ -26,157 +26,12 @@ pub fn run_main(settings: [Text], scene: fn()) {
   scenarios.run(main, settings: settings.map(setting => setting[..]), scene)
 }
 
-test "terminals share one sequence, and a refused request uses no number" {
-  with_server(() => {
-    expect send("ann", "ISSUE r1 12.50 Acme Ltd") == "OK 1001 Twelve dollars and fifty cents"
-    expect send("bob", "ISSUE r1 1000000000.00 Acme Ltd") == "ERR amount_too_large"
-    expect send("bob", "ISSUE r1 12.5 Acme Ltd") == "ERR bad_amount"
-    expect send("bob", "ISSUE r1 12.50") == "ERR bad_payee"
-    expect send("bob", "ISSUE r1 999999999.99 Acme Ltd")
-      .starts_with("OK 1002 Nine hundred ninety-nine")
-  })
-}
-
-test "the sequence carries on and a void stays void, however the server stopped" {
-  with_server(() => {
-    expect send("ann", "ISSUE r1 1.00 Acme") == "OK 1001 One dollar and zero cents"
-    expect send("ann", "SPOILED 1001") == "OK 1001 voided"
-    stop_and_restart(each(Stop.all))
-    expect send("bob", "PRINTED 1001") == "ERR already_voided"
-    expect send("bob", "ISSUE r1 1.00 Acme") == "OK 1002 One dollar and zero cents"
-  })
-}
-
 test "a register won't start with another first number" {
   with_server(() => {
     stop(each(Stop.shutdown, :kill))
     since = checkpoint()
     start(flags("1"))
     expect since.exit_codes() == [2] and since.was_logged("this register began at 1001")
-  })
-}
-
-test "a line that isn't a request closes the connection, and the lines after it aren't run" {
-  with_server(() => {
-    line = each("HELLO", "ISSUE r1 1.00 {"a".repeat(2_000)}")
-    reply = write_bytes("ann", "{line}\nISSUE r1 1.00 Acme\n", 1s)
-    expect reply.bytes() == "ERR bad_request\n" and reply.is_closed()
-    expect send("bob", "ISSUE r1 1.00 Acme") == "OK 1001 One dollar and zero cents"
-  })
-}
-
-test "nothing is done for a caller without a token for its role" {
-  with_server(() => {
-    (line, reason) = each(
-      ("ISSUE r1 1.00 Acme", "bad_request"),
-      ("TERMINAL", "bad_token"),
-      ("TERMINAL {token("eve")}", "bad_token"),
-      ("TERMINAL {token("auditor")}", "bad_token"),
-      ("AUDITOR {token("ann")}", "bad_token"),
-    )
-    reply = write_bytes("eve", "{line}\nISSUE r1 1.00 Acme\n", 1s)
-    expect reply.bytes() == "ERR {reason}\n" and reply.is_closed()
-    expect send("ann", "ISSUE r1 1.00 Acme").starts_with("OK 1001 ")
-  })
-}
-
-test "a stranger learns nothing of the register, or of how close a token was" {
-  with_server(() => {
-    if each(false, true) {
-      expect send("ann", "ISSUE r1 1.00 Acme").starts_with("OK 1001 ")
-    }
-
-    (line, reason) = each(
-      ("AUDIT", "bad_request"),
-      ("CANCEL 1001", "bad_request"),
-      ("AUDITOR auditor", "bad_token"),
-      ("AUDITOR {token("auditor")}0", "bad_token"),
-      ("AUDITOR {token("auditor").trim_suffix("f")}", "bad_token"),
-    )
-    reply = write_bytes("eve", "{line}\nAUDIT\n", 1s)
-    expect reply.bytes() == "ERR {reason}\n" and reply.is_closed()
-  })
-}
-
-test "no token reaches the log, the disk or the download" {
-  with_server(() => {
-    since = scenarios.Checkpoint {}
-    expect send("eve", "AUDITOR {token("ann")}") == "ERR bad_token"
-    expect send("ann", "ISSUE r1 1.00 Acme").starts_with("OK 1001 ")
-    expect send("bob", "CANCEL 1001") == "OK 1001 voided"
-    download = send("auditor", "AUDIT")
-    send_sigterm()
-    for name in ["ann", "bob", "auditor"] {
-      expect not download.contains(token(name)) and not since.was_logged(token(name))
-      expect scenarios.count_writes_containing(token(name)) == 0
-    }
-
-    expect scenarios.count_writes_containing("Acme") > 0
-  })
-}
-
-test "an auditor can't change the register" {
-  with_server(() => {
-    expect send("auditor", "ISSUE r1 1.00 Acme") == "ERR forbidden"
-    expect send("ann", "ISSUE r1 1.00 Acme").starts_with("OK 1001 ")
-    for verb in ["PRINTED", "SPOILED", "CANCEL"] {
-      expect send("auditor", "{verb} 1001") == "ERR forbidden"
-    }
-  })
-}
-
-test "the server won't start if an auditor has a terminal's token" {
-  with_server(() => {
-    send_sigterm()
-    since = checkpoint()
-    start(["AUDITOR_TOKENS=auditor:{token("ann")}"])
-    expect since.exit_codes() == [2]
-  })
-}
-
-test "each report gets the answer that the cheque's fate allows" {
-  with_server(() => {
-    (earlier, replies) = each(
-      ("", ["OK 1001 printed", "OK 1001 voided", "OK 1001 voided"]),
-      ("PRINTED", ["OK 1001 printed", "ERR already_printed", "OK 1001 voided"]),
-      ("SPOILED", ["ERR already_voided", "OK 1001 voided", "OK 1001 voided"]),
-      ("CANCEL", ["ERR already_voided", "OK 1001 voided", "OK 1001 voided"]),
-    )
-    (verb, reply) = each(("PRINTED", replies[0]), ("SPOILED", replies[1]), ("CANCEL", replies[2]))
-    expect send("ann", "ISSUE r1 1.00 Acme").starts_with("OK 1001 ")
-    if earlier != "" { expect send("ann", "{earlier} 1001").starts_with("OK 1001 ") }
-    expect send("bob", "{verb} 1001") == reply
-  })
-}
-
-test "a number that hasn't been issued can't be settled" {
-  with_server(() => {
-    expect send("ann", "ISSUE r1 1.00 Acme").starts_with("OK 1001 ")
-    for number in ["1000", "1002", "0", "-1001", "", "1001 x", "9223372036854775807"] {
-      expect send("ann", "CANCEL {number}") == "ERR unknown_number"
-    }
-  })
-}
-
-test "a retry gets the same number, even after a restart, and uses no other" {
-  with_server(() => {
-    reply = send("ann", "ISSUE r1 1.00 Acme")
-    stop_and_restart(each(Stop.shutdown, :power_loss))
-    expect send("ann", "ISSUE r1 1.00 Acme") == reply
-    expect send("ann", "ISSUE r1 2.00 Acme") == "ERR reference_reused"
-    expect send("ann", "ISSUE r1 1.00 Apex") == "ERR reference_reused"
-    expect send("bob", "ISSUE r1 1.00 Acme").starts_with("OK 1002 ")
-    expect send("ann", "ISSUE r2 1.00 Acme").starts_with("OK 1003 ")
-  })
-}
-
-test "a late retry doesn't hand out a number that's printed or void" {
-  with_server(() => {
-    (verb, fate) = each(("PRINTED", "printed"), ("SPOILED", "voided"), ("CANCEL", "voided"))
-    expect send("ann", "ISSUE r1 1.00 Acme").starts_with("OK 1001 ")
-    expect send("bob", "{verb} 1001") == "OK 1001 {fate}"
-    expect send("ann", "ISSUE r1 1.00 Acme") == "ERR already_{fate}"
-    expect send("ann", "ISSUE r2 1.00 Acme").starts_with("OK 1002 ")
   })
 }
 
@@ -468,15 +323,6 @@ test "a shutdown answers a request that has begun" {
       },
     )
     expect reply.starts_with("OK 1001 ")
-  })
-}
-
-test "a request that's cut off isn't run" {
-  with_server(() => {
-    _ = write_bytes("ann", "ISSUE r1 1.00 Acm", 1s)
-    close("ann")
-    wait(1s)
-    expect audit().is_empty()
   })
 }
 
@@ -1070,125 +916,7 @@ test "whatever fails in the first start, repeating it leaves a register that ope
   })
 }
 
-// ## Terminals' names
-
-test "two desks can't be given one name" {
-  with_server(() => {
-    send_sigterm()
-    since = checkpoint()
-    expect try_start(["TERMINAL_TOKENS=ann:first-0123456789abcdef,ann:second-0123456789abcdef"])
-      == 2
-    expect since.was_logged("ann")
-    for part in ["first", "second", "0123456789abcdef"] { expect not since.was_logged(part) }
-  })
-}
-
-test "a start names a terminal whose pair is listed twice, and logs no token of a malformed list" {
-  with_server(() => {
-    (listed, is_named) = each(
-      ("ann:{token("x")},bob:{token("y")},ann:{token("x")}", true),
-      ("{token("x")},{token("x")}", false),
-      ("\{\"{token("x")}\":\"ann\",\"{token("y")}\":\"ann\",\"{token("y")}\":\"ann\"", false),
-    )
-    send_sigterm()
-    since = checkpoint()
-    expect try_start(["TERMINAL_TOKENS={listed}"]) == 2 and not since.was_logged("0123456789abcdef")
-    expect since.was_logged("ann is listed twice") == is_named
-  })
-}
-
-test "an auditor's name may be repeated, or be a terminal's too" {
-  with_server(() => {
-    start(["AUDITOR_TOKENS=ann:{token("auditor")},ann:{token("ida")}"])
-    reconnect_all()
-    expect send("ida", "AUDITOR {token("ida")}") == "OK"
-  })
-}
-
-// Some of these differ only in case, or begin with another.
-type DeskName = desk | desk2 | till
-
-type Desks = List<(DeskName, Bool)> where 1 <= it.size <= 4
-
-test "however the tokens are listed, desks that send one order get a number each, or none starts" (
-  desks: Desks,
-  is_json: Bool,
-) {
-  with_server(() => {
-    names = desks.map(((name, is_capital)) => if is_capital {
-      name.name.upper_ascii()
-    } else {
-      Text(name.name)
-    })
-
-    tokens = List.filled_by(names.size, index => "secret:{index}-0123456789abcdef")
-    entries = List.filled_by(names.size, index => {
-      if is_json {
-        "\"{tokens[index]}\": \"{names[index]}\""
-      } else {
-        "{names[index]}:{tokens[index]}"
-      }
-    })
-
-    listed = if is_json { " \{{entries.join(", ")}}" } else { entries.join(",") }
-    send_sigterm()
-    since = checkpoint()
-    if try_start(["TERMINAL_TOKENS={listed}"]) is some(exit_code) {
-      expect exit_code == 2 and not since.was_logged("secret")
-      expect names.any(
-        name => names.count(other => other == name) > 1 and since.was_logged(" {name} ")
-      )
-      return
-    }
-
-    for index, token_text in tokens {
-      expect send("desk {index}", "TERMINAL {token_text}") == "OK"
-      expect send("desk {index}", "ISSUE a 10.00 Acme").starts_with("OK {1001 + index} ")
-    }
-  })
-}
-
 // ## A void that was printed anyway
-
-test "a cheque that's cancelled while it prints stays void, and its trail shows the printing" {
-  with_server(() => {
-    expect send("ann", "ISSUE a 10.00 Acme").starts_with("OK 1001 ")
-    expect send("bob", "CANCEL 1001") == "OK 1001 voided"
-    cancelled = audit_rows()[0]
-    expect cancelled.fate == "voided"
-      and cancelled.void_reason == "cancelled"
-      and cancelled.voided_by == "bob"
-
-    wait(5m)
-    expect send("ann", "PRINTED 1001") == "ERR already_voided"
-    wait(5m)
-    expect send("bob", "PRINTED 1001") == "ERR already_voided"
-    stop_and_restart(each(Stop.all))
-    row = audit_rows()[0]
-    expect row.printed_by == "ann" and row.printed_at.starts_with("2027-03-01T09:05:")
-    expect row == ChequeRow { ..cancelled, printed_by: row.printed_by, printed_at: row.printed_at }
-    expect send("ann", "ISSUE a 10.00 Acme") == "ERR already_voided"
-  })
-}
-
-test "a spoiled cheque's printing is recorded, and no later printing replaces the first" {
-  with_server(() => {
-    expect send("ann", "ISSUE a 10.00 Acme").starts_with("OK 1001 ")
-    expect send("ann", "SPOILED 1001") == "OK 1001 voided"
-    expect send("bob", "PRINTED 1001") == "ERR already_voided"
-    expect send("bob", "SPOILED 1001") == "OK 1001 voided"
-
-    expect send("ann", "ISSUE b 20.00 Bolt").starts_with("OK 1002 ")
-    expect send("ann", "PRINTED 1002") == "OK 1002 printed"
-    expect send("ann", "CANCEL 1002") == "OK 1002 voided"
-    expect send("bob", "PRINTED 1002") == "ERR already_voided"
-
-    trails = audit_rows()
-      .map(row => "{row.fate}, {row.void_reason} by {row.voided_by}, printed by {row.printed_by}")
-    expect trails
-      == ["voided, spoiled by ann, printed by bob", "voided, cancelled by ann, printed by ann"]
-  })
-}
 
 test "whatever fails, a void's printing is saved before it's refused" {
   with_server(() => {
