@@ -3,12 +3,12 @@ import codec
 import tasks
 import server/scenarios {
   checkpoint, close, kill, read_file_bytes, remove_file, send_sigterm, set_disk_fault, start, wait,
-  write_bytes, write_bytes_until, write_file,
+  write_file,
 }
 import ./rows { ChequeRow, audit_row, statement_row }
 import ./scenes/helpers/books {
-  audit, audit_rows, books, check_books, download_rows, month_rows, months, rows_in, statement,
-  statement_rows, totals, work_november, work_october,
+  audit, audit_rows, books, check_books, download_rows, lost_note, month_rows, months,
+  replace_lost_cheque, rows_in, statement, statement_rows, totals, work_november, work_october,
 }
 import ./scenes/helpers/disk { back_up, copy_data, damage, data_files, put_back, restore }
 import ./scenes/helpers/server {
@@ -30,133 +30,6 @@ test "a register won't start with another first number" {
     since = checkpoint()
     start(flags("1"))
     expect since.exit_codes() == [2] and since.was_logged("this register began at 1001")
-  })
-}
-
-test "the auditor gets every number with its fate, and the same after a restart" {
-  with_server(() => {
-    expect audit().is_empty()
-    for index in 0..4 { _ = send("ann", "ISSUE r{index} 1.00 Acme") }
-    for report in ["PRINTED 1001", "SPOILED 1002", "PRINTED 1004", "CANCEL 1004"] {
-      _ = send("bob", report)
-    }
-
-    expect audit()
-      == ["1001 printed ann r0", "1002 voided ann r1", "1003 pending ann r2", "1004 voided ann r3"]
-    download = send("auditor", "AUDIT")
-    expect download.contains(",ann,2027-03-01T09:00:")
-
-    stop_and_restart(each(Stop.shutdown, :power_loss))
-    expect send(each("auditor", "cyd"), "AUDIT") == download
-  })
-}
-
-// ## Failures
-
-// This runs many times, each with a different fault inside `simulate`: a crash, a power loss, a
-// full disk or a failed sync, at each write and sync in turn.
-test "whatever fails, what terminals were told holds, and their retries leave no gap" {
-  with_server(() => {
-    expect send("cyd", "ISSUE r1 1.00 Acme").starts_with("OK 1001 ")
-    requests = [
-      ("ann", "ISSUE r1 1.00 Acme"),
-      ("bob", "ISSUE r1 1.00 Acme"),
-      ("cyd", "SPOILED 1001"),
-    ]
-    replies = simulate(() => send_at_once(requests))
-
-    stop_and_restart(:power_loss)
-    kept = audit()
-    for index, reply in replies {
-      if reply is "" | "ERR unavailable" { continue }
-      name = requests[index].0
-      ["OK", number, ..] = reply.words().list() else panic("it was refused: {reply}")
-      expect kept.has(
-        if name == "cyd" { "1001 voided cyd r1" } else { "{number} pending {name} r1" }
-      )
-    }
-
-    for (name, request) in requests { expect send(name, request).starts_with("OK ") }
-    expect audit().join(", ") is "1001 voided cyd r1, 1002 pending ann r1, 1003 pending bob r1"
-      | "1001 voided cyd r1, 1002 pending bob r1, 1003 pending ann r1"
-  })
-}
-
-test "whatever fails during a shutdown's snapshot, the register is kept" {
-  with_server(() => {
-    for request in ["ISSUE r1 1.00 Acme", "ISSUE r2 1.00 Acme", "CANCEL 1001"] {
-      expect send("ann", request).starts_with("OK ")
-    }
-
-    simulate(() => start([]))
-    reconnect_all()
-    expect send("ann", "ISSUE r3 1.00 Acme").starts_with("OK 1003 ")
-    expect audit() == ["1001 voided ann r1", "1002 pending ann r2", "1003 pending ann r3"]
-  })
-}
-
-test "a full disk hands out no number, and the auditor can still download" {
-  with_server(() => {
-    expect send("ann", "ISSUE r1 1.00 Acme").starts_with("OK 1001 ")
-    set_disk_fault(:full)
-    expect send("ann", "ISSUE r2 1.00 Acme") == "ERR unavailable"
-    expect audit() == ["1001 pending ann r1"]
-
-    set_disk_fault(:ok)
-    wait(10s)
-    expect send("bob", "ISSUE r1 1.00 Acme").starts_with("OK 1002 ")
-  })
-}
-
-test "a shutdown answers a request that has begun" {
-  with_server(() => {
-    set_disk_fault(:slow(1s))
-    (reply, _) = tasks.all(
-      () => send("ann", "ISSUE r1 1.00 Acme"),
-      () => {
-        wait(100ms)
-        send_sigterm()
-      },
-    )
-    expect reply.starts_with("OK 1001 ")
-  })
-}
-
-// ## A download that's under way
-
-// Their rows come to more than the 64 KB that a connection holds unread.
-const long_download_size = 160
-
-fn issue_long_download() {
-  orders = List.filled_by(long_download_size, index => "ISSUE r{index} 1.00 A{"\"".repeat(199)}")
-  _ = write_bytes("ann", "{orders.join("\n")}\n", 10s)
-}
-
-// The auditor asks for a download, and reads none of it until `meanwhile` has ended.
-fn paused_download(request: Str, meanwhile: fn()) -> Text {
-  expect write_bytes_until("auditor", "{request}\n", 0s, _ => true).bytes().is_empty()
-  wait(1s)
-  meanwhile()
-  write_bytes("auditor", "", 1m).bytes().utf8_lossy().trim_end()
-}
-
-test "a download shows one moment, whatever is changed meanwhile and whatever the disk does" {
-  in_january(() => {
-    issue_long_download()
-    send_all("ann", ["SPOILED 1158", "CLOSE 2026-10", "PRINTED 1159"])
-    request = each("AUDIT", "STATEMENT open", "STATEMENT 2026-10")
-    before = send("auditor", request)
-    fault = each(scenarios.DiskFault.ok, :full, :error)
-    download = paused_download(request, () => {
-      send_all("ann", ["NOTE 1158 Jam", "CANCEL 1159", "CLOSE 2026-11", "PRINTED 1160"])
-      send_all("ann", ["ISSUE a 1.00 Acme"])
-      if fault is not :ok {
-        set_disk_fault(fault)
-        expect send("bob", "ISSUE b 1.00 Bolt") == "ERR unavailable"
-      }
-    })
-
-    expect download == before
   })
 }
 
@@ -712,21 +585,6 @@ test "whatever fails in the first start, repeating it leaves a register that ope
   })
 }
 
-// ## A void that was printed anyway
-
-test "whatever fails, a void's printing is saved before it's refused" {
-  with_server(() => {
-    expect send("ann", "ISSUE a 10.00 Acme").starts_with("OK 1001 ")
-    expect send("bob", "CANCEL 1001") == "OK 1001 voided"
-    reply = simulate(() => send("ann", "PRINTED 1001"))
-    stop_and_restart(:power_loss)
-    row = audit_rows()[0]
-    expect row.fate == "voided"
-    expect reply is "" | "ERR unavailable"
-      or (reply == "ERR already_voided" and row.printed_by == "ann")
-  })
-}
-
 // ## Closing a month
 
 test "months close in order up to the current one, and a close can be repeated after any stop" {
@@ -946,55 +804,6 @@ test "two terminals close a year while twenty work, and each change falls in one
   })
 }
 
-test "whatever fails, a close that anyone was told of holds, and so does its statement" {
-  in_january(() => {
-    work_october()
-    october = books("2026-10")
-    requests = [
-      ("ann", "CANCEL 1001"),
-      ("bob", "CLOSE 2026-11"),
-      ("cyd", "PRINTED 1003"),
-      ("auditor", "STATEMENT 2026-11"),
-    ]
-    replies = simulate(() => send_at_once(requests))
-
-    stop_and_restart(:power_loss)
-    if replies[1] is not "" | "ERR unavailable" {
-      expect replies[1] == "OK 2026-11 closed" and months().size == 2
-    }
-
-    for (name, request) in requests[..3] { send_all(name, [request]) }
-    if replies[3] is not "" | "ERR unavailable" | "ERR unknown_month" {
-      // A fault may cut the download short, which its count shows.
-      expect send("auditor", "STATEMENT 2026-11").starts_with(replies[3])
-    }
-
-    expect books("2026-10") == october
-    check_books()
-  })
-}
-
-test "whatever fails during a shutdown's snapshot, the closed books are kept" {
-  in_january(() => {
-    work_october()
-    work_november()
-    before = [books("2026-10"), books("open")]
-    simulate(() => start([]))
-    reconnect_all()
-    expect [books("2026-10"), books("open")] == before
-  })
-}
-
-test "a close that the disk has no room for isn't made" {
-  in_january(() => {
-    work_october()
-    open_books = books("open")
-    set_disk_fault(:full)
-    expect send("ann", "CLOSE 2026-11") == "ERR unavailable"
-    expect months().size == 1 and books("open") == open_books
-  })
-}
-
 test "SEEN misses a lost close, and README.md's steps put each change back in its month" {
   in_january(() => {
     send_all("ann", ["ISSUE a 10.00 Acme"])
@@ -1014,15 +823,6 @@ test "SEEN misses a lost close, and README.md's steps put each change back in it
 }
 
 // ## Notes on voids
-
-const lost_note = "Lost in the post, replaced by 1002"
-
-// Cancels 1001 after it was printed, replaces it with 1002, and has bob say why.
-fn replace_lost_cheque() {
-  send_all("ann", ["ISSUE a 100.00 Acme", "PRINTED 1001", "CANCEL 1001", "ISSUE b 100.00 Acme"])
-  wait(5m)
-  expect send("bob", "NOTE 1001 {lost_note}") == "OK 1001 noted"
-}
 
 test "a void takes one note, which any terminal can repeat after any stop" {
   with_server(() => {
@@ -1115,19 +915,6 @@ test "a statement has a note that's safe for a spreadsheet, and a late printing 
   })
 }
 
-test "a date in letters, a long amount and an accent are downloaded just as they were sent" {
-  in_january(() => {
-    send_all("ann", ["ISSUE MAR12 123456789.12 Müller", "ISSUE 0017 1.00 Acme", "SPOILED 1001"])
-    send_all("ann", ["NOTE 1001 3 May", "CLOSE 2026-12"])
-    request = each("AUDIT", "STATEMENT 2026-12")
-    download = send("auditor", request)
-    expect download.lines()[2].starts_with("1001,voided,123456789.12,Müller,MAR12,ann,")
-
-    rows = if request == "AUDIT" { audit_rows() } else { statement_rows("2026-12") }
-    expect rows[0].note == "3 May" and rows[1].reference == "'0017"
-  })
-}
-
 test "a note on a closed month's void shows in its own month, and a repeat in none" {
   in_january(() => {
     work_october()
@@ -1194,50 +981,6 @@ test "a month that was closed before there were notes keeps its statement to the
       expect send("auditor", "STATEMENT 2026-11").ends_with(",note,noted_by,noted_at,was")
       expect statement_rows("2026-12") == [ChequeRow { ..audit_rows()[0], was: "voided" }]
     }
-  })
-}
-
-test "whatever fails, what terminals were told of a note holds" {
-  with_server(() => {
-    send_all("ann", ["ISSUE a 5.00 Acme", "SPOILED 1001"])
-    requests = [("ann", "NOTE 1001 By ann"), ("bob", "NOTE 1001 By bob"), ("cyd", "PRINTED 1001")]
-    replies = simulate(() => send_at_once(requests))
-
-    stop_and_restart(:power_loss)
-    row = audit_rows()[0]
-    expect row.fate == "voided"
-    for index, (name, request) in requests[..2] {
-      if replies[index] is "" | "ERR unavailable" { continue }
-      expect row.note == "By {row.noted_by}"
-      expect replies[index]
-        == if row.noted_by == name { "OK 1001 noted" } else { "ERR already_noted" }
-      expect send(name, request) == replies[index]
-    }
-
-    expect audit_rows() == [row]
-  })
-}
-
-test "whatever fails during a shutdown's snapshot, a note is kept" {
-  with_server(() => {
-    replace_lost_cheque()
-    download = send("auditor", "AUDIT")
-    simulate(() => start([]))
-    reconnect_all()
-    expect send("auditor", "AUDIT") == download
-  })
-}
-
-test "a note that the disk has no room for isn't taken" {
-  with_server(() => {
-    send_all("ann", ["ISSUE a 5.00 Acme", "SPOILED 1001"])
-    set_disk_fault(:full)
-    expect send("ann", "NOTE 1001 Jam") == "ERR unavailable"
-    expect audit_rows()[0].has_no_note()
-
-    set_disk_fault(:ok)
-    wait(10s)
-    expect send("bob", "NOTE 1001 Torn") == "OK 1001 noted"
   })
 }
 

@@ -1,5 +1,5 @@
 // Reads the auditor's downloads in a scene, and fills a register with some work to show in them.
-import server/scenarios
+import server/scenarios { wait }
 import /src/rows { ChequeRow, MonthRow, audit_row, cells_in, month_row, statement_row }
 import ./server { send, send_all }
 
@@ -87,6 +87,15 @@ pub fn check_books() {
 }
 
 // ## Some work
+
+pub const lost_note = "Lost in the post, replaced by 1002"
+
+// Cancels 1001 after it was printed, replaces it with 1002, and has bob say why.
+pub fn replace_lost_cheque() {
+  send_all("ann", ["ISSUE a 100.00 Acme", "PRINTED 1001", "CANCEL 1001", "ISSUE b 100.00 Acme"])
+  wait(5m)
+  expect send("bob", "NOTE 1001 {lost_note}") == "OK 1001 noted"
+}
 
 pub fn work_october() {
   send_all("ann", [
