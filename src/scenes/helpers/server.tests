@@ -8,6 +8,9 @@ import /src/main { run_main }
 
 pub const terminals: [Str] = ["ann", "bob", "cyd"]
 
+// Two of the terminals, for tests whose inputs are generated.
+pub type Clerk = ann | bob
+
 pub fn flags(first_number: Str, folder: Str = "data") -> List<Text> {
   ["--listen", "127.0.0.1:8090", "--data", folder, "--first-number", first_number]
 }
