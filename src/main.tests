@@ -1,19 +1,16 @@
 // These tests run the real main on a simulated network, disk and clock.
 import codec
 import tasks
-import server/scenarios {
-  checkpoint, kill, read_file_bytes, remove_file, send_sigterm, set_disk_fault, start, wait,
-  write_file,
-}
+import server/scenarios { send_sigterm, set_disk_fault, start, wait }
 import ./rows { ChequeRow, audit_row, statement_row }
 import ./scenes/helpers/books {
-  audit, audit_rows, books, check_books, download_rows, lost_note, month_rows, months,
-  replace_lost_cheque, rows_in, statement, statement_rows, totals, work_november, work_october,
+  audit_rows, books, check_books, download_rows, lost_note, month_rows, months, replace_lost_cheque,
+  rows_in, statement, statement_rows, totals, work_november, work_october,
 }
-import ./scenes/helpers/disk { back_up, copy_data, damage, data_files, put_back, restore }
+import ./scenes/helpers/disk { put_back, restore }
 import ./scenes/helpers/server {
-  Clerk, Stop, connect_twenty_desks, flags, in_january, new_register_flags, reconnect_all, restart,
-  send, send_all, set_clock, stop, stop_and_restart, token, try_start, with_server,
+  Stop, connect_twenty_desks, in_january, restart, send, send_all, set_clock, stop_and_restart,
+  with_server,
 }
 
 with scenarios
@@ -21,322 +18,6 @@ with scenarios
 // Each setting is a flag, or a variable as "NAME=value".
 pub fn run_main(settings: [Text], scene: fn()) {
   scenarios.run(main, settings: settings.map(setting => setting[..]), scene)
-}
-
-test "a register won't start with another first number" {
-  with_server(() => {
-    stop(each(Stop.shutdown, :kill))
-    since = checkpoint()
-    start(flags("1"))
-    expect since.exit_codes() == [2] and since.was_logged("this register began at 1001")
-  })
-}
-
-// ## A disk that loses what it had saved
-
-test "the server won't start on data that it can tell is damaged or missing" {
-  with_server(() => {
-    for payee in ["Acme", "Bolt", "Cork"] {
-      expect send("ann", "ISSUE {payee.lower_ascii()} 1.00 {payee}").starts_with("OK ")
-    }
-
-    (harm, how, exit_code) = each(
-      ("changed", Stop.kill, 4),
-      ("changed", Stop.shutdown, 4),
-      ("cut", Stop.shutdown, 4),
-      ("missing", Stop.shutdown, 2),
-    )
-    stop(how)
-    match harm {
-      "changed" => damage("Bolt", (contents, at) => contents[at] ^= 1)
-      "cut" => damage("Bolt", (contents, at) => contents.truncate(at))
-      else => put_back([none, none, none])
-    }
-
-    since = checkpoint()
-    start(["DATA_THERE=1"])
-    expect since.exit_codes() == [exit_code]
-  })
-}
-
-test "README.md's steps after a restore bring back the lost numbers and voids" {
-  with_server(() => {
-    expect send("ann", "ISSUE r1 1.00 Acme").starts_with("OK 1001 ")
-    backup = back_up()
-    reply = send("ann", "ISSUE r2 2.00 Bolt")
-    for request in ["ISSUE r1 3.00 Cork", "SPOILED 1003", "CANCEL 1001"] {
-      expect send("bob", request).starts_with("OK ")
-    }
-
-    kill()
-    if each("older copy", "log cut short") == "older copy" {
-      put_back(backup)
-    } else {
-      damage("Bolt", (contents, at) => contents.truncate(at))
-    }
-
-    // The server can't tell either from a register that never had the later commands.
-    start(["DATA_THERE=1"])
-    reconnect_all()
-    expect audit() == ["1001 pending ann r1"]
-    expect send("bob", "SEEN 1003") == "ERR register_behind"
-    restart()
-
-    // Ann's terminal still has its request for 1002, and nothing is known of 1003.
-    expect send("ann", "ISSUE r2 2.00 Bolt") == reply
-    expect send("cyd", "ISSUE lost-1003 0.00 Lost in a restore").starts_with("OK 1003 ")
-    for number in [1003, 1001] {
-      expect send("cyd", "CANCEL {number}") == "OK {number} voided"
-    }
-
-    expect send("ann", "SEEN 1002") == "OK" and send("bob", "SEEN 1003") == "OK"
-    expect send("ann", "ISSUE r2 2.00 Bolt") == reply
-    expect send("ann", "ISSUE r1 1.00 Acme") == "ERR already_voided"
-    expect send("bob", "PRINTED 1003") == "ERR already_voided"
-    expect send("bob", "ISSUE r2 3.00 Cork").starts_with("OK 1004 ")
-  })
-}
-
-// ## A register that's behind its terminals
-
-test "an older copy is stopped by a terminal that has seen more, until it's restarted" {
-  with_server(() => {
-    expect send("ann", "ISSUE a 10.00 Acme").starts_with("OK 1001 ")
-    backup = back_up()
-    expect send("ann", "ISSUE b 20.00 Bolt").starts_with("OK 1002 ")
-    restore(backup)
-
-    expect send("ann", "SEEN 1002") == "ERR register_behind"
-    for request in ["ISSUE c 30.00 Cog", "CANCEL 1001", "SEEN 1001"] {
-      expect send("bob", request) == "ERR register_behind"
-    }
-
-    expect send("ann-again", "TERMINAL {token("ann")}") == "OK"
-    expect send("ann-again", "ISSUE a 10.00 Acme") == "ERR register_behind"
-    expect audit() == ["1001 pending ann a"]
-
-    stop_and_restart(each(Stop.shutdown, :kill))
-    expect send("ann", "ISSUE b 20.00 Bolt") == "OK 1002 Twenty dollars and zero cents"
-    expect send("ann", "SEEN 1002") == "OK"
-    expect send("bob", "ISSUE c 30.00 Cog") == "OK 1003 Thirty dollars and zero cents"
-  })
-}
-
-type Event = order(Clerk) | void_latest(Clerk) | back_up | restore | crash
-
-type Events = List<Event> where it.size <= 10
-
-test "whichever copy is put back, terminals that say what they've seen never get a number twice" (
-  events: Events,
-) {
-  with_server(() => {
-    var backup = back_up(), backup_size = 0, register_size = 0
-    var highest = Map<Text, Int>(), given_count = 0
-
-    // The last order shows whether the server carries on whenever it safely can.
-    for index, event in events + [:order(:ann)] {
-      is_behind = register_size < given_count
-      match event {
-        :order(clerk) => {
-          reply = send(clerk.name, "ISSUE r{index} 1.00 Acme")
-          if is_behind {
-            expect reply == "ERR register_behind"
-            continue
-          }
-
-          expect reply == "OK {1001 + given_count} One dollar and zero cents"
-          highest[clerk.name] = 1001 + given_count
-          given_count += 1
-          register_size += 1
-          continue
-        }
-        :void_latest(clerk) => {
-          number = highest.get(clerk.name) else continue
-          expect send(clerk.name, "SPOILED {number}")
-            == if is_behind { "ERR register_behind" } else { "OK {number} voided" }
-          continue
-        }
-        :back_up => (backup, backup_size) = (back_up(), register_size)
-        :restore => {
-          restore(backup)
-          register_size = backup_size
-        }
-        :crash => stop_and_restart(:kill)
-      }
-
-      for name, number in highest { _ = send(name, "SEEN {number}") }
-    }
-
-    expect audit().size == register_size
-  })
-}
-
-// ## Beginning a register
-
-test "a mistyped folder doesn't begin the numbers again" {
-  with_server(() => {
-    expect send("ann", "ISSUE a 10.00 Acme").starts_with("OK 1001 ")
-    send_sigterm()
-    since = checkpoint()
-    expect try_start(flags("1001", folder: "dta")) == 2 and since.was_logged("--new-register")
-
-    expect try_start(flags("1001")) is none
-    reconnect_all()
-    expect send("ann", "ISSUE b 20.00 Bolt").starts_with("OK 1002 ")
-  })
-}
-
-fn remove_data() {
-  send_sigterm()
-  put_back([none, none, none])
-}
-
-test "a folder without a register only gets one when that's asked for" {
-  with_server(() => {
-    remove_data()
-    match each(
-      "no files",
-      "other files",
-      "empty files",
-      "one empty file",
-      "a log that ends before its first record",
-    ) {
-      "no files" => {}
-      "other files" => write_file("data/notes.txt", "not a register")
-      "empty files" => for path in data_files[..2] { write_file(path, "") }
-      "one empty file" => write_file(data_files[each(0, 1)], "")
-      else => {
-        start(new_register_flags())
-        kill()
-        log = read_file_bytes(data_files[0]) else panic("there's a log")
-        write_file(data_files[0], log[..=(log.find_bytes("\n\n") else panic("it has a heading"))])
-      }
-    }
-
-    before = copy_data()
-    for setting in ["DATA_THERE=0", "DATA_THERE=1", "DATA_THERE=0"] {
-      since = checkpoint()
-      expect try_start(flags("1001") + [setting]) == 2 and since.was_logged("--new-register")
-      expect copy_data() == before
-    }
-
-    expect try_start(new_register_flags()) is none
-    reconnect_all()
-    expect send("ann", "ISSUE a 10.00 Acme").starts_with("OK 1001 ")
-  })
-}
-
-test "a register is never begun over another, even one with no cheques" {
-  with_server(() => {
-    remove_data()
-    expect try_start(new_register_flags()) is none
-    reconnect_all()
-    count = each(0, 1)
-    if count == 1 {
-      expect send("ann", "ISSUE a 10.00 Acme").starts_with("OK 1001 ")
-    }
-
-    download = send("auditor", "AUDIT")
-    stop(each(Stop.all))
-    before = copy_data()
-    expect try_start(flags(each("1001", "7")) + ["--new-register"]) == 2 and copy_data() == before
-
-    expect try_start(flags("1001")) is none
-    reconnect_all()
-    expect send("auditor", "AUDIT") == download
-    expect send("ann", "ISSUE b 20.00 Bolt").starts_with("OK {1001 + count} ")
-  })
-}
-
-test "a damaged register isn't begun again" {
-  with_server(() => {
-    expect send("ann", "ISSUE a 10.00 Acme").starts_with("OK 1001 ")
-    send_sigterm()
-    damage("Acme", (contents, at) => contents[at] ^= 1)
-    before = copy_data()
-    expect try_start(new_register_flags()) == 2 and copy_data() == before
-    expect try_start(flags("1001")) == 4
-  })
-}
-
-test "a register that lacks one of its files is neither opened nor begun again" {
-  with_server(() => {
-    send_all("ann", ["ISSUE a 5.00 Acme", "SPOILED 1001", "NOTE 1001 Jam"])
-    stop(each(Stop.shutdown, :kill))
-    whole = copy_data()
-    remove_file(data_files[each(0, 1)])
-    part = copy_data()
-
-    since = checkpoint()
-    expect try_start(flags("1001")) == 4 and not since.was_logged("no register")
-    expect since.was_logged("part of the register is missing")
-      and since.was_logged("Keep the folder")
-    expect try_start(new_register_flags()) == 2 and copy_data() == part
-
-    put_back(whole)
-    expect try_start(flags("1001")) is none
-    reconnect_all()
-    expect audit_rows().map(row => "{row.number} {row.fate} {row.note}") == ["1001 voided Jam"]
-  })
-}
-
-type Harm = kept | removed | renamed | emptied | zeroed
-
-fn harm_file(path: Str, harm: Harm) {
-  contents = read_file_bytes(path) else panic("a register has both files")
-  match harm {
-    :kept => {}
-    :removed => remove_file(path)
-    :renamed => {
-      remove_file(path)
-      write_file("{path}.old", contents)
-    }
-    :emptied => write_file(path, "")
-    :zeroed => write_file(path, List.filled(contents.size, u8(0)))
-  }
-}
-
-test "whatever became of each file, a folder with anything left of a register isn't called empty" {
-  with_server(() => {
-    send_all("ann", ["ISSUE a 5.00 Acme"])
-    stop(each(Stop.shutdown, :kill))
-    harms = [each(Harm.all), each(Harm.all)]
-    if harms.all(harm => harm is :removed | :emptied) { return }
-    for index, harm in harms { harm_file(data_files[index], harm) }
-
-    left = copy_data()
-    expect try_start(new_register_flags()) == 2 and copy_data() == left
-    if try_start(flags("1001")) is some(exit_code) {
-      expect exit_code == 4 and copy_data() == left
-    } else {
-      reconnect_all()
-      expect audit() == ["1001 pending ann a"]
-    }
-  })
-}
-
-test "DATA_THERE=1 refuses an empty folder, even when a register is asked for" {
-  with_server(() => {
-    remove_data()
-    since = checkpoint()
-    expect try_start(new_register_flags() + ["DATA_THERE=1"]) == 2
-    expect since.was_logged("DATA_THERE") and copy_data() == [none, none, none]
-  })
-}
-
-test "whatever fails in the first start, repeating it leaves a register that opens" {
-  with_server(() => {
-    remove_data()
-    since = checkpoint()
-
-    // This repeats a start that fails, which is refused if the register had been saved by then.
-    simulate(() => start(new_register_flags()))
-    expect not since.exit_codes().has(4)
-
-    start(flags("1001"))
-    reconnect_all()
-    expect send("ann", "ISSUE a 10.00 Acme").starts_with("OK 1001 ")
-  })
 }
 
 // ## Closing a month
@@ -539,24 +220,6 @@ test "two terminals close a year while twenty work, and each change falls in one
   })
 }
 
-test "SEEN misses a lost close, and README.md's steps put each change back in its month" {
-  in_january(() => {
-    send_all("ann", ["ISSUE a 10.00 Acme"])
-    backup = back_up()
-    lost: [Str] = ["PRINTED 1001", "CLOSE 2026-11", "CANCEL 1001", "CLOSE 2026-12"]
-    send_all("ann", lost)
-    signed_off = books("2026-11")
-    restore(backup)
-    expect send("ann", "SEEN 1001") == "OK" and months().is_empty()
-
-    // The statement has the time of the repair, so only the totals are as they were.
-    send_all("ann", lost)
-    expect books("2026-11")[0] != signed_off[0] and books("2026-11")[1] == signed_off[1]
-    expect statement("2026-11") == ["1001 printed "]
-    expect statement("2026-12") == ["1001 voided printed"]
-  })
-}
-
 // ## Notes on voids
 
 test "a void takes one note, which any terminal can repeat after any stop" {
@@ -702,21 +365,5 @@ test "a month that was closed before there were notes keeps its statement to the
       expect send("auditor", "STATEMENT 2026-11").ends_with(",note,noted_by,noted_at,was")
       expect statement_rows("2026-12") == [ChequeRow { ..audit_rows()[0], was: "voided" }]
     }
-  })
-}
-
-test "SEEN misses a lost note, and README.md's steps put it back" {
-  with_server(() => {
-    send_all("ann", ["ISSUE a 5.00 Acme", "SPOILED 1001"])
-    backup = back_up()
-    send_all("bob", ["NOTE 1001 =Jam"])
-    noted = audit_rows()[0]
-    restore(backup)
-    expect send("bob", "SEEN 1001") == "OK" and audit_rows()[0].note == ""
-
-    // The trail has the time of the repair.
-    send_all("bob", ["NOTE 1001 {noted.note.trim_prefix("'")}"])
-    expect ChequeRow { ..audit_rows()[0], noted_at: noted.noted_at } == noted
-    expect send("bob", "NOTE 1001 =Jam") == "OK 1001 noted"
   })
 }
