@@ -143,6 +143,14 @@ fn mend_disk() {
   reconnect_all()
 }
 
+// Sends one request on a new connection, and hangs up.
+fn call_once(clerk: Clerk, request: Str) -> Text {
+  expect send("visit", "TERMINAL {token(clerk.name)}") == "OK"
+  reply = send("visit", request)
+  close("visit")
+  reply
+}
+
 test "a SEEN that can't be answered still halts the register, until it's restarted" {
   with_server(() => {
     since = checkpoint()
@@ -156,6 +164,20 @@ test "a SEEN that can't be answered still halts the register, until it's restart
 
     restart()
     expect send("bob", "ISSUE c 9.00 Zed") == "OK 1003 Nine dollars and zero cents"
+  })
+}
+
+test "a SEEN that's repeated while it can't be answered is logged once" {
+  with_server(() => {
+    since = checkpoint()
+    fail_syncs_after_two_orders()
+    for _ in 0..2 { expect call_once(:ann, "SEEN 1003") == "ERR unavailable" }
+    expect call_once(:bob, "ISSUE c 9.00 Zed") == "ERR unavailable"
+
+    mend_disk()
+    expect send("bob", "ISSUE c 9.00 Zed") == "ERR register_behind"
+    expect since.log_lines().count(line => line.contains("terminal ann has seen 1003")) == 1
+    expect audit().size == 2
   })
 }
 
@@ -215,14 +237,6 @@ type BadDay = disk(DiskState) | change(Clerk, Change) | seen(Clerk, Lead?) | cra
 type Lead = Int where 0 <= it <= 2
 
 type BadDays = List<BadDay> where it.size <= 8
-
-// Sends one request on a new connection, and hangs up.
-fn call_once(clerk: Clerk, request: Str) -> Text {
-  expect send("visit", "TERMINAL {token(clerk.name)}") == "OK"
-  reply = send("visit", request)
-  close("visit")
-  reply
-}
 
 test "whatever the disk does, a SEEN above the last stops all later changes, and no other does" (
   events: BadDays,

@@ -49,6 +49,15 @@ test "a late retry doesn't hand out a number that's printed or void" {
   })
 }
 
+test "a reference with a download's mark before it is another reference" {
+  with_server(() => {
+    expect send("ann", "ISSUE 0017 1.00 Acme") == "OK 1001 One dollar and zero cents"
+    expect send("ann", "ISSUE '0017 1.00 Acme") == "OK 1002 One dollar and zero cents"
+    expect send("ann", "ISSUE 0017 1.00 Acme") == "OK 1001 One dollar and zero cents"
+    expect audit_rows().map(row => row.reference) == ["'0017", "''0017"]
+  })
+}
+
 test "each report gets the answer that the cheque's fate allows" {
   with_server(() => {
     (earlier, replies) = each(

@@ -2,9 +2,9 @@
 import concurrency_check
 import sim
 import tasks
-import server/scenarios { close, set_disk_fault }
+import server/scenarios { set_disk_fault }
 import /src/rows { statement_row }
-import ./helpers/books { audit, audit_rows, rows_in, statement }
+import ./helpers/books { audit, audit_rows, rows_in }
 import ./helpers/server { connect_twenty_desks, send, send_all, terminals, token, with_server }
 
 with scenarios

@@ -2,10 +2,11 @@
 import server/scenarios {
   checkpoint, kill, read_file_bytes, remove_file, send_sigterm, start, write_file,
 }
-import ./helpers/books { audit, audit_rows }
+import ./helpers/books { audit, audit_rows, months }
 import ./helpers/disk { copy_data, damage, data_files, put_back }
 import ./helpers/server {
-  Stop, flags, new_register_flags, reconnect_all, send, send_all, stop, try_start, with_server,
+  Stop, flags, in_january, new_register_flags, reconnect_all, send, send_all, stop, try_start,
+  with_server,
 }
 
 with scenarios
@@ -13,6 +14,19 @@ with scenarios
 fn remove_data() {
   send_sigterm()
   put_back([none, none, none])
+}
+
+test "a register can begin at 0" {
+  in_january(() => {
+    remove_data()
+    expect try_start(flags("0") + ["--new-register"]) is none
+    reconnect_all()
+    expect send("ann", "ISSUE a 0.01 Acme") == "OK 0 Zero dollars and one cent"
+    expect send("ann", "SEEN 0") == "OK"
+    expect send("ann", "PRINTED 000") == "OK 0 printed"
+    expect send("ann", "CLOSE 2026-12") == "OK 2026-12 closed"
+    expect months() == ["2026-12,0,0,ann"]
+  })
 }
 
 test "a register won't start with another first number" {
