@@ -1,12 +1,11 @@
 #!/usr/bin/env python3
 """Runs the built server at the edge of its memory limit, and with a disk that fills."""
 import itertools
-import resource
 import shutil
 import subprocess
 from concurrent.futures import ThreadPoolExecutor
 
-from harness import FIRST_NUMBER, PORT, TERMINALS, Client, launch, start
+from harness import FIRST_NUMBER, TERMINALS, Download, Server, connect_terminal, start
 
 SHORT_PAYEE = "Acme Paper Ltd"
 LONGEST_PAYEE = "P" * 200
@@ -15,26 +14,19 @@ DOWNLOADS = ["AUDIT", "STATEMENT 2026-10", "STATEMENT open", "TOTALS open", "MON
 
 def start_within(megabytes, **settings):
     # Its log goes to a pipe, so that a full disk doesn't refuse that too.
-    return start(STET_MEMORY=f"{megabytes}M", stderr=subprocess.PIPE, **settings)
+    return start(memory=f"{megabytes}M", stderr=subprocess.PIPE, **settings)
 
 
 def stop_within(server, megabytes):
-    with open(f"/proc/{server.pid}/status") as status:
-        peak = next(int(line.split()[1]) for line in status if line.startswith("VmHWM:"))
+    peak = server.peak_kilobytes()
     server.kill()
-    server.wait()
     assert peak <= megabytes * 1024, f"it peaked at {peak // 1024} MB under {megabytes}M"
     print(f"peaked at {peak // 1024} MB under {megabytes}M")
 
 
-def fill_disk(server):
-    """From now on, the system refuses every write that the server makes to a file."""
-    resource.prlimit(server.pid, resource.RLIMIT_FSIZE, (0, 0))
-
-
 def issue(count, payee, desks=16):
     def issue_share(desk):
-        terminal = Client("TERMINAL", TERMINALS[desk])
+        terminal = connect_terminal(TERMINALS[desk])
         orders = [f"ISSUE r{index:06} 1.00 {payee}" for index in range(desk, count, desks)]
         for at in range(0, len(orders), 100):
             replies = terminal.ask_all(orders[at : at + 100])
@@ -48,7 +40,7 @@ def order_until_refused(payee=LONGEST_PAYEE, desks=16):
     """Returns how many orders were taken."""
 
     def order(desk):
-        terminal = Client("TERMINAL", TERMINALS[desk])
+        terminal = connect_terminal(TERMINALS[desk])
         for index in itertools.count():
             reply = terminal.ask(f"ISSUE more-{index} 1.00 {payee}")
             if reply == "ERR unavailable":
@@ -59,22 +51,8 @@ def order_until_refused(payee=LONGEST_PAYEE, desks=16):
         return sum(pool.map(order, range(desks)))
 
 
-class PausedDownload:
-    """Reads the first thousand rows, and the rest when it's told to."""
-
-    def __init__(self, request):
-        self.auditor = Client("AUDITOR", "auditor")
-        self.count = int(self.auditor.ask(request).removeprefix("OK "))
-        self.lines = list(itertools.islice(self.auditor.lines, min(self.count, 1_000) + 1))
-
-    def finish(self):
-        self.lines += itertools.islice(self.auditor.lines, self.count + 1 - len(self.lines))
-        assert len(self.lines) == self.count + 1, "the download was cut short"
-        return self.lines[1:]
-
-
-def check_numbers(rows, count):
-    numbers = [int(row.split(",")[0]) for row in rows]
+def check_numbers(download, count):
+    numbers = [int(line.partition(",")[0]) for line in download.finish()]
     assert numbers == list(range(FIRST_NUMBER, FIRST_NUMBER + count))
 
 
@@ -82,11 +60,11 @@ def check_refused_order(folder, megabytes, count, payee, is_disk_full):
     """Returns how many cheques the register has."""
     server = start_within(megabytes, folder=folder, is_new=True)
     issue(count, payee)
-    download = PausedDownload("AUDIT")
+    download = Download("AUDIT")
     if is_disk_full:
-        fill_disk(server)
+        server.fill_disk()
     more = order_until_refused()
-    check_numbers(download.finish(), count)
+    check_numbers(download, count)
     stop_within(server, megabytes)
     return count + more
 
@@ -95,10 +73,9 @@ def save_register(folder, count, payee):
     """Makes a register with one closed month, and returns the rows of each of its downloads."""
     server = start(folder=folder, is_new=True)
     issue(count, payee)
-    assert Client("TERMINAL", TERMINALS[0]).ask("CLOSE 2026-10") == "OK 2026-10 closed"
-    books = {request: PausedDownload(request).finish() for request in DOWNLOADS}
-    server.terminate()
-    assert server.wait(60) == 0
+    assert connect_terminal().ask("CLOSE 2026-10") == "OK 2026-10 closed"
+    books = {request: Download(request).finish() for request in DOWNLOADS}
+    server.shut_down()
     return books
 
 
@@ -107,15 +84,15 @@ def check_downloads_go_on(folder, books, megabytes, is_disk_full):
     shutil.rmtree("copy", ignore_errors=True)
     shutil.copytree(folder, "copy")
     server = start_within(megabytes, folder="copy")
-    downloads = {request: PausedDownload(request) for request in DOWNLOADS}
+    downloads = {request: Download(request) for request in DOWNLOADS}
 
-    last = FIRST_NUMBER + len(books["AUDIT"]) - 1
-    terminal = Client("TERMINAL", TERMINALS[0])
+    last = FIRST_NUMBER + downloads["AUDIT"].row_count - 1
+    terminal = connect_terminal()
     for request in [f"PRINTED {last}", f"CANCEL {last}", f"NOTE {last} Lost", "CLOSE 2026-11"]:
         if terminal.ask(request) == "ERR unavailable":
             break
     if is_disk_full:
-        fill_disk(server)
+        server.fill_disk()
     order_until_refused()
 
     for request, download in downloads.items():
@@ -125,19 +102,18 @@ def check_downloads_go_on(folder, books, megabytes, is_disk_full):
 
 def does_serve(folder, count, limit):
     """A start either stops and names its limit, or gives every download and takes a SEEN."""
-    server = launch(PORT, folder, stderr=subprocess.PIPE, STET_MEMORY=limit)
-    if not server.stdout.readline().startswith(b"listening on"):
-        output, log = server.communicate(timeout=60)
-        assert server.returncode == 2 and b"STET_MEMORY" in log and not output, (limit, log)
+    server = Server(folder, memory=limit, stderr=subprocess.PIPE)
+    if not server.does_listen():
+        log = server.log()
+        assert server.exit_code() == 2 and "STET_MEMORY" in log, (limit, log)
         return False
 
-    check_numbers(PausedDownload("AUDIT").finish(), count)
-    check_numbers(PausedDownload("STATEMENT open").finish(), count)
-    assert PausedDownload("TOTALS open").finish()[1].startswith(f"issued,{count},")
-    assert PausedDownload("MONTHS").finish() == []
-    assert Client("TERMINAL", TERMINALS[0]).ask(f"SEEN {FIRST_NUMBER}") == "OK"
-    server.terminate()
-    assert server.wait(60) == 0
+    check_numbers(Download("AUDIT"), count)
+    check_numbers(Download("STATEMENT open"), count)
+    assert Download("TOTALS open").finish()[1].startswith(f"issued,{count},")
+    assert Download("MONTHS").finish() == []
+    assert connect_terminal().ask(f"SEEN {FIRST_NUMBER}") == "OK"
+    server.shut_down()
     return True
 
 
@@ -147,7 +123,6 @@ def check_least_limit(megabytes, payee):
     server = start_within(megabytes, folder=folder, is_new=True)
     count = order_until_refused(payee)
     server.kill()
-    server.wait()
 
     too_little, enough = 16 * 1024, megabytes * 1024
     assert not does_serve(folder, count, f"{too_little}K")

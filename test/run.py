@@ -4,14 +4,14 @@ then with a register that fills its memory, and then with ten years of closes.
 
 Set CHEQUES to try a larger register.
 """
-import csv
 import itertools
 import os
-import signal
 import time
 from concurrent.futures import ThreadPoolExecutor
 
-from harness import FIRST_NUMBER, PORT, TERMINALS, Client, launch, start, token_list
+from harness import (
+    FIRST_NUMBER, PORT, TERMINALS, Download, Server, connect_auditor, connect_terminal, start,
+)
 
 CHEQUES_EACH = int(os.environ.get("CHEQUES", 10_000)) // len(TERMINALS)
 MAX_LINE_SIZE = 1024
@@ -43,7 +43,7 @@ TEN_YEARS_MEMORY = "64M"
 
 def print_cheques(name):
     """Returns the number, fate and terminal of each cheque that it was given."""
-    terminal = Client("TERMINAL", name)
+    terminal = connect_terminal(name)
     told = []
     for index in range(CHEQUES_EACH):
         status, number, words = terminal.ask(f"ISSUE {index:064} {AMOUNT} {PAYEE}").split(" ", 2)
@@ -62,34 +62,34 @@ def print_cheques(name):
 def check_audit(told, payee=PAYEE, unnoted=()):
     """Each void has its own terminal's note, unless its number is in `unnoted`."""
     began = time.monotonic()
-    auditor = Client("AUDITOR", "auditor")
-    assert auditor.ask("AUDIT") == f"OK {len(told)}"
-    for expected, row in zip(told, csv.DictReader(auditor.lines)):
+    for expected, row in zip(told, Download("AUDIT").rows(), strict=True):
         assert (int(row["number"]), row["fate"], row["issued_by"]) == expected, row
         assert (row["amount"], row["payee"]) == (AMOUNT, payee), row
         number, fate, name = expected
         has_note = fate == "voided" and number not in unnoted
         assert (row["note"], row["noted_by"]) == ((NOTE, name) if has_note else ("", "")), row
-    assert int(row["number"]) == told[-1][0], "the download was cut short"
     print(f"downloaded in {time.monotonic() - began:.1f} s")
 
 
 def check_books(period, months):
     """Every cheque was issued in this period, and none has changed since."""
-    auditor = Client("AUDITOR", "auditor")
-    cheques = auditor.download("AUDIT")
+    auditor = connect_auditor()
+    cheques = Download("AUDIT", auditor)
+    cheques.finish()
     began = time.monotonic()
-    assert auditor.download(f"STATEMENT {period}") == [row + [""] for row in cheques]
-    cents = len(cheques) * int(AMOUNT.replace(".", ""))
-    issued = ["issued", str(len(cheques)), f"{cents // 100}.{cents % 100:02}"]
-    assert auditor.download(f"TOTALS {period}")[1] == issued
-    assert [row[0] for row in auditor.download("MONTHS")] == months
+    statement = Download(f"STATEMENT {period}", auditor).rows()
+    for row, cheque in zip(statement, cheques.rows(), strict=True):
+        assert row == {**cheque, "was": ""}, row
+    cents = cheques.row_count * int(AMOUNT.replace(".", ""))
+    issued = f"issued,{cheques.row_count},{cents // 100}.{cents % 100:02}\n"
+    assert Download(f"TOTALS {period}", auditor).finish()[1] == issued
+    assert [row["month"] for row in Download("MONTHS", auditor).rows()] == months
     print(f"downloaded the books in {time.monotonic() - began:.1f} s")
 
 
 def check_halt(last_number):
     """The longest SEEN halts the register for every terminal."""
-    terminals = [Client("TERMINAL", name) for name in TERMINALS]
+    terminals = [connect_terminal(name) for name in TERMINALS]
     assert terminals[0].ask(f"SEEN {last_number}") == "OK"
     assert terminals[0].ask("SEEN ".ljust(MAX_LINE_SIZE, "9")) == "ERR register_behind"
     with ThreadPoolExecutor(len(terminals)) as pool:
@@ -98,7 +98,7 @@ def check_halt(last_number):
 
 
 def check_many_terminals():
-    assert launch(PORT).wait(60) == 2 and not os.path.exists("data"), "a register began unasked"
+    assert Server().exit_code() == 2 and not os.path.exists("data"), "a register began unasked"
     server = start(is_new=True)
     began = time.monotonic()
     with ThreadPoolExecutor(len(TERMINALS)) as pool:
@@ -107,26 +107,23 @@ def check_many_terminals():
     next_number = FIRST_NUMBER + len(told)
     assert [number for number, _, _ in told] == list(range(FIRST_NUMBER, next_number))
 
-    assert launch(PORT + 1).wait(60) == 3, "a second server started on the same register"
-    assert launch(PORT + 1, is_new=True).wait(60) == 2, "a register in use was begun again"
-    assert Client("TERMINAL", TERMINALS[0]).ask("CLOSE 2026-10") == "OK 2026-10 closed"
+    assert Server(port=PORT + 1).exit_code() == 3, "a second server started on the same register"
+    assert Server(port=PORT + 1, is_new=True).exit_code() == 2, "a register in use was begun again"
+    assert connect_terminal().ask("CLOSE 2026-10") == "OK 2026-10 closed"
 
     server.kill()
-    server.wait()
     server = start()
     check_audit(told)
     check_books("2026-10", ["2026-10"])
 
-    server.terminate()
-    assert server.wait(60) == 0, "the server didn't stop cleanly"
+    server.shut_down()
     server = start()
     check_audit(told)
     check_books("2026-10", ["2026-10"])
-    reply = Client("TERMINAL", TERMINALS[0]).ask("ISSUE last 0.00 Acme")
+    reply = connect_terminal().ask("ISSUE last 0.00 Acme")
     assert reply == f"OK {next_number} Zero dollars and zero cents", reply
     check_halt(next_number)
     server.kill()
-    server.wait()
 
 
 def issue_until_full(name, payee, reports, unnoted):
@@ -134,7 +131,7 @@ def issue_until_full(name, payee, reports, unnoted):
 
     If there's no room for a void's note, it adds that number to `unnoted`.
     """
-    terminal = Client("TERMINAL", name)
+    terminal = connect_terminal(name)
     told = []
     for index in itertools.count():
         assert index < 100_000, "the memory never filled"
@@ -167,13 +164,9 @@ def check_audits_at_once(told, payee, unnoted):
 def check_full_memory(name_size, payee, reports):
     """Whatever the server has taken in, auditors can download, and again after any restart."""
     names = [f"{index:d>{name_size}}" for index in range(40)]
-    settings = {
-        "folder": f"full-{name_size}",
-        "STET_MEMORY": SMALL_MEMORY,
-        "TERMINAL_TOKENS": token_list(names),
-    }
+    settings = {"folder": f"full-{name_size}", "memory": SMALL_MEMORY, "terminals": names}
     server = start(is_new=True, **settings)
-    Client("TERMINAL", names[0]).ask_all([f"CLOSE {month}" for month in TEN_YEARS])
+    connect_terminal(names[0]).ask_all([f"CLOSE {month}" for month in TEN_YEARS])
     unnoted = set()
     with ThreadPoolExecutor(len(names)) as pool:
         each_told = pool.map(lambda name: issue_until_full(name, payee, reports, unnoted), names)
@@ -181,25 +174,23 @@ def check_full_memory(name_size, payee, reports):
     print(f"{len(told)} cheques filled {SMALL_MEMORY}")
 
     check_audits_at_once(told, payee, unnoted)
-    for stop_signal in [signal.SIGKILL, signal.SIGTERM]:
-        server.send_signal(stop_signal)
-        server.wait()
+    for stop in [Server.kill, Server.shut_down]:
+        stop(server)
         server = start(**settings)
         check_audits_at_once(told, payee, unnoted)
 
-    terminal = Client("TERMINAL", names[0])
+    terminal = connect_terminal(names[0])
     assert terminal.ask(f"SEEN {told[-1][0]}") == "OK"
     assert terminal.ask(f"SEEN {told[-1][0] + 1}") == "ERR register_behind"
     server.kill()
-    server.wait()
 
 
 def check_ten_years():
     """Most cheques stay pending, so the statements have about sixty times as many rows in all."""
-    settings = {"folder": "ten-years", "STET_MEMORY": TEN_YEARS_MEMORY}
+    settings = {"folder": "ten-years", "memory": TEN_YEARS_MEMORY}
     server = start(is_new=True, **settings)
-    terminals = [Client("TERMINAL", name) for name in TERMINALS[:84]]
-    auditor = Client("AUDITOR", "auditor")
+    terminals = [connect_terminal(name) for name in TERMINALS[:84]]
+    auditor = connect_auditor()
     books = {}
     began = time.monotonic()
     with ThreadPoolExecutor(len(terminals)) as pool:
@@ -211,19 +202,17 @@ def check_ten_years():
             assert terminals[0].ask_all(requests)[1] == f"OK {month} closed"
             if index in (0, 60, 119):
                 for request in [f"STATEMENT {month}", f"TOTALS {month}"]:
-                    books[request] = auditor.download(request)
+                    books[request] = Download(request, auditor).finish()
     print(f"closed ten years in {time.monotonic() - began:.1f} s")
-    assert books["TOTALS 2025-12"][4] == ["carried_forward", "100680", "100680.00"]
+    assert books["TOTALS 2025-12"][4] == "carried_forward,100680,100680.00\n"
 
-    for stop_signal in [signal.SIGKILL, signal.SIGTERM]:
-        server.send_signal(stop_signal)
-        server.wait()
+    for stop in [Server.kill, Server.shut_down]:
+        stop(server)
         server = start(**settings)
-        auditor = Client("AUDITOR", "auditor")
-        for request, rows in books.items():
-            assert auditor.download(request) == rows, request
+        auditor = connect_auditor()
+        for request, lines in books.items():
+            assert Download(request, auditor).finish() == lines, request
     server.kill()
-    server.wait()
 
 
 check_many_terminals()
