@@ -1,14 +1,11 @@
 #!/usr/bin/env python3
 """Runs the built server at the edge of its memory limit, and with a disk that fills."""
-import itertools
 import shutil
 import subprocess
-from concurrent.futures import ThreadPoolExecutor
 
-from harness import FIRST_NUMBER, TERMINALS, Download, Server, connect_terminal, start
+from cheques import LONGEST_PAYEE, SHORT_PAYEE, check_numbers, issue, issue_until_refused
+from harness import FIRST_NUMBER, Download, Server, connect_terminal, start
 
-SHORT_PAYEE = "Acme Paper Ltd"
-LONGEST_PAYEE = "P" * 200
 DOWNLOADS = ["AUDIT", "STATEMENT 2026-10", "STATEMENT open", "TOTALS open", "MONTHS"]
 
 
@@ -24,38 +21,6 @@ def stop_within(server, megabytes):
     print(f"peaked at {peak // 1024} MB under {megabytes}M")
 
 
-def issue(count, payee, desks=16):
-    def issue_share(desk):
-        terminal = connect_terminal(TERMINALS[desk])
-        orders = [f"ISSUE r{index:06} 1.00 {payee}" for index in range(desk, count, desks)]
-        for at in range(0, len(orders), 100):
-            replies = terminal.ask_all(orders[at : at + 100])
-            assert all(reply.startswith("OK ") for reply in replies), replies
-
-    with ThreadPoolExecutor(desks) as pool:
-        list(pool.map(issue_share, range(desks)))
-
-
-def order_until_refused(payee=LONGEST_PAYEE, desks=16):
-    """Returns how many orders were taken."""
-
-    def order(desk):
-        terminal = connect_terminal(TERMINALS[desk])
-        for index in itertools.count():
-            reply = terminal.ask(f"ISSUE more-{index} 1.00 {payee}")
-            if reply == "ERR unavailable":
-                return index
-            assert reply.startswith("OK ") and index < 100_000, reply
-
-    with ThreadPoolExecutor(desks) as pool:
-        return sum(pool.map(order, range(desks)))
-
-
-def check_numbers(download, count):
-    numbers = [int(line.partition(",")[0]) for line in download.finish()]
-    assert numbers == list(range(FIRST_NUMBER, FIRST_NUMBER + count))
-
-
 def check_refused_order(folder, megabytes, count, payee, is_disk_full):
     """Returns how many cheques the register has."""
     server = start_within(megabytes, folder=folder, is_new=True)
@@ -63,7 +28,7 @@ def check_refused_order(folder, megabytes, count, payee, is_disk_full):
     download = Download("AUDIT")
     if is_disk_full:
         server.fill_disk()
-    more = order_until_refused()
+    more = len(issue_until_refused())
     check_numbers(download, count)
     stop_within(server, megabytes)
     return count + more
@@ -93,7 +58,7 @@ def check_downloads_go_on(folder, books, megabytes, is_disk_full):
             break
     if is_disk_full:
         server.fill_disk()
-    order_until_refused()
+    issue_until_refused()
 
     for request, download in downloads.items():
         assert download.finish() == books[request], request
@@ -121,7 +86,7 @@ def check_least_limit(megabytes, payee):
     """Fills a register under this limit, and finds the least that it starts under, to 32 KB."""
     folder = f"least-{megabytes}"
     server = start_within(megabytes, folder=folder, is_new=True)
-    count = order_until_refused(payee)
+    count = len(issue_until_refused(payee))
     server.kill()
 
     too_little, enough = 16 * 1024, megabytes * 1024
