@@ -133,7 +133,7 @@ A request is one line of UTF-8, and the reply is `OK …` or `ERR reason`. Here 
 - A note changes nothing else on that cheque or any other, and uses no number. One that's refused changes nothing.
 - A snapshot's rows load as the same register, with its closes. Turning them into bytes and back is only tested.
 
-**Closes and the books** (src/closes.stet, src/register.stet, src/statement.stet, src/totals.stet, src/sheet.stet)
+**Closes and the books** (src/closes.stet, src/register.stet, src/statement.stet, src/totals.stet, src/listing.stet)
 - `CLOSE` takes a new month exactly when it's after every closed month, and isn't in the future. That no other request closes a month is only tested.
 - A repeated or refused close changes nothing, and no command undoes or rewrites a close.
 - No command changes which numbers a closed month's statement lists, what its rows say or its totals. That the CSV is then the same to the byte is only tested.
@@ -161,7 +161,7 @@ A request is one line of UTF-8, and the reply is `OK …` or `ERR reason`. Here 
 - Zero cents is written out, and an exact thousand ends in "thousand dollars and zero cents", or the same with "million".
 - The proof's reader ignores capitals and hyphens, and uses the code's own table of words. So those, and each word's spelling and value, are only tested, against a second version.
 
-**The downloads** (src/audit.stet, src/sheet.stet)
+**The downloads** (src/download.stet, src/listing.stet)
 - A download is read in pieces, and shows the register as it was at its start, whatever commands run between them.
 - An `AUDIT` that finishes is the count, a header, and then every number once, in order. Read as CSV, each row has its own cheque's fate, amount, payee, reference and note, and who did what when.
 - A statement has the same form, with just its own numbers. Each row shows the cheque as it stood at the end of the period that was asked for, and its fate at the close before. A month that was closed before `NOTE` existed has no cells for a note.

@@ -5,14 +5,14 @@ import error
 import time { YearMonth }
 import server/config
 import server/state_machine
-import ./audit { Download, Piece }
+import ./download as audit { Download, Piece }
 import ./cheque { Cheque, NoteText, Order, Report, Stamp }
 import ./closes { Layout }
 import ./data_folder
 import ./halt { Digits, Halt, Numbers, Sighting }
 import ./refusal { Refusal }
 import ./register { FirstNumber, Register, follows, stood_alike }
-import ./sheet { Title }
+import ./listing { Title }
 import ./sign_in { Caller }
 import ./turns
 

@@ -5,7 +5,7 @@ import ./cheque { Amount, Dollars, NoteText, Order, Payee, Reference, Report }
 import ./closes { PeriodName }
 import ./halt { Digits }
 import ./refusal { Refusal }
-import ./sheet { Title }
+import ./listing { Title }
 import ./sign_in { Role }
 
 pub type Request =

@@ -2,7 +2,7 @@
 import error
 import net
 import server/listener
-import ./audit { Download }
+import ./download as audit { Download }
 import ./engine
 import ./protocol
 import ./refusal { Refusal }

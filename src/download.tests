@@ -4,7 +4,7 @@ import ./closes { PeriodName }
 import ./helpers { Step, history }
 import ./register { FirstNumber, Register }
 import ./rows { audit_row, cells_in, statement_row }
-import ./sheet { Title }
+import ./listing { Title }
 
 data Row {
   number: Int,

@@ -10,13 +10,13 @@ import ./totals { Line, Total, sum_of, total }
 // The download that a request asks for.
 pub type Title = audit | months | statement(PeriodName) | totals(PeriodName)
 
-// A sheet goes through its entries in turn, and each has one row or none. A statement's entries are
-// all the cheques, so that even a long one needs no list of its own.
+// A listing goes through its entries in turn, and each has one row or none. A statement's entries
+// are all the cheques, so that even a long one needs no list of its own.
 //
 // It shows the register at one moment, which claims see as `register`. It holds no cheque, since
 // the library loads the register again to undo a command, and there may not be room for two. So
 // each row is read from the register as it is `now`, less any steps that `progress` doesn't have.
-pub type Sheet {
+pub type Listing {
   pub readonly register: ProofOnly<Register>,
   pub readonly title: Title,
   pub readonly period: Size,
@@ -43,7 +43,7 @@ fn Title.period_name(self) -> PeriodName {
   }
 }
 
-pub fn Sheet.new(register: Register, title: Title) -> Sheet {
+pub fn Listing.new(register: Register, title: Title) -> Listing {
   claim if succeeds {
     identical(result.register, register) and result.title == title
   }
@@ -59,7 +59,7 @@ pub fn Sheet.new(register: Register, title: Title) -> Sheet {
     []
   }
 
-  Sheet {
+  Listing {
     register: proof_only(register),
     title,
     period,
@@ -81,7 +81,7 @@ table width_of(layout: Layout) -> Size {
   :with_notes   => 15
 }
 
-pub fn Sheet.header(self) -> List<Text> {
+pub fn Listing.header(self) -> List<Text> {
   match @title {
     :audit => cheque_header
     :months => ["month", "first_number", "last_number", "closed_by", "closed_at"]
@@ -91,14 +91,14 @@ pub fn Sheet.header(self) -> List<Text> {
 }
 
 // A spreadsheet may take a number, an amount or a month as it likes, but nothing else.
-pub fn Sheet.formats(self) -> List<csv.ColumnFormat> {
+pub fn Listing.formats(self) -> List<csv.ColumnFormat> {
   @header().map(heading => match heading {
     "number" | "count" | "amount" | "month" | "first_number" | "last_number" => :general
     else => :words
   })
 }
 
-pub fn Sheet.entry_count(self) -> Size {
+pub fn Listing.entry_count(self) -> Size {
   match @title {
     :audit | :statement(_) => @progress.size
     :months => @close_count
@@ -106,8 +106,8 @@ pub fn Sheet.entry_count(self) -> Size {
   }
 }
 
-// Returns the cheque as it stood at the sheet's moment.
-fn Sheet.cheque(self, now: Register, index: Int) -> Frozen<Cheque> {
+// Returns the cheque as it stood at the listing's moment.
+fn Listing.cheque(self, now: Register, index: Int) -> Frozen<Cheque> {
   require 0 <= index < @progress.size
   claim if follows(@register, now) { result.value == @register.cheques.items[index].value }
 
@@ -116,7 +116,7 @@ fn Sheet.cheque(self, now: Register, index: Int) -> Frozen<Cheque> {
   if cheque.progress() == progress { cheque } else { Frozen.of(cheque.rewound_to(progress)) }
 }
 
-pub fn Sheet.has_row(self, now: Register, index: Int) -> Bool {
+pub fn Listing.has_row(self, now: Register, index: Int) -> Bool {
   claim if follows(@register, now) { result == @lists(index) }
   claim if result { 0 <= index < @entry_count() }
 
@@ -124,7 +124,7 @@ pub fn Sheet.has_row(self, now: Register, index: Int) -> Bool {
     and (@title is not :statement(_) or is_listed(@cheque(now, index).value, @period))
 }
 
-pub fn Sheet.row_count(self, now: Register) -> Size {
+pub fn Listing.row_count(self, now: Register) -> Size {
   claim if follows(@register, now) { result == @rows_before(@entry_count()) }
 
   var count: Size = 0
@@ -137,7 +137,7 @@ pub fn Sheet.row_count(self, now: Register) -> Size {
   count
 }
 
-pub fn Sheet.cells(self, now: Register, index: Int) -> List<Text> {
+pub fn Listing.cells(self, now: Register, index: Int) -> List<Text> {
   require 0 <= index < @entry_count()
   claim result.size == @header().size
   claim if follows(@register, now) { @is_row(result, index) }
@@ -186,7 +186,7 @@ fn total_cells(line: Line, sum: Total) -> List<Text> {
   [line.name, "{sum.count}", "{sum.cents / 100}.{Int(sum.cents % 100).zero_pad(2)}"]
 }
 
-fn Sheet.month_cells(self, now: Register, period: Size) -> List<Text> {
+fn Listing.month_cells(self, now: Register, period: Size) -> List<Text> {
   require period < @close_count
   claim result.size == 5
   claim if follows(@register, now) { is_month_row(result, @register, period) }
@@ -206,7 +206,7 @@ fn Sheet.month_cells(self, now: Register, period: Size) -> List<Text> {
 // ## What an auditor reads
 
 // True if the entry has a row.
-pub spec fn Sheet.lists(self, index: Int) -> Bool {
+pub spec fn Listing.lists(self, index: Int) -> Bool {
   match @title {
     :audit => 0 <= index < @register.cheques.size
     :months => 0 <= index < @register.closes.list.size
@@ -217,7 +217,7 @@ pub spec fn Sheet.lists(self, index: Int) -> Bool {
 }
 
 // How many rows the entries before `end` have. Only a statement leaves any out.
-pub spec fn Sheet.rows_before(self, end: Int) -> Int {
+pub spec fn Listing.rows_before(self, end: Int) -> Int {
   decreases end
   claim 0 <= result <= max(end, 0)
   claim if @title is not :statement(_) and 0 <= end <= @entry_count() { result == end }
@@ -229,7 +229,7 @@ pub spec fn Sheet.rows_before(self, end: Int) -> Int {
   }
 }
 
-pub spec fn Sheet.is_row(self, cells: [Text], index: Int) -> Bool {
+pub spec fn Listing.is_row(self, cells: [Text], index: Int) -> Bool {
   match @title {
     :audit => @register.cheques.items.get(index) is some(cheque) and is_row_of(cells, cheque.value)
     :months => is_month_row(cells, @register, index)
