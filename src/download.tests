@@ -1,7 +1,7 @@
 import time { YearMonth }
 import ./cheque { Amount, Dollars, Fate, NoteText, Order, Payee, Report, Stamp, VoidReason }
 import ./closes { PeriodName }
-import ./helpers { Step, history }
+import ./helpers { Change, history }
 import ./register { FirstNumber, Register }
 import ./rows { audit_row, cells_in, statement_row }
 import ./listing { Title }
@@ -245,9 +245,9 @@ fn plain_statement(earlier: [List<Text>], now: [List<Text>]) -> List<List<Text>>
 }
 
 test "a statement is what changed between two audits, and what the open one was at its close" (
-  steps: List<Step>,
+  changes: List<Change>,
 ) {
-  (register, at_closes) = history(steps)
+  (register, at_closes) = history(changes)
   var earlier = List<List<Text>>()
   for period, at_close in at_closes {
     statement = download(register, :statement(name_of(period, register)))
@@ -316,9 +316,9 @@ fn plain_totals(statement: [List<Text>]) -> List<List<Text>> {
 }
 
 test "the totals add up their statement, and are what the open ones were at the close" (
-  steps: List<Step>,
+  changes: List<Change>,
 ) {
-  (register, at_closes) = history(steps)
+  (register, at_closes) = history(changes)
   for period, at_close in at_closes {
     name = name_of(period, register)
     totals = download(register, :totals(name))
@@ -333,9 +333,9 @@ fn orders_and_fates(register: Register) -> List<Text> {
     .map(row => "{row.number},{row.fate},{row.amount},{row.payee},{row.reference}")
 }
 
-test "notes change no fate and no total" (steps: List<Step>) {
-  (register, at_closes) = history(steps)
-  (unnoted, _) = history(steps.filter(step => step is not :note(_, _)))
+test "notes change no fate and no total" (changes: List<Change>) {
+  (register, at_closes) = history(changes)
+  (unnoted, _) = history(changes.filter(change => change is not :note(_, _)))
   expect orders_and_fates(register) == orders_and_fates(unnoted)
   for period in 0..at_closes.size {
     title = Title.totals(name_of(period, register))
@@ -344,11 +344,11 @@ test "notes change no fate and no total" (steps: List<Step>) {
 }
 
 test "a download shows the register as it was at the start, whatever has been taken since" (
-  steps: List<Step>,
-  later_steps: List<Step>,
+  changes: List<Change>,
+  later_changes: List<Change>,
 ) {
-  (register, at_closes) = history(steps)
-  (now, _) = history(steps + later_steps)
+  (register, at_closes) = history(changes)
+  (now, _) = history(changes + later_changes)
   var titles: List<Title> = [:audit, :months]
   for period in 0..at_closes.size {
     titles.extend([:statement(name_of(period, register)), :totals(name_of(period, register))])

@@ -3,18 +3,18 @@ import time { YearMonth }
 import ./cheque { Amount, Order, Report, Stamp }
 import ./register { Register }
 
-// There are few references and numbers, so that the steps often meet.
+// There are few references and numbers, so that the changes often meet.
 pub type Small = Int where 0 <= it <= 3
 
-pub type Step = issue(Small, Amount) | settle(Small, Report) | note(Small, Small) | close
+pub type Change = issue(Small, Amount) | settle(Small, Report) | note(Small, Small) | close
 
-// Returns the register after the steps, and a whole copy from the end of each period, the open one
-// included. Each period is closed as January of the year with its number.
-pub fn history(steps: [Step]) -> (Register, List<Register>) {
+// Returns the register after the changes, and a whole copy from the end of each period, the open
+// one included. Each period is closed as January of the year with its number.
+pub fn history(changes: [Change]) -> (Register, List<Register>) {
   var register = Register(0), copies = List<Register>()
-  for index, step in steps {
+  for index, change in changes {
     stamp = Stamp { by: "ann", at: Moment.epoch() + 1m * index }
-    match step {
+    match change {
       :issue(reference, amount) => {
         order = Order { reference: "r{reference}", payee: "Acme", amount }
         _ = register.issue(order, stamp) catch _ { continue }

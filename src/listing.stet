@@ -70,22 +70,24 @@ pub fn Listing.new(register: Register, title: Title) -> Listing {
   }
 }
 
-const cheque_header: List<Text> = [
+const header_before_notes: List<Text> = [
   "number", "fate", "amount", "payee", "reference", "issued_by", "issued_at", "printed_by",
-  "printed_at", "void_reason", "voided_by", "voided_at", "note", "noted_by", "noted_at",
+  "printed_at", "void_reason", "voided_by", "voided_at",
 ]
+
+const audit_header: List<Text> = header_before_notes + ["note", "noted_by", "noted_at"]
 
 // How many of AUDIT's columns a statement has.
 table width_of(layout: Layout) -> Size {
-  :before_notes => 12
-  :with_notes   => 15
+  :before_notes => header_before_notes.size
+  :with_notes   => audit_header.size
 }
 
 pub fn Listing.header(self) -> List<Text> {
   match @title {
-    :audit => cheque_header
+    :audit => audit_header
     :months => ["month", "first_number", "last_number", "closed_by", "closed_at"]
-    :statement(_) => cheque_header[..width_of(@layout)] + ["was"]
+    :statement(_) => audit_header[..width_of(@layout)] + ["was"]
     :totals(_) => ["line", "count", "amount"]
   }
 }

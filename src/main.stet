@@ -15,7 +15,7 @@ import ./halt { Halt, Latch }
 import ./register { FirstNumber }
 import ./sign_in { Tokens }
 import ./talk
-import ./turns { Running, Steps, Turns }
+import ./turns { Running, OpenTurns, Turns }
 
 // The claims on `respond` and `execute` cover every change, since there's no other way to make one.
 claim never uses state_machine.call_all except [engine.execute]
@@ -48,16 +48,21 @@ data Options is cli.Cli {
 // it would leave less.
 const room_to_serve = 256 << 10
 
-// Nothing limits the loading, but the runtime would stop every connection for lack of memory.
+// Stops the start if the loaded register has left too little of the memory limit to serve it. The
+// limit isn't enforced while it loads, but the runtime would then stop every connection.
 fn check_memory() {
   if runtime.reserve(room_to_serve) is not none { return }
   megabytes =
     (runtime.read(:memory) else panic("memory that's limited is measured")).ceil_div(1 << 20)
   fail config.invalid(
     "STET_MEMORY",
-    "the register takes {megabytes} MB, which leaves too little of the memory limit to serve it. Nothing is lost. Start it with {megabytes * 3 / 2}M or more",
+    "the register takes {megabytes} MB, which leaves too little of the memory limit to serve it. Nothing is lost. Start it with {suggested_limit(megabytes)}M or more",
   )
 }
+
+// The library refuses commands once 78% of the limit is in use. A register that takes two thirds of
+// it has room to grow.
+fn suggested_limit(register_size: Int) -> Int { register_size * 3 / 2 }
 
 fn serve(address: net.Address, tokens: Tokens) {
   check_memory()
@@ -78,7 +83,7 @@ fn main() {
   system.private_file_modes()  // so that this machine's other users can't read the register
   options = cli.read<Options>("cheque-run")
   tokens = sign_in.tokens_from_env()
-  with Engine = state_machine.new(), Halt = Latch(), Turns = Semaphore(1), Running = Steps() {
+  with Engine = state_machine.new(), Halt = Latch(), Turns = Semaphore(1), Running = OpenTurns() {
     engine.run(
       options.data.path(),
       options.first_number,

@@ -85,19 +85,20 @@ fn parse_order(text: Str) -> Order {
   Order {
     reference: Reference.of(reference) else fail Refusal.bad_reference,
     amount: parse_amount(amount),
-    payee: parse_payee(payee) else fail Refusal.bad_payee,
+    payee: parse_payee_or_note(payee) else fail Refusal.bad_payee,
   }
 }
 
 fn parse_note(text: Str) -> Request {
   (number, note) = first_word(text)
-  :note(parse_number(number), parse_payee(note) else fail Refusal.bad_note)
+  :note(parse_number(number), parse_payee_or_note(note) else fail Refusal.bad_note)
 }
 
-// A name that prints as nothing would leave the payee's line open for anyone to fill in.
-fn parse_payee(text: Str) -> Payee? {
-  name = unicode.trim(text)
-  if is_visible(name) { Payee.of(name) } else { none }
+// A payee that prints as nothing would leave its line on the cheque open for anyone to fill in. A
+// note follows the same rules.
+fn parse_payee_or_note(text: Str) -> Payee? {
+  trimmed = unicode.trim(text)
+  if is_visible(trimmed) { Payee.of(trimmed) } else { none }
 }
 
 fn is_visible(text: Str) -> Bool {

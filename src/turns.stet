@@ -1,43 +1,44 @@
-// Lets many steps run together, or one run alone. They begin in the order that they asked.
+// Lets many requests take their turns together, or one alone. They begin in the order that they
+// asked.
 import error
 import semaphore { Semaphore }
 import tasks
 
 pub shared port Turns = Semaphore
 
-pub shared port Running = Steps { begin, end, is_empty }
+pub shared port Running = OpenTurns { begin, end, is_empty }
 
-pub type Steps { ids: Set<Int> = Set(), next_id: Int = 0 }
+pub type OpenTurns { ids: Set<Int> = Set(), next_id: Int = 0 }
 
-pub fn Steps.new() -> Steps { Steps {} }
+pub fn OpenTurns.new() -> OpenTurns { OpenTurns {} }
 
-unique type Step { id: Int } cleanup Running.end(id)
+unique type Turn { id: Int } cleanup Running.end(id)
 
 const all_ended = tasks.Notify.new()
 
-fn Steps.begin(edit self) -> Step {
+fn OpenTurns.begin(edit self) -> Turn {
   @next_id += 1
   @ids.add(@next_id)
-  Step { id: @next_id }
+  Turn { id: @next_id }
 }
 
-fn Steps.end(edit self, id: Int) {
+fn OpenTurns.end(edit self, id: Int) {
   @ids.swap_remove(id)
   if @ids.is_empty() { all_ended.wake_all() }
 }
 
-fn Steps.is_empty(self) -> Bool { @ids.is_empty() }
+fn OpenTurns.is_empty(self) -> Bool { @ids.is_empty() }
 
-pub fn together<R: Owned, E>(step: fn() -> R fails E | error.Error) -> R fails E | error.Error {
-  _running = semaphore.with_permit(Turns, () => Running.begin()) catch _ { fail stopped() }
-  step()
+pub fn together<R: Owned, E>(work: fn() -> R fails E | error.Error) -> R fails E | error.Error {
+  _turn = semaphore.with_permit(Turns, () => Running.begin()) catch _ { fail stopped() }
+  work()
 }
 
-// Waits for the steps that have begun, and holds up all later ones until this one has ended.
-pub fn alone<E>(step: fn() fails E | error.Error) fails E | error.Error {
+// Waits for the turns that have begun, and holds up all later ones until this one has ended.
+pub fn alone<E>(work: fn() fails E | error.Error) fails E | error.Error {
   semaphore.with_permit(Turns, () => {
     if not all_ended.wait_until(() => Running.is_empty()) { fail stopped() }
-    step()
+    work()
   }) catch tasks.CancelReason(_) {
     fail stopped()
   }

@@ -229,10 +229,10 @@ test "orders that are waiting behind a SEEN don't take its number, whenever the 
 
 type DiskState = working | failing | full
 
-type Change = order | report | note | close
+type ChangeKind = order | report | note | close
 
 // `seen` is of the number that's this far past any which the register could have.
-type BadDay = disk(DiskState) | change(Clerk, Change) | seen(Clerk, Lead?) | crash
+type BadDay = disk(DiskState) | change(Clerk, ChangeKind) | seen(Clerk, Lead?) | crash
 
 type Lead = Int where 0 <= it <= 2
 

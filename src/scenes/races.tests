@@ -45,7 +45,7 @@ test "of twenty notes at once on one void, just the one that's told OK is kept" 
 
 // ## Against a model
 
-type Step =
+type Request =
   | issue(terminal: Text, reference: Text)
   | report(terminal: Text, verb: Text, number: Int)
   | note(terminal: Text, number: Int, text: Text)
@@ -84,10 +84,10 @@ fn model_statement(book: Book, period: Str) -> Text {
   rows.join("\n")
 }
 
-fn model_reply(edit book: Book, step: Step) -> Text {
-  if book.is_behind and step is not :download | :statement(_) { return "ERR register_behind" }
+fn model_reply(edit book: Book, request: Request) -> Text {
+  if book.is_behind and request is not :download | :statement(_) { return "ERR register_behind" }
   edit lines = book.lines
-  match step {
+  match request {
     :issue(terminal, reference) => {
       earlier = lines.find_where(line => line.terminal == terminal and line.reference == reference)
       index = earlier else lines.size
@@ -134,8 +134,8 @@ fn model_reply(edit book: Book, step: Step) -> Text {
   }
 }
 
-fn real_reply(step: Step) -> Text {
-  match step {
+fn real_reply(request: Request) -> Text {
+  match request {
     :issue(terminal, reference) => send(terminal, "ISSUE {reference} 1.00 Acme")
     :report(terminal, verb, number) => send(terminal, "{verb} {number}")
     :note(terminal, number, text) => send(terminal, "NOTE {number} {text}")
@@ -157,17 +157,17 @@ fn real_reply(step: Step) -> Text {
   }
 }
 
-// There are few references and numbers, so that the callers' steps often meet.
-fn random_step(caller: Str) -> Step {
+// There are few references and numbers, so that the callers' requests often meet.
+fn random_request(caller: Str) -> Request {
   if caller == "auditor" { return :download }
   if Sim.below(2) == 0 { return :issue(caller, "r{Sim.below(3)}") }
   :report(caller, ["PRINTED", "SPOILED", "CANCEL"][Sim.below(3)], 1001 + Sim.below(3))
 }
 
-fn check_concurrent_callers(next_step: concurrent fn(Str) -> Step, book: Book = Book {}) {
+fn check_concurrent_callers(next_request: concurrent fn(Str) -> Request, book: Book = Book {}) {
   pace = concurrency_check.Timing { gaps: [0s, 0s, 1ms, 150ms] }
   histories = simulate(only: [], () => tasks.map(["ann", "bob", "cyd", "auditor"], caller => {
-    List.filled_by(5, _ => concurrency_check.call(next_step(caller), pace, real_reply))
+    List.filled_by(5, _ => concurrency_check.call(next_request(caller), pace, real_reply))
   }))
 
   violation = concurrency_check.find_violation(
@@ -179,14 +179,14 @@ fn check_concurrent_callers(next_step: concurrent fn(Str) -> Step, book: Book = 
 }
 
 test "concurrent callers' replies fit some order of their orders, reports and audits" {
-  with_server(() => check_concurrent_callers(random_step))
+  with_server(() => check_concurrent_callers(random_request))
 }
 
 test "concurrent callers' replies fit some order when one of them sends SEEN" {
   with_server(() => {
     set_disk_fault(:slow(20ms))  // so that requests arrive while others are being saved
     check_concurrent_callers(caller => {
-      if caller == "cyd" { :seen(caller, 1000 + Sim.below(4)) } else { random_step(caller) }
+      if caller == "cyd" { :seen(caller, 1000 + Sim.below(4)) } else { random_request(caller) }
     })
   })
 }
@@ -198,7 +198,7 @@ test "concurrent callers' replies fit some order when one closes months and one 
       "auditor" => :statement(["2026-01", "2026-02", "open"][Sim.below(3)])
       "cyd" if Sim.below(8) == 0 => :seen(caller, 1001 + Sim.below(3))
       "cyd" => :close(caller, "2026-0{1 + Sim.below(3)}")
-      else => random_step(caller)
+      else => random_request(caller)
     })
   })
 }
@@ -206,8 +206,12 @@ test "concurrent callers' replies fit some order when one closes months and one 
 test "concurrent callers' replies fit some order when they mix notes, reports, closes and halts" {
   with_server(() => {
     var book = Book {}
-    for step in [Step.issue("ann", "r0"), :issue("ann", "r1"), :report("ann", "SPOILED", 1001)] {
-      expect real_reply(step) == model_reply(edit book, step)
+    for request in [
+      Request.issue("ann", "r0"),
+      :issue("ann", "r1"),
+      :report("ann", "SPOILED", 1001),
+    ] {
+      expect real_reply(request) == model_reply(edit book, request)
     }
 
     set_disk_fault(:slow(20ms))
@@ -218,7 +222,7 @@ test "concurrent callers' replies fit some order when they mix notes, reports, c
         "cyd" if Sim.below(2) == 0 => :close(caller, "2026-0{1 + Sim.below(2)}")
         "ann" | "bob" if Sim.below(3) > 0 =>
           :note(caller, 1001 + Sim.below(3), ["Jam", "Torn"][Sim.below(2)])
-        else => random_step(caller)
+        else => random_request(caller)
       },
       book,
     )
