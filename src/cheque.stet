@@ -78,24 +78,6 @@ pub fn Cheque.fate(self) -> Fate {
   if @voided is not none { :voided } else if @printed is not none { :printed } else { :pending }
 }
 
-// Returns the cheque as it stood at the end of a period, or none if it hadn't been issued.
-pub fn Cheque.as_of(self, period: Int) -> Cheque? {
-  claim (result is none) == (period < @issued_in)
-  claim if period >= @last_changed_in() { result == self }
-
-  // A note shows from its own period on.
-  claim if result is some(stood) {
-    stood.note == if @note is some(note) and note.period <= period { @note } else { none }
-  }
-
-  if @issued_in > period { return none }
-  var stood = self
-  if @noted_in() > period { stood.note = none }
-  if @printed_in > period { (stood.printed, stood.printed_in) = (none, 0) }
-  if @voided_in > period { (stood.voided, stood.voided_in) = (none, 0) }
-  stood
-}
-
 // Which steps a cheque has had since it was issued.
 pub data Progress { is_printed: Bool, is_voided: Bool, is_noted: Bool }
 
@@ -118,6 +100,24 @@ pub fn Cheque.rewound_to(self, progress: Progress) -> Cheque {
   if not progress.is_printed { (stood.printed, stood.printed_in) = (none, 0) }
   if not progress.is_voided { (stood.voided, stood.voided_in) = (none, 0) }
   stood
+}
+
+// Returns the cheque as it stood at the end of a period, or none if it hadn't been issued.
+pub fn Cheque.as_of(self, period: Int) -> Cheque? {
+  claim (result is none) == (period < @issued_in)
+  claim if period >= @last_changed_in() { result == self }
+
+  // A note shows from its own period on.
+  claim if result is some(stood) {
+    stood.note == if @note is some(note) and note.period <= period { @note } else { none }
+  }
+
+  if @issued_in > period { return none }
+  @rewound_to(Progress {
+    is_printed: @printed is not none and @printed_in <= period,
+    is_voided: @voided is not none and @voided_in <= period,
+    is_noted: @note is some(note) and note.period <= period,
+  })
 }
 
 // This copies nothing, so it can be asked of the whole register at once.

@@ -54,17 +54,8 @@ pub type Register {
   claim is_issued_in_order(@cheques.items)
   claim every cheque in @cheques.items { cheque.last_changed_in() <= @closes.open_period() }
 
-  // No command drops a cheque, rewrites its record or brings a void back.
-  claim every method except [restore] {
-    @first_number == old @first_number
-      and @cheques.size >= old @cheques.size
-      and every index, was in old @cheques.items {
-        keeps_trail(was.value, @cheques.items[index].value)
-      }
-  }
-
-  // No command undoes a close or rewrites its record.
-  claim every method except [restore] { (old @closes.list.items).is_prefix_of(@closes.list.items) }
+  // No command drops a cheque, brings a void back, undoes a close or rewrites any record.
+  claim every method except [restore] { follows(old self, self) }
 
   // Nor does one change how the register stood at any close. `append` is only a step of `issue` or
   // of `restore`.
@@ -185,12 +176,16 @@ fn answer_retry(earlier: Cheque, order: Order) -> Cheque {
 }
 
 fn Register.append(edit self, cheque: Cheque) {
-  proved require cheque.number == @next_number() and not @index_of.has(key_of(cheque))
-  proved require @fits_periods(cheque)
+  proved require @can_take(cheque)
 
   @index_of[key_of(cheque)] = @cheques.size
   @cheques.push(Frozen.of(cheque))
   @progress.push(cheque.progress())
+}
+
+// True if the cheque can come next.
+spec fn Register.can_take(self, cheque: Cheque) -> Bool {
+  cheque.number == @next_number() and not @index_of.has(key_of(cheque)) and @fits_periods(cheque)
 }
 
 // True if the cheque can come next, as far as its periods go.
@@ -225,8 +220,7 @@ pub fn Register.settle(edit self, number: Int, report: Report, stamp: Stamp) -> 
 
   index = @index_of_number(number)
   cheque = @cheques.at(index).after(report, stamp, @closes.open_period())
-  @cheques.set(index, Frozen.of(cheque))
-  @progress.set(index, cheque.progress())
+  @update(index, cheque)
   cheque
 }
 
@@ -255,9 +249,22 @@ pub fn Register.note(edit self, number: Int, text: NoteText, stamp: Stamp) -> Ch
 
   index = @index_of_number(number)
   cheque = @cheques.at(index).with_note(Note { text, stamp, period: @closes.open_period() })
+  @update(index, cheque)
+  cheque
+}
+
+// Puts a later record of a cheque in place of the one at this index.
+fn Register.update(edit self, index: Size, cheque: Cheque) {
+  proved require index < @cheques.size and keeps_trail(@cheques.items[index].value, cheque)
+
+  // Whatever is new on it falls in the open period.
+  proved require cheque.last_changed_in() <= @closes.open_period()
+  proved require every period in 0..@closes.open_period() {
+    cheque.as_of(period) == @cheques.items[index].as_of(period)
+  }
+
   @cheques.set(index, Frozen.of(cheque))
   @progress.set(index, cheque.progress())
-  cheque
 }
 
 fn Register.index_of_number(self, number: Int) -> Size {
@@ -362,11 +369,7 @@ pub fn through_snapshot(register: Register, given: FirstNumber) -> Register {
         and loaded.cheques.items == register.cheques.items[..loaded.cheques.size]
     }
 
-    prove if row is :cheque(cheque) {
-      cheque.number == loaded.next_number()
-        and not loaded.index_of.has(key_of(cheque))
-        and loaded.fits_periods(cheque)
-    } by {
+    prove if row is :cheque(cheque) { loaded.can_take(cheque) } by {
       next_can_be_taken(register, loaded)
     }
 
@@ -375,10 +378,6 @@ pub fn through_snapshot(register: Register, given: FirstNumber) -> Register {
   })
 
   loaded
-}
-
-spec fn Register.can_take(self, cheque: Cheque) -> Bool {
-  cheque.number == @next_number() and not @index_of.has(key_of(cheque)) and @fits_periods(cheque)
 }
 
 proof fn next_can_be_taken(whole: Register, part: Register) {
