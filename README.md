@@ -122,7 +122,7 @@ A request is one line of UTF-8, and the reply is `OK …` or `ERR reason`. Here 
 - Any other line gets `ERR bad_request`. `ERR unavailable` means that the request may or may not have been saved, so send it again later. The connection closes after either, and after a failed sign-in.
 
 ## What's proved
-**The register** (src/register.stet, src/cheque.stet)
+**The register** (src/register.stet, src/cheque.stet, src/proofs/snapshot.stet)
 - The numbers run on from the first, with no gap and no repeat. A new order always gets the next one. An order with a reference that the same terminal has used before never uses a number.
 - A retry of a pending order gets the same cheque. An order is never answered with a number that's void, printed or another terminal's.
 - No command drops a cheque or rewrites its record, and a void stays void.
