@@ -1,7 +1,7 @@
 // Writes the listing of any of the four downloads as CSV, a piece at a time.
 import csv
-import ./register { Register, follows }
 import ./listing { Listing, Title }
+import ./register { Register, follows }
 
 // Even the longest rows then take about 20 KB, which is what the listener allows for a connection.
 const rows_per_piece = 10

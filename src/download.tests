@@ -2,9 +2,9 @@ import time { YearMonth }
 import ./cheque { Amount, Dollars, Fate, NoteText, Order, Payee, Report, Stamp, VoidReason }
 import ./closes { PeriodName }
 import ./helpers { Change, history }
+import ./listing { Title }
 import ./register { FirstNumber, Register }
 import ./rows { audit_row, cells_in, statement_row }
-import ./listing { Title }
 
 data Row {
   number: Int,

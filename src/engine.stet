@@ -1,146 +1,21 @@
 // Keeps the register on disk. Commands run one at a time, and each is saved before it's answered.
 import backoff { Backoff }
-import bytes { Bytes }
 import error
-import time { YearMonth }
 import server/config
 import server/state_machine
-import ./download as audit { Download, Piece }
-import ./cheque { Cheque, NoteText, Order, Report, Stamp }
-import ./closes { Layout }
+import ./cheque { Stamp }
+import ./command { Action, Answer, Command, apply }
 import ./data_folder
+import ./download { Download, Piece }
 import ./halt { Digits, Halt, Numbers, Sighting }
-import ./refusal { Refusal }
-import ./register { FirstNumber, Register, follows, stood_alike }
 import ./listing { Title }
+import ./query { Finding, Query, find, find_for_caller, key_read_by, keys_changed_by }
+import ./refusal { Refusal }
+import ./register { FirstNumber, Register }
 import ./sign_in { Caller }
 import ./turns
 
-pub type Action =
-  | issue(Order)
-  | settle(number: Int, report: Report)
-  | note(number: Int, text: NoteText)
-  | close(YearMonth)
-
-// `layout` is that of the build which took the command, so that a close from an older build's log
-// gives the same statement if it's run again.
-pub data Command { action: Action, stamp: Stamp, layout: Layout = :before_notes }
-
-pub Command is Bytes
-
-// An order, a report or a note is answered with its cheque, as the command left it.
-pub type Answer = cheque(Cheque) | closed
-
-pub type Query = numbers | download(Title) | piece(Download)
-
-// None of these holds the register's cheques, so they're freed when the library loads it again.
-pub type Finding = numbers(Numbers) | download(Download) | piece(Piece?) | refused(Refusal)
-
 pub shared port Engine = state_machine.Machine<Register, Command, Query, Answer, Refusal, Finding>
-
-fn apply(edit register: Register, command: Command) -> Answer fails Refusal {
-  // The register is asked once, for just what the command says, and its answer is passed on.
-  claim Register.issue.calls.size
-      + Register.settle.calls.size
-      + Register.note.calls.size
-      + Register.close.calls.size
-    == 1
-
-  claim before Register.issue(_, order, stamp) {
-    command.action == :issue(order) and stamp == command.stamp
-  }
-
-  claim before Register.settle(_, number, report, stamp) {
-    command.action == :settle(number, report) and stamp == command.stamp
-  }
-
-  claim before Register.note(_, number, text, stamp) {
-    command.action == :note(number, text) and stamp == command.stamp
-  }
-
-  claim before Register.close(_, month, stamp, layout) {
-    command.action == :close(month) and stamp == command.stamp and layout == command.layout
-  }
-
-  claim if succeeds {
-    match result {
-      :cheque(cheque) => Register.issue returned cheque
-        or Register.settle returned cheque
-        or Register.note returned cheque
-      :closed => Register.close returned _
-    }
-  } else {
-    (Register.issue failed
-        or Register.settle failed
-        or Register.note failed
-        or Register.close failed)
-      and identical(register, old register)
-  }
-
-  // The cheque in an answer is the one on record.
-  claim if succeeds and result is :cheque(cheque) {
-    register.cheques.items[cheque.number - register.first_number].value == cheque
-  }
-
-  // No command loses or rewrites a cheque, undoes a close, or changes how the register stood at
-  // one.
-  claim follows(old register, register)
-  claim every period in 0..(old register.closes.list.size) {
-    stood_alike(old register.cheques.items, register.cheques.items, period)
-  }
-
-  match command.action {
-    :issue(order) => :cheque(register.issue(order, command.stamp))
-    :settle(number, report) => :cheque(register.settle(number, report, command.stamp))
-    :note(number, text) => :cheque(register.note(number, text, command.stamp))
-    :close(month) => {
-      register.close(month, command.stamp, command.layout)
-      :closed
-    }
-  }
-}
-
-fn find(register: Register, query: Query) -> Finding {
-  claim match query {
-    :numbers => result is :numbers(issued)
-      and issued.first == register.first_number
-      and issued.next == register.first_number + register.cheques.size
-    :download(title) => match result {
-      :download(download) =>
-        last Download.new(register, title) returned begun and identical(download, begun)
-      :refused(reason) => Download.new failed reason
-      else => false
-    }
-    :piece(download) => result is :piece(piece)
-      and last Download.next_piece(download, register) returned next
-      and identical(piece, next)
-  }
-
-  match query {
-    :numbers => :numbers(Numbers { first: register.first_number, next: register.next_number() })
-    :download(title) =>
-      :download(Download(register, title) catch reason { return :refused(reason) })
-    :piece(download) => :piece(download.next_piece(register))
-  }
-}
-
-// While the engine is idle, this runs in the caller's own task, where a long download takes its
-// turn with the other connections.
-fn find_for_caller(register: Register, query: Query) -> Finding? {
-  claim result is some(found)
-    and last find(register, query) returned same
-    and identical(found, same)
-
-  find(register, query)
-}
-
-// A piece shows nothing that came after its download began, so it needn't wait for the disk. That
-// lets a download end while the disk is failing.
-fn key_read_by(query: Query) -> Text? {
-  if query is :piece(_) { "the past" } else { none }
-}
-
-fn keys_changed_by(_answer: Answer) -> List<Text> { [] }
 
 // Loads the register in `folder`, or begins one there, and keeps it for as long as `serve` runs.
 pub fn run(

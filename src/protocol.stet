@@ -4,8 +4,8 @@ import unicode
 import ./cheque { Amount, Dollars, NoteText, Order, Payee, Reference, Report }
 import ./closes { PeriodName }
 import ./halt { Digits }
-import ./refusal { Refusal }
 import ./listing { Title }
+import ./refusal { Refusal }
 import ./sign_in { Role }
 
 pub type Request =

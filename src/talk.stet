@@ -2,7 +2,7 @@
 import error
 import net
 import server/listener
-import ./download as audit { Download }
+import ./download { Download }
 import ./engine
 import ./protocol
 import ./refusal { Refusal }
