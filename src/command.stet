@@ -18,8 +18,8 @@ pub data Command { action: Action, stamp: Stamp, layout: Layout = :before_notes 
 
 pub Command is Bytes
 
-// An order, a report or a note is answered with its cheque, as the command left it.
-pub type Answer = cheque(Cheque) | closed
+// What a command did, which is all that its reply needs. A cheque is as the command left it.
+pub type Answer = issued(Cheque) | settled(Cheque, Report) | noted(Cheque) | closed(YearMonth)
 
 pub fn apply(edit register: Register, command: Command) -> Answer fails Refusal {
   // The register is asked once, for just what the command says, and its answer is passed on.
@@ -46,11 +46,13 @@ pub fn apply(edit register: Register, command: Command) -> Answer fails Refusal 
   }
 
   claim if succeeds {
-    match result {
-      :cheque(cheque) => Register.issue returned cheque
-        or Register.settle returned cheque
-        or Register.note returned cheque
-      :closed => Register.close returned _
+    match (command.action, result) {
+      (:issue(_), :issued(cheque)) => Register.issue returned cheque
+      (:settle(_, asked), :settled(cheque, report)) =>
+        Register.settle returned cheque and report == asked
+      (:note(_, _), :noted(cheque)) => Register.note returned cheque
+      (:close(asked), :closed(month)) => Register.close returned _ and month == asked
+      else => false
     }
   } else {
     (Register.issue failed
@@ -61,7 +63,7 @@ pub fn apply(edit register: Register, command: Command) -> Answer fails Refusal 
   }
 
   // The cheque in an answer is the one on record.
-  claim if succeeds and result is :cheque(cheque) {
+  claim if succeeds and result is :issued(cheque) | :settled(cheque, _) | :noted(cheque) {
     register.cheques.items[cheque.number - register.first_number].value == cheque
   }
 
@@ -73,12 +75,12 @@ pub fn apply(edit register: Register, command: Command) -> Answer fails Refusal 
   }
 
   match command.action {
-    :issue(order) => :cheque(register.issue(order, command.stamp))
-    :settle(number, report) => :cheque(register.settle(number, report, command.stamp))
-    :note(number, text) => :cheque(register.note(number, text, command.stamp))
+    :issue(order) => :issued(register.issue(order, command.stamp))
+    :settle(number, report) => :settled(register.settle(number, report, command.stamp), report)
+    :note(number, text) => :noted(register.note(number, text, command.stamp))
     :close(month) => {
       register.close(month, command.stamp, command.layout)
-      :closed
+      :closed(month)
     }
   }
 }

@@ -1,20 +1,15 @@
 // Parses a line into a request. README.md lists the commands.
 import time { YearMonth }
 import unicode
-import ./cheque { Amount, Dollars, NoteText, Order, Payee, Reference, Report }
+import ./cheque { Amount, Dollars, Order, Payee, Reference, Report }
 import ./closes { PeriodName }
+import ./command { Action }
 import ./halt { Digits }
 import ./listing { Title }
 import ./refusal { Refusal }
 import ./sign_in { Role }
 
-pub type Request =
-  | issue(Order)
-  | settle(number: Int, report: Report)
-  | note(number: Int, text: NoteText)
-  | seen(Digits)
-  | close(YearMonth)
-  | download(Title)
+pub type Request = change(Action) | seen(Digits) | download(Title)
 
 // Parses a connection's first line, and returns the role that it asks for and its token.
 pub fn parse_sign_in(line: [u8]) -> (Role, Text) {
@@ -33,8 +28,8 @@ pub fn parse(line: [u8]) -> Request {
   claim every request: Request {
     if line.utf8() is not none and says(line, request) {
       succeeds
-        or (request is :issue(order) and not is_visible(order.payee))
-        or (request is :note(_, text) and not is_visible(text))
+        or (request is :change(:issue(order)) and not is_visible(order.payee))
+        or (request is :change(:note(_, text)) and not is_visible(text))
     }
   }
 
@@ -50,13 +45,13 @@ pub fn parse(line: [u8]) -> Request {
 
   (verb, rest) = first_word(line.utf8() else fail Refusal.bad_request)
   match verb {
-    "ISSUE" => :issue(parse_order(rest))
-    "PRINTED" => :settle(parse_number(rest), :printed)
-    "SPOILED" => :settle(parse_number(rest), :voided(:spoiled))
-    "CANCEL" => :settle(parse_number(rest), :voided(:cancelled))
-    "NOTE" => parse_note(rest)
+    "ISSUE" => :change(:issue(parse_order(rest)))
+    "PRINTED" => :change(:settle(parse_number(rest), :printed))
+    "SPOILED" => :change(:settle(parse_number(rest), :voided(:spoiled)))
+    "CANCEL" => :change(:settle(parse_number(rest), :voided(:cancelled)))
+    "NOTE" => :change(parse_note(rest))
     "SEEN" => :seen(Digits.of(rest) else fail Refusal.unknown_number)
-    "CLOSE" => :close(parse_month(rest))
+    "CLOSE" => :change(:close(parse_month(rest)))
     "AUDIT" if rest.is_empty() => :download(:audit)
     "MONTHS" if rest.is_empty() => :download(:months)
     "STATEMENT" => :download(:statement(parse_period(rest)))
@@ -89,7 +84,7 @@ fn parse_order(text: Str) -> Order {
   }
 }
 
-fn parse_note(text: Str) -> Request {
+fn parse_note(text: Str) -> Action {
   (number, note) = first_word(text)
   :note(parse_number(number), parse_payee_or_note(note) else fail Refusal.bad_note)
 }
@@ -140,6 +135,18 @@ spec fn is_above_maximum(cents: Int) -> Bool { cents > 99_999_999_999 }
 // The line asks for just this request.
 pub spec fn says(line: [u8], request: Request) -> Bool {
   match request {
+    :change(action) => says_action(line, action)
+    :seen(digits) => word_at(line, 0) == "SEEN" and after_words(line, 1) == digits
+    :download(:audit) => word_at(line, 0) == "AUDIT" and after_words(line, 1) == ""
+    :download(:months) => word_at(line, 0) == "MONTHS" and after_words(line, 1) == ""
+    :download(:statement(name)) =>
+      word_at(line, 0) == "STATEMENT" and names(after_words(line, 1), name)
+    :download(:totals(name)) => word_at(line, 0) == "TOTALS" and names(after_words(line, 1), name)
+  }
+}
+
+spec fn says_action(line: [u8], action: Action) -> Bool {
+  match action {
     :issue(order) => word_at(line, 0) == "ISSUE"
       and word_at(line, 1) == order.reference
       and cents_typed(word_at(line, 2)) == order.amount.units
@@ -151,13 +158,7 @@ pub spec fn says(line: [u8], request: Request) -> Bool {
       and number_typed(word_at(line, 1)) == number
       and after_words(line, 2).utf8() is some(typed)
       and unicode.trim(typed) == text
-    :seen(digits) => word_at(line, 0) == "SEEN" and after_words(line, 1) == digits
     :close(month) => word_at(line, 0) == "CLOSE" and after_words(line, 1) == "{month}"
-    :download(:audit) => word_at(line, 0) == "AUDIT" and after_words(line, 1) == ""
-    :download(:months) => word_at(line, 0) == "MONTHS" and after_words(line, 1) == ""
-    :download(:statement(name)) =>
-      word_at(line, 0) == "STATEMENT" and names(after_words(line, 1), name)
-    :download(:totals(name)) => word_at(line, 0) == "TOTALS" and names(after_words(line, 1), name)
   }
 }
 

@@ -68,7 +68,7 @@ test "a note's text is taken or refused just as a payee is" (any_text: Text) {
     return
   }
 
-  expect parse("NOTE 7 {text}") == :note(7, order.payee)
+  expect parse("NOTE 7 {text}") == :change(:note(7, order.payee))
 }
 
 test "a note's number is read before its text" {
@@ -76,10 +76,10 @@ test "a note's number is read before its text" {
   expect parse("NOTE {number}{each("", " Torn", " ...")}") fails :unknown_number
 }
 
-expect parse("NOTE 007 1002") == :note(7, "1002")
+expect parse("NOTE 007 1002") == :change(:note(7, "1002"))
 
 test "any month is read as it's written" (month: YearMonth) {
-  expect parse("CLOSE {month.year.zero_pad(4)}-{month.month.zero_pad(2)}") == :close(month)
+  expect parse("CLOSE {month.year.zero_pad(4)}-{month.month.zero_pad(2)}") == :change(:close(month))
 }
 
 test "a month is four digits, a hyphen and two digits from 01 to 12" {

@@ -2,8 +2,11 @@
 import error
 import net
 import server/listener
+import ./command { Action, Answer }
 import ./download { Download }
 import ./engine
+import ./halt { Digits }
+import ./listing { Title }
 import ./protocol
 import ./refusal { Refusal }
 import ./sign_in { Caller, Tokens }
@@ -68,106 +71,104 @@ fn read_sign_in(edit connection: listener.Connection, tokens: Tokens) -> Caller 
 fn respond(edit connection: listener.Connection, caller: Caller) {
   // The register is given just what the line says, once.
   claim engine.execute.calls.size <= 1
-  claim before engine.execute(who, action) {
-    who == caller and last listener.Connection.read_line returned line and match action {
-      :issue(order) => protocol.says(line, :issue(order))
-      :settle(number, report) => protocol.says(line, :settle(number, report))
-      :note(number, text) => protocol.says(line, :note(number, text))
-      :close(month) => protocol.says(line, :close(month))
-    }
+  claim before engine.execute(who, action) { who == caller and was_asked(:change(action)) }
+  claim before engine.check_seen(who, number) { who == caller and was_asked(:seen(number)) }
+  claim before engine.begin_download(title) {
+    was_asked(:download(title)) and last protocol.parse returned :download(title)
   }
 
-  claim before engine.check_seen(who, number) {
-    who == caller
-      and last listener.Connection.read_line returned line
-      and protocol.says(line, :seen(number))
+  // A request gets one kind of reply, and nothing else is sent.
+  claim never uses listener.Connection.send except [answer_change, answer_seen, answer_download]
+  claim answer_change.calls.size + answer_seen.calls.size + answer_download.calls.size <= 1
+  claim if succeeds {
+    answer_change returned _ or answer_seen returned _ or answer_download returned _
   }
 
+  match protocol.parse(next_line(edit connection)) {
+    :change(action) => answer_change(edit connection, caller, action)
+    :seen(number) => answer_seen(edit connection, caller, number)
+    :download(title) => answer_download(edit connection, title)
+  }
+}
+
+spec fn was_asked(request: protocol.Request) -> Bool {
+  last listener.Connection.read_line returned line and protocol.says(line, request)
+}
+
+fn answer_change(edit connection: listener.Connection, caller: Caller, action: Action) {
   // Nothing is confirmed until it's saved, and then the reply is about what was saved.
   claim before listener.Connection.send(_, reply) {
-    if engine.begin_download called {
-      engine.next_piece called
-        or (last engine.begin_download returned download and reply == "OK {download.row_count}\n")
-    } else if engine.check_seen called {
-      engine.check_seen returned _ and reply == "OK\n"
-    } else {
-      any engine.execute(_, action) returned answer {
-        match (action, answer) {
-          (:issue(_), :cheque(cheque)) =>
-            reply == "OK {cheque.number} {in_words(cheque.order.amount)}\n"
-          (:settle(_, :printed), :cheque(cheque)) if cheque.voided is not none =>
-            reply == "ERR already_voided\n"
-          (:settle(_, _), :cheque(cheque)) => reply == "OK {cheque.number} {cheque.fate().name}\n"
-          (:note(_, _), :cheque(cheque)) => reply == "OK {cheque.number} noted\n"
-          (:close(month), _) => reply == "OK {month} closed\n"
-          else => false
-        }
-      }
-    }
+    last engine.execute returned answer and confirms(reply, answer)
   }
 
   claim after engine.execute(_, _) returned _ { listener.Connection.send called }
+  claim if succeeds { engine.execute returned _ }
+
+  connection.send(reply_to(engine.execute(caller, action)))
+}
+
+fn reply_to(answer: Answer) -> Text {
+  claim confirms(result, answer)
+
+  match answer {
+    :issued(cheque) => "OK {cheque.number} {in_words(cheque.order.amount)}\n"
+
+    // A void's printing is on its record now, but nobody may take the sheet for a good one.
+    :settled(cheque, :printed) if cheque.fate() is :voided => "ERR {Refusal.already_voided.name}\n"
+    :settled(cheque, _) => "OK {cheque.number} {cheque.fate().name}\n"
+    :noted(cheque) => "OK {cheque.number} noted\n"
+    :closed(month) => "OK {month} closed\n"
+  }
+}
+
+spec fn confirms(reply: [u8], answer: Answer) -> Bool {
+  match answer {
+    :issued(cheque) => reply == "OK {cheque.number} {in_words(cheque.order.amount)}\n"
+    :settled(cheque, :printed) if cheque.voided is not none => reply == "ERR already_voided\n"
+    :settled(cheque, _) => reply == "OK {cheque.number} {cheque.fate().name}\n"
+    :noted(cheque) => reply == "OK {cheque.number} noted\n"
+    :closed(month) => reply == "OK {month} closed\n"
+  }
+}
+
+fn answer_seen(edit connection: listener.Connection, caller: Caller, number: Digits) {
+  claim before listener.Connection.send(_, reply) {
+    engine.check_seen returned _ and reply == "OK\n"
+  }
+
   claim after engine.check_seen(_, _) returned _ { listener.Connection.send called }
-  claim if succeeds {
-    engine.execute returned _ or engine.check_seen returned _ or send_download returned _
+  claim if succeeds { engine.check_seen returned _ }
+
+  engine.check_seen(caller, number)
+  connection.send("OK\n")
+}
+
+fn answer_download(edit connection: listener.Connection, title: Title) {
+  // The count comes first, and then the pieces of that same download, which is of one moment.
+  claim before listener.Connection.send(_, reply) {
+    last engine.begin_download returned download
+      and (engine.next_piece called or reply == "OK {download.row_count}\n")
   }
 
-  // A download is the one that the line asks for, of the whole register at one moment.
-  claim before engine.begin_download(title) {
-    last listener.Connection.read_line returned line
-      and last protocol.parse returned :download(title)
-      and protocol.says(line, :download(title))
-  }
-
-  claim before send_download(_, download) {
+  claim before send_pieces(_, download) {
     engine.begin_download.calls.size == 1
       and last engine.begin_download returned begun
       and identical(download, begun)
       and listener.Connection.send.calls.size == 1
   }
 
-  match protocol.parse(next_line(edit connection)) {
-    :issue(order) => {
-      :cheque(cheque) = engine.execute(caller, :issue(order)) else panic("an order has a cheque")
-      connection.send("OK {cheque.number} {in_words(cheque.order.amount)}\n")
-    }
-    :settle(number, report) => {
-      :cheque(cheque) =
-        engine.execute(caller, :settle(number, report)) else panic("a report has a cheque")
+  claim if succeeds { send_pieces returned _ }
 
-      // A void's printing is on its record now, but nobody may take the sheet for a good one.
-      if report is :printed and cheque.fate() is :voided {
-        return connection.send("ERR {Refusal.already_voided.name}\n")
-      }
-
-      connection.send("OK {cheque.number} {cheque.fate().name}\n")
-    }
-    :note(number, text) => {
-      :cheque(cheque) =
-        engine.execute(caller, :note(number, text)) else panic("a note has a cheque")
-      connection.send("OK {cheque.number} noted\n")
-    }
-    :seen(number) => {
-      engine.check_seen(caller, number)
-      connection.send("OK\n")
-    }
-    :close(month) => {
-      _ = engine.execute(caller, :close(month))
-      connection.send("OK {month} closed\n")
-    }
-    :download(title) => {
-      download = engine.begin_download(title)
-      connection.send("OK {download.row_count}\n")
-      send_download(edit connection, download) catch error.Error(failure) {
-        // An ERR line here could pass for a row.
-        Log.line("a download was cut off: {failure}")
-        fail listener.EndReason.aborted
-      }
-    }
+  download = engine.begin_download(title)
+  connection.send("OK {download.row_count}\n")
+  send_pieces(edit connection, download) catch error.Error(failure) {
+    // An ERR line here could pass for a row.
+    Log.line("a download was cut off: {failure}")
+    fail listener.EndReason.aborted
   }
 }
 
-fn send_download(edit connection: listener.Connection, download: Download) {
+fn send_pieces(edit connection: listener.Connection, download: Download) {
   // Each piece of this download is sent once, in turn, and nothing else is.
   claim before engine.next_piece(rest) {
     engine.next_piece.calls.size == listener.Connection.send.calls.size
