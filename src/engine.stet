@@ -154,32 +154,30 @@ fn check_sightings() -> Numbers {
 }
 
 fn issued_numbers() -> Numbers {
-  claim if succeeds { look_up(:numbers) returned :numbers(result) }
+  claim if succeeds {
+    last look_up(:numbers) returned found and result == found.numbers
+  }
 
-  :numbers(numbers) = look_up(:numbers) else panic("it asked for the numbers")
-  numbers
+  look_up(:numbers).numbers
 }
 
 // Begins a download of the register as it is at this moment.
 pub fn begin_download(title: Title) -> Download {
   claim if succeeds {
-    last look_up(:download(title)) returned :download(download) and identical(result, download)
+    last look_up(:download(title)) returned found
+      and found.download is some(download)
+      and identical(result, download)
   }
 
-  match look_up(:download(title)) {
-    :download(download) => download
-    :refused(reason) => fail reason
-    :numbers(_) | :piece(_) => panic("it asked for a download")
-  }
+  look_up(:download(title)).download else fail Refusal.unknown_month
 }
 
 pub fn next_piece(download: Download) -> Piece? {
   claim if succeeds {
-    last look_up(:piece(download)) returned :piece(piece) and identical(result, piece)
+    last look_up(:piece(download)) returned found and identical(result, found.piece)
   }
 
-  :piece(piece) = look_up(:piece(download)) else panic("it asked for a piece")
-  piece
+  look_up(:piece(download)).piece
 }
 
 fn look_up(query: Query) -> Finding {

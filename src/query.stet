@@ -8,30 +8,35 @@ import ./register { Register }
 
 pub type Query = numbers | download(Title) | piece(Download)
 
-// None of these holds the register's cheques, so they're freed when the library loads it again.
-pub type Finding = numbers(Numbers) | download(Download) | piece(Piece?) | refused(Refusal)
+// The library has one type for what any query finds, so this has a field for each. None of them
+// holds the register's cheques, so those are freed when the library loads it again.
+pub data Finding {
+  numbers: Numbers,
+  download: Download? = none,  // A month that hasn't been closed has none.
+  piece: Piece? = none,        // A download that has ended has none.
+}
 
 pub fn find(register: Register, query: Query) -> Finding {
-  claim match query {
-    :numbers => result is :numbers(issued)
-      and issued.first == register.first_number
-      and issued.next == register.first_number + register.cheques.size
-    :download(title) => match result {
-      :download(download) =>
-        last Download.new(register, title) returned begun and identical(download, begun)
-      :refused(reason) => Download.new failed reason
-      else => false
+  claim result.numbers.first == register.first_number
+    and result.numbers.next == register.first_number + register.cheques.size
+
+  claim if query is :download(title) {
+    if result.download is some(download) {
+      last Download.new(register, title) returned begun and identical(download, begun)
+    } else {
+      Download.new failed Refusal.unknown_month
     }
-    :piece(download) => result is :piece(piece)
-      and last Download.next_piece(download, register) returned next
-      and identical(piece, next)
   }
 
+  claim if query is :piece(download) {
+    last Download.next_piece(download, register) returned next and identical(result.piece, next)
+  }
+
+  numbers = Numbers { first: register.first_number, next: register.next_number() }
   match query {
-    :numbers => :numbers(Numbers { first: register.first_number, next: register.next_number() })
-    :download(title) =>
-      :download(Download(register, title) catch reason { return :refused(reason) })
-    :piece(download) => :piece(download.next_piece(register))
+    :numbers => Finding { numbers }
+    :download(title) => Finding { numbers, download: Download(register, title) catch _ { none } }
+    :piece(download) => Finding { numbers, piece: download.next_piece(register) }
   }
 }
 
