@@ -9,6 +9,7 @@ import system
 import server/config
 import server/listener
 import server/state_machine
+import ./changes
 import ./data_folder
 import ./engine { Engine }
 import ./halt { Halt, Latch }
@@ -18,12 +19,12 @@ import ./talk
 import ./turns { Running, OpenTurns, Turns }
 
 // The claims on `respond` and `execute` cover every change, since there's no other way to make one.
-claim never uses state_machine.call_all except [engine.execute]
-claim never uses engine.execute except [talk.respond]
+claim never uses state_machine.call_all except [changes.execute]
+claim never uses changes.execute except [talk.respond]
 
 // Likewise, only a SEEN can lead to a halt.
-claim never uses Halt.report except [engine.check_seen]
-claim never uses Halt.check except [engine.check_sightings]
+claim never uses Halt.keep except [halt.confirm_seen]
+claim never uses Halt.halt_if_ahead except [halt.check_sightings]
 
 // A folder is only opened if it has a register and no new one was asked for, or if one was and it
 // has no part of one.

@@ -1,10 +1,12 @@
 // What can be asked of the register without changing it, and what each query finds.
 import ./command { Answer }
 import ./download { Download, Piece }
-import ./halt { Numbers }
 import ./listing { Title }
 import ./refusal { Refusal }
 import ./register { Register }
+
+// The register has every number from `first` up to the one before `next`.
+pub data Numbers { first: Int, next: Int }
 
 pub type Query = numbers | download(Title) | piece(Download)
 

@@ -2,6 +2,7 @@
 import error
 import net
 import server/listener
+import ./changes
 import ./command { Action, Answer }
 import ./download { Download }
 import ./engine
@@ -70,9 +71,9 @@ fn read_sign_in(edit connection: listener.Connection, tokens: Tokens) -> Caller 
 // Reads one request, and replies to it.
 fn respond(edit connection: listener.Connection, caller: Caller) {
   // The register is given just what the line says, once.
-  claim engine.execute.calls.size <= 1
-  claim before engine.execute(who, action) { who == caller and was_asked(:change(action)) }
-  claim before engine.check_seen(who, number) { who == caller and was_asked(:seen(number)) }
+  claim changes.execute.calls.size <= 1
+  claim before changes.execute(who, action) { who == caller and was_asked(:change(action)) }
+  claim before halt.confirm_seen(who, number) { who == caller and was_asked(:seen(number)) }
   claim before engine.begin_download(title) {
     was_asked(:download(title)) and last protocol.parse returned :download(title)
   }
@@ -98,13 +99,13 @@ spec fn was_asked(request: protocol.Request) -> Bool {
 fn answer_change(edit connection: listener.Connection, caller: Caller, action: Action) {
   // Nothing is confirmed until it's saved, and then the reply is about what was saved.
   claim before listener.Connection.send(_, reply) {
-    last engine.execute returned answer and confirms(reply, answer)
+    last changes.execute returned answer and confirms(reply, answer)
   }
 
-  claim after engine.execute(_, _) returned _ { listener.Connection.send called }
-  claim if succeeds { engine.execute returned _ }
+  claim after changes.execute(_, _) returned _ { listener.Connection.send called }
+  claim if succeeds { changes.execute returned _ }
 
-  connection.send(reply_to(engine.execute(caller, action)))
+  connection.send(reply_to(changes.execute(caller, action)))
 }
 
 fn reply_to(answer: Answer) -> Text {
@@ -133,13 +134,13 @@ spec fn confirms(reply: [u8], answer: Answer) -> Bool {
 
 fn answer_seen(edit connection: listener.Connection, caller: Caller, number: Digits) {
   claim before listener.Connection.send(_, reply) {
-    engine.check_seen returned _ and reply == "OK\n"
+    halt.confirm_seen returned _ and reply == "OK\n"
   }
 
-  claim after engine.check_seen(_, _) returned _ { listener.Connection.send called }
-  claim if succeeds { engine.check_seen returned _ }
+  claim after halt.confirm_seen(_, _) returned _ { listener.Connection.send called }
+  claim if succeeds { halt.confirm_seen returned _ }
 
-  engine.check_seen(caller, number)
+  halt.confirm_seen(caller, number)
   connection.send("OK\n")
 }
 
