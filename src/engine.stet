@@ -1,9 +1,7 @@
 // Keeps the register on disk, and reads it. changes.stet sends it its commands.
 import error
-import server/config
 import server/state_machine
 import ./command { Answer, Command, apply }
-import ./data_folder
 import ./download { Download, Piece }
 import ./listing { Title }
 import ./query { Finding, Numbers, Query, find, find_for_caller, key_read_by, keys_changed_by }
@@ -13,13 +11,7 @@ import ./register { FirstNumber, Register }
 pub shared port Engine = state_machine.Machine<Register, Command, Query, Answer, Refusal, Finding>
 
 // Loads the register in `folder`, or begins one there, and keeps it for as long as `serve` runs.
-pub fn run(
-  folder: Path,
-  first_number: FirstNumber,
-  wants_new: Bool,
-  serve: concurrent fn() fails error.Error,
-) {
-  data_folder.check(folder, wants_new)
+pub fn run(folder: Path, first_number: FirstNumber, serve: concurrent fn() fails error.Error) {
   state_machine.run(
     Engine,
     folder,
@@ -28,19 +20,8 @@ pub fn run(
     look_up: find,
     quick_look_up: find_for_caller,
     keys: state_machine.Keys { changed_by: keys_changed_by, read_by: key_read_by },
-    serve: () => {
-      check_first_number(first_number)
-      serve()
-    },
+    serve: serve,
   )
-}
-
-// Whoever gives another first number expects cheques that this register won't issue.
-fn check_first_number(given: FirstNumber) {
-  saved = issued_numbers().first
-  if saved != given {
-    fail config.invalid("--first-number", "this register began at {saved}")
-  }
 }
 
 pub fn issued_numbers() -> Numbers {

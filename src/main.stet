@@ -45,6 +45,14 @@ data Options is cli.Cli {
   new_register: Bool,         // begin a register in a folder that has none
 }
 
+// Whoever gives another first number expects cheques that this register won't issue.
+fn check_first_number(given: FirstNumber) {
+  saved = engine.issued_numbers().first
+  if saved != given {
+    fail config.invalid("--first-number", "this register began at {saved}")
+  }
+}
+
 // This is enough for several connections and their downloads. A register stops growing well before
 // it would leave less.
 const room_to_serve = 256 << 10
@@ -66,7 +74,6 @@ fn check_memory() {
 fn suggested_limit(register_size: Int) -> Int { register_size * 3 / 2 }
 
 fn serve(address: net.Address, tokens: Tokens) {
-  check_memory()
   has_listened = listener.serve(
     address.host,
     address.port,
@@ -85,11 +92,12 @@ fn main() {
   options = cli.read<Options>("cheque-run")
   tokens = sign_in.tokens_from_env()
   with Engine = state_machine.new(), Halt = Latch(), Turns = Semaphore(1), Running = OpenTurns() {
-    engine.run(
-      options.data.path(),
-      options.first_number,
-      options.new_register,
-      () => serve(options.listen, tokens),
-    )
+    folder = options.data.path()
+    data_folder.check(folder, options.new_register)
+    engine.run(folder, options.first_number, () => {
+      check_first_number(options.first_number)
+      check_memory()
+      serve(options.listen, tokens)
+    })
   }
 }
