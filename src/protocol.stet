@@ -68,7 +68,11 @@ fn first_word(text: Str) -> (Str, Str) {
 
 fn parse_number(text: Str) -> Int { text.parse_digits(10) else fail Refusal.unknown_number }
 
-fn parse_month(text: Str) -> YearMonth { YearMonth.parse(text) else fail Refusal.bad_month }
+fn parse_month(text: Str) -> YearMonth {
+  claim if succeeds { text == "{result}" }
+
+  YearMonth.parse(text) else fail Refusal.bad_month
+}
 
 fn parse_period(text: Str) -> PeriodName {
   if text == "open" { :open } else { :month(parse_month(text)) }
