@@ -16,7 +16,7 @@ import ./halt { Halt, Latch }
 import ./register { FirstNumber }
 import ./sign_in { Tokens }
 import ./talk
-import ./turns { Running, OpenTurns, Turns }
+import ./turns { OpenTurns, Running, Turns }
 
 // The claims on `respond` and `execute` cover every change, since there's no other way to make one.
 claim never uses state_machine.call_all except [changes.execute]
